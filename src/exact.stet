@@ -1,0 +1,56 @@
+// Exact numbers and points, as they're read and printed. The geometry on them is done in Go.
+import big { Integer }
+
+// Rationals are made in lowest terms, both here and in Go, so `==` compares their values.
+pub data Rational { numerator: Integer, denominator: Integer }
+  where not denominator.negative and not denominator.is_zero()
+
+pub data Point { x: Rational, y: Rational }
+
+fn power_of_ten(exponent: Size) -> Integer { Integer.from_int(10).pow(exponent) }
+
+fn divide(dividend: Integer, divisor: Integer) -> big.Division {
+  dividend.div_rem_truncated(divisor) else panic("a denominator and its factors aren't zero")
+}
+
+// Reads a decimal of any length, such as 12, -0.25 or .5.
+pub fn Rational.from_decimal(text: Str) -> Rational? {
+  (whole, after_point) = text.cut('.')
+  places = after_point else ""
+  if not places.bytes.all(byte => byte.is_digit()) { return none }
+
+  digits = "{whole}{places}"
+  numerator = try Integer.parse_decimal(digits, max_digits: digits.size)
+  denominator = power_of_ten(places.size)
+  common = numerator.magnitude.gcd(denominator.magnitude).to_integer()
+  Rational {
+    numerator: divide(numerator, common).quotient,
+    denominator: divide(denominator, common).quotient,
+  }
+}
+
+// Writes `units` / 10^`places`, with no trailing zeros.
+fn decimal_text(units: Integer, places: Size) -> Text {
+  digits = units.magnitude.decimal().pad_start(places + 1, '0')
+  point_at = digits.size - places
+  var end = digits.size
+  while end > point_at and digits[end - 1] == '0' { end -= 1 }
+
+  sign = if units.negative { "-" } else { "" }
+  fraction = if end > point_at { ".{digits[point_at..end]}" } else { "" }
+  "{sign}{digits[..point_at]}{fraction}"
+}
+
+// Returns a decimal if one is exact, and otherwise a fraction such as 10/3.
+pub fn Rational.exact_text(self) -> Text {
+  // A decimal needs no more places than its denominator has prime factors.
+  places = @denominator.magnitude.bit_length()
+  scaled = divide(@numerator.mul(power_of_ten(places)), @denominator)
+  if scaled.remainder.is_zero() {
+    decimal_text(scaled.quotient, places)
+  } else {
+    "{@numerator}/{@denominator}"
+  }
+}
+
+pub fn Point.exact_text(self) -> Text { "{@x.exact_text()},{@y.exact_text()}" }

@@ -1,0 +1,27 @@
+fn summary(contents: [u8]) -> List<Text> {
+  read_segments(contents)
+    .map(each => "{each.line}: {each.from.exact_text()} {each.to.exact_text()}")
+}
+
+test "comments, blank lines, tabs, CR LF and a byte-order mark are passed over" {
+  contents = "\u{feff}0 0 1.5 0\r\n\r\n# lid\n\t-1\t2  3 4 # hinge"
+  expect summary(contents) == ["1: 0,0 1.5,0", "4: -1,2 3,4"]
+}
+
+test "a comment may be in any encoding" {
+  expect summary(concat(["0 0 1 1 # caf", [0xe9]])) == ["1: 0,0 1,1"]
+}
+
+test "a mistake is reported with its line" {
+  expect read_segments(each("\n0 0 1", "\n0 0 1 1 1", "\n0,0 1,1")) fails InvalidLine {
+    line: 2,
+    mistake: :not_four_numbers,
+  }
+
+  expect read_segments("0 0 1 1\n\n0 0 1e3 1") fails InvalidLine {
+    line: 3,
+    mistake: :not_a_decimal,
+  }
+}
+
+expect read_segments("").is_empty()
