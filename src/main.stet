@@ -4,6 +4,8 @@
 import cli
 import io
 import ./input
+import ./preflight
+import ./report
 
 // Checks a laser cutting drawing, and orders its cuts.
 data Options {
@@ -29,11 +31,7 @@ fn main() -> u8 {
     }
   }
 
-  var text = ""
-  for index, segment in segments {
-    text.add("cut {index + 1}: {segment.from.exact_text()} {segment.to.exact_text()}\n")
-  }
-
+  text = report.text(preflight.run(segments))
   io.write_stdout(text) catch e {
     return io.report(output_lost, "preflight: output was lost: {e}")
   }

@@ -9,7 +9,7 @@ fn with_tool(scene: fn()) {
 
 test "a drawing comes from a file or from standard input" with scenarios {
   with_tool(() => {
-    expected = CommandResult { stdout: "cut 1: 0,0 4,0\ncut 2: 4,0 0,3\ncut 3: 0,3 0,0\n" }
+    expected = CommandResult { stdout: "cut 1: 0,0 4,0\ncut 2: 0,3 4,0\ncut 3: 0,0 0,3\n" }
     expect run_command("triangle") == expected
     expect run_command("", input: triangle) == expected
   })

@@ -1,0 +1,76 @@
+// Package planar does exact geometry on straight segments, with the rationals of math/big.
+package planar
+
+import (
+	"cmp"
+	"math/big"
+)
+
+// A triple is a point (x/w, y/w), or the line ax + by + c = 0, in homogeneous coordinates. These
+// need no division, so they're much quicker than rationals in tests that are made for many pairs.
+type triple [3]*big.Int
+
+// determinant returns ad - bc.
+func determinant(a, b, c, d *big.Int) *big.Int {
+	product := new(big.Int).Mul(a, d)
+	return product.Sub(product, new(big.Int).Mul(b, c))
+}
+
+// cross returns the line through two points, or the point on two lines.
+func (t triple) cross(u triple) triple {
+	return triple{
+		determinant(t[1], t[2], u[1], u[2]),
+		determinant(t[2], t[0], u[2], u[0]),
+		determinant(t[0], t[1], u[0], u[1]),
+	}
+}
+
+// A Point never changes once it's made.
+type Point struct {
+	X, Y        *big.Rat
+	homogeneous triple // Its w is positive.
+
+	// The nearest floats. Rounding never reverses the order of two numbers, so where these differ
+	// they give the exact order. Nothing may be calculated from them.
+	nearX, nearY float64
+}
+
+func NewPoint(x, y *big.Rat) *Point {
+	return &Point{
+		X: x,
+		Y: y,
+		homogeneous: triple{
+			new(big.Int).Mul(x.Num(), y.Denom()),
+			new(big.Int).Mul(y.Num(), x.Denom()),
+			new(big.Int).Mul(x.Denom(), y.Denom()),
+		},
+		nearX: nearest(x),
+		nearY: nearest(y),
+	}
+}
+
+func nearest(number *big.Rat) float64 {
+	near, _ := number.Float64()
+	return near
+}
+
+func compareNumbers(a, b *big.Rat, nearA, nearB float64) int {
+	if nearA != nearB {
+		return cmp.Compare(nearA, nearB)
+	}
+	if a.Denom().Cmp(b.Denom()) == 0 {
+		return a.Num().Cmp(b.Num())
+	}
+	return a.Cmp(b)
+}
+
+func compareX(p, q *Point) int { return compareNumbers(p.X, q.X, p.nearX, q.nearX) }
+func compareY(p, q *Point) int { return compareNumbers(p.Y, q.Y, p.nearY, q.nearY) }
+
+// comparePoints orders points by x and then by y, which is also their order along any line.
+func comparePoints(p, q *Point) int {
+	if order := compareX(p, q); order != 0 {
+		return order
+	}
+	return compareY(p, q)
+}

@@ -1,0 +1,55 @@
+// The Go side of geometry.stet, which converts between Stet's records and the planar package.
+// stet adds its types and a main function to this package.
+package main
+
+import (
+	"math/big"
+
+	"preflight/planar"
+)
+
+func TrimOverlaps(segments []Segment) Trimmed {
+	kept, overlaps := planar.TrimOverlaps(convert(segments, toSegment))
+	return Trimmed{Segments: convert(kept, fromSegment), Overlaps: convert(overlaps, fromOverlap)}
+}
+
+func convert[From, To any](items []From, one func(From) To) []To {
+	converted := make([]To, len(items))
+	for index, item := range items {
+		converted[index] = one(item)
+	}
+	return converted
+}
+
+func toRat(number Rational) *big.Rat {
+	return new(big.Rat).SetFrac(number.Numerator, number.Denominator)
+}
+
+func fromRat(number *big.Rat) Rational {
+	return Rational{Numerator: number.Num(), Denominator: number.Denom()}
+}
+
+func toPoint(point Point) *planar.Point {
+	return planar.NewPoint(toRat(point.X), toRat(point.Y))
+}
+
+func fromPoint(point *planar.Point) Point {
+	return Point{X: fromRat(point.X), Y: fromRat(point.Y)}
+}
+
+func toSegment(segment Segment) planar.Segment {
+	return planar.NewSegment(toPoint(segment.From), toPoint(segment.To), segment.Line)
+}
+
+func fromSegment(segment planar.Segment) Segment {
+	return Segment{From: fromPoint(segment.From), To: fromPoint(segment.To), Line: segment.Source}
+}
+
+func fromOverlap(overlap planar.Overlap) Overlap {
+	return Overlap{
+		From:       fromPoint(overlap.From),
+		To:         fromPoint(overlap.To),
+		FirstLine:  overlap.FirstSource,
+		SecondLine: overlap.SecondSource,
+	}
+}

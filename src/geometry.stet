@@ -1,0 +1,15 @@
+// Exact geometry, which Go works out with math/big. geometry.go answers the port.
+import ./exact { Point }
+import ./input { Segment }
+
+// A stretch that two lines of the input both drew.
+pub data Overlap { from: Point, to: Point, first_line: Size, second_line: Size }
+
+// `segments` cover just what was drawn, and no two of them share a stretch.
+pub data Trimmed { segments: List<Segment>, overlaps: List<Overlap> }
+
+pub port Geometry {
+  // Shortens or drops each segment that goes over a stretch that another has.
+  trim_overlaps(segments: [Segment]) readonly -> Trimmed
+    require segments.all(segment => segment.from != segment.to)
+}

@@ -1,0 +1,20 @@
+// The whole job, from the segments that were drawn to the cuts that should be made.
+import ./exact { Point }
+import ./geometry { Geometry, Overlap }
+import ./input { Segment }
+
+// Something that was wrong with the drawing, and is right in the cuts.
+pub type Fix = no_length(at: Point, line: Size) | doubled(Overlap)
+
+pub data Outcome { cuts: List<Segment>, fixes: List<Fix> }
+
+pub fn run(segments: [Segment]) -> Outcome {
+  var fixes = List<Fix>()
+  for segment in segments {
+    if segment.from == segment.to { fixes.push(:no_length(segment.from, segment.line)) }
+  }
+
+  trimmed = Geometry.trim_overlaps(segments.filter(segment => segment.from != segment.to))
+  for overlap in trimmed.overlaps { fixes.push(:doubled(overlap)) }
+  Outcome { cuts: trimmed.segments, fixes }
+}

@@ -1,0 +1,42 @@
+import ./input
+
+// The lines of the report that begin with `label`, without it. A semicolon ends a line of
+// `drawing`.
+fn reported(label: Str, drawing: Str) -> List<Text> {
+  report = text(preflight.run(input.read_segments(drawing.replace(";", "\n"))))
+  report.lines().filter_map(line => line.strip_prefix(label).map(rest => "{rest}"))
+}
+
+fn cuts(drawing: Str) -> List<Text> { reported("cut ", drawing) }
+fn fixes(drawing: Str) -> List<Text> { reported("fixed: ", drawing) }
+
+test "a line that's drawn twice is cut once, whichever way it was drawn" {
+  drawing = each("0 0 3 1; 0 0 3 1", "0 0 3 1; 3.0 1 0 0")
+  expect cuts(drawing) == ["1: 0,0 3,1"]
+  expect fixes(drawing) == ["merged a doubled line from 0,0 to 3,1 (lines 1, 2)"]
+}
+
+test "lines that partly overlap share the stretch, even where floats would miss it" {
+  drawing = "0.1 0.3 0.3 0.9; 0.2 0.6 0.7 2.1"
+  expect cuts(drawing) == ["1: 0.1,0.3 0.3,0.9", "2: 0.3,0.9 0.7,2.1"]
+  expect fixes(drawing) == ["merged a doubled line from 0.2,0.6 to 0.3,0.9 (lines 1, 2)"]
+}
+
+test "a line within another is dropped" {
+  drawing = "0 2 0 3; 0 0 0 9; 0 5 0 9"
+  expect cuts(drawing) == ["1: 0,0 0,9"]
+  expect fixes(drawing) == [
+    "merged a doubled line from 0,2 to 0,3 (lines 1, 2)",
+    "merged a doubled line from 0,5 to 0,9 (lines 2, 3)",
+  ]
+}
+
+test "lines that only touch, or are a hair apart, aren't doubled" {
+  expect fixes("0 0 1 1; 1 1 2 2").is_empty()
+  expect fixes("0 1 5 1; 0 1.00000000000000000001 5 1.00000000000000000001").is_empty()
+}
+
+test "a line with no length is dropped" {
+  expect cuts("1 1 1.0 1").is_empty()
+  expect fixes("1 1 1.0 1") == ["dropped line 1, which has no length, at 1,1"]
+}
