@@ -74,3 +74,5 @@ func comparePoints(p, q *Point) int {
 	}
 	return compareY(p, q)
 }
+
+func isSamePoint(p, q *Point) bool { return comparePoints(p, q) == 0 }

@@ -29,3 +29,46 @@ func NewSegment(from, to *Point, source int) Segment {
 func compareLines(s, t Segment) int {
 	return slices.CompareFunc(s.line[:], t.line[:], (*big.Int).Cmp)
 }
+
+func (s Segment) box() box { return boxAround(s.From, s.To) }
+
+// side is 1 for a point on the left of the segment's line, -1 on its right, and 0 on the line.
+func (s Segment) side(p *Point) int {
+	var sum, term big.Int
+	for index, coefficient := range s.line {
+		sum.Add(&sum, term.Mul(coefficient, p.homogeneous[index]))
+	}
+	return sum.Sign()
+}
+
+// corner returns the point where the two segments' lines meet, or nil if they're parallel.
+func corner(s, t Segment) *Point {
+	at := s.line.cross(t.line)
+	if at[2].Sign() == 0 {
+		return nil
+	}
+	return NewPoint(new(big.Rat).SetFrac(at[0], at[2]), new(big.Rat).SetFrac(at[1], at[2]))
+}
+
+// intersection returns the point that two segments have in common. It's nil if there's none, or
+// if they're on the same line.
+func intersection(s, t Segment) *Point {
+	tFrom, tTo := s.side(t.From), s.side(t.To)
+	if tFrom == tTo {
+		return nil
+	}
+	sFrom, sTo := t.side(s.From), t.side(s.To)
+	switch {
+	case sFrom == sTo:
+		return nil
+	case sFrom == 0:
+		return s.From
+	case sTo == 0:
+		return s.To
+	case tFrom == 0:
+		return t.From
+	case tTo == 0:
+		return t.To
+	}
+	return corner(s, t)
+}

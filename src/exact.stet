@@ -53,4 +53,13 @@ pub fn Rational.exact_text(self) -> Text {
   }
 }
 
+const rounded_places = 4
+
+fn Rational.rounded_text(self) -> Text {
+  units = @numerator.mul(power_of_ten(rounded_places)).div_rounded(@denominator, :half_up)
+    else panic("a denominator isn't zero")
+  decimal_text(units, rounded_places)
+}
+
 pub fn Point.exact_text(self) -> Text { "{@x.exact_text()},{@y.exact_text()}" }
+pub fn Point.rounded_text(self) -> Text { "{@x.rounded_text()},{@y.rounded_text()}" }

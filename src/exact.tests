@@ -36,3 +36,5 @@ test "a decimal prints as it was read" (value: Millionths) {
 expect Rational.from_decimal("0.50") == fraction(1, 2)
 expect fraction(1, 1024).exact_text() == "0.0009765625"
 expect fraction(-10, 3).exact_text() == "-10/3"
+expect fraction(-2, 3).rounded_text() == "-0.6667"
+expect fraction(-1, 30_000).rounded_text() == "0"

@@ -13,6 +13,11 @@ func TrimOverlaps(segments []Segment) Trimmed {
 	return Trimmed{Segments: convert(kept, fromSegment), Overlaps: convert(overlaps, fromOverlap)}
 }
 
+func Split(segments []Segment) Drawing {
+	drawing := planar.Split(convert(segments, toSegment))
+	return Drawing{Points: convert(drawing.Points, fromPoint), Edges: convert(drawing.Edges, fromEdge)}
+}
+
 func convert[From, To any](items []From, one func(From) To) []To {
 	converted := make([]To, len(items))
 	for index, item := range items {
@@ -52,4 +57,8 @@ func fromOverlap(overlap planar.Overlap) Overlap {
 		FirstLine:  overlap.FirstSource,
 		SecondLine: overlap.SecondSource,
 	}
+}
+
+func fromEdge(edge planar.Edge) Edge {
+	return Edge{From: edge.From, To: edge.To, Line: edge.Source}
 }

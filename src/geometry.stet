@@ -1,4 +1,5 @@
 // Exact geometry, which Go works out with math/big. geometry.go answers the port.
+import ./drawing { Drawing }
 import ./exact { Point }
 import ./input { Segment }
 
@@ -12,4 +13,7 @@ pub port Geometry {
   // Shortens or drops each segment that goes over a stretch that another has.
   trim_overlaps(segments: [Segment]) readonly -> Trimmed
     require segments.all(segment => segment.from != segment.to)
+
+  // Breaks trimmed segments wherever they meet.
+  split(segments: [Segment]) readonly -> Drawing
 }

@@ -14,6 +14,7 @@ data Options {
 
 Options is cli.Cli { file as "FILE" }
 
+const problems_remain: u8 = 1
 const bad_input: u8 = 2
 const output_lost: u8 = 3
 
@@ -31,10 +32,10 @@ fn main() -> u8 {
     }
   }
 
-  text = report.text(preflight.run(segments))
-  io.write_stdout(text) catch e {
+  outcome = preflight.run(segments)
+  io.write_stdout(report.text(outcome)) catch e {
     return io.report(output_lost, "preflight: output was lost: {e}")
   }
 
-  0
+  if outcome.problems.is_empty() { 0 } else { problems_remain }
 }

@@ -15,6 +15,20 @@ test "a drawing comes from a file or from standard input" with scenarios {
   })
 }
 
+test "a problem that remains exits with 1" with scenarios {
+  with_tool(() => {
+    expect run_command("", input: "0 0 1 0") == CommandResult {
+      exit_code: 1,
+      stdout: """
+        cut 1: 0,0 1,0
+        problem: loose end at 0,0 (line 1)
+        problem: loose end at 1,0 (line 1)
+
+        """,
+    }
+  })
+}
+
 test "input that can't be read exits with 2, and prints no cuts" with scenarios {
   with_tool(() => {
     expect run_command("x")

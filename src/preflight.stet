@@ -2,11 +2,12 @@
 import ./exact { Point }
 import ./geometry { Geometry, Overlap }
 import ./input { Segment }
+import ./problems { Problem }
 
 // Something that was wrong with the drawing, and is right in the cuts.
 pub type Fix = no_length(at: Point, line: Size) | doubled(Overlap)
 
-pub data Outcome { cuts: List<Segment>, fixes: List<Fix> }
+pub data Outcome { cuts: List<Segment>, fixes: List<Fix>, problems: List<Problem> }
 
 pub fn run(segments: [Segment]) -> Outcome {
   var fixes = List<Fix>()
@@ -16,5 +17,6 @@ pub fn run(segments: [Segment]) -> Outcome {
 
   trimmed = Geometry.trim_overlaps(segments.filter(segment => segment.from != segment.to))
   for overlap in trimmed.overlaps { fixes.push(:doubled(overlap)) }
-  Outcome { cuts: trimmed.segments, fixes }
+  drawing = Geometry.split(trimmed.segments)
+  Outcome { cuts: drawing.segments(), fixes, problems: problems.find(drawing) }
 }

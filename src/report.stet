@@ -1,13 +1,35 @@
-// What the member reads: the cuts in order, and then what was fixed.
+// What the member reads: the cuts in order, what was fixed, and the problems that remain.
+import ./exact { Point }
 import ./preflight { Fix, Outcome }
+import ./problems { Problem }
+
+// A fraction is hard to find in a drawing program, so a place that needs one is rounded as well.
+fn describe_place(at: Point) -> Text {
+  exact = at.exact_text()
+  if exact.has('/') { "{exact}, about {at.rounded_text()}" } else { exact }
+}
+
+fn describe_lines(lines: [Size]) -> Text {
+  noun = if lines.size == 1 { "line" } else { "lines" }
+  "({noun} {lines.map(line => "{line}").join(", ")})"
+}
 
 fn describe_fix(fix: Fix) -> Text {
   match fix {
     :no_length(at, line) => "dropped line {line}, which has no length, at {at.exact_text()}"
     :doubled(overlap) => {
       stretch = "from {overlap.from.exact_text()} to {overlap.to.exact_text()}"
-      "merged a doubled line {stretch} (lines {overlap.first_line}, {overlap.second_line})"
+      "merged a doubled line {stretch} {describe_lines([overlap.first_line, overlap.second_line])}"
     }
+  }
+}
+
+fn describe_problem(problem: Problem) -> Text {
+  place = "at {describe_place(problem.at)} {describe_lines(problem.lines)}"
+  match problem.kind {
+    :loose_end => "loose end {place}"
+    :branch => "branch {place}"
+    :crossing => "crossing {place}"
   }
 }
 
@@ -18,5 +40,6 @@ pub fn text(outcome: Outcome) -> Text {
   }
 
   for fix in outcome.fixes { report.add("fixed: {describe_fix(fix)}\n") }
+  for problem in outcome.problems { report.add("problem: {describe_problem(problem)}\n") }
   report
 }

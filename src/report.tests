@@ -9,6 +9,7 @@ fn reported(label: Str, drawing: Str) -> List<Text> {
 
 fn cuts(drawing: Str) -> List<Text> { reported("cut ", drawing) }
 fn fixes(drawing: Str) -> List<Text> { reported("fixed: ", drawing) }
+fn problems_in(drawing: Str) -> List<Text> { reported("problem: ", drawing) }
 
 test "a line that's drawn twice is cut once, whichever way it was drawn" {
   drawing = each("0 0 3 1; 0 0 3 1", "0 0 3 1; 3.0 1 0 0")
@@ -39,4 +40,25 @@ test "lines that only touch, or are a hair apart, aren't doubled" {
 test "a line with no length is dropped" {
   expect cuts("1 1 1.0 1").is_empty()
   expect fixes("1 1 1.0 1") == ["dropped line 1, which has no length, at 1,1"]
+}
+
+test "a crossing is located exactly" {
+  expect problems_in("0 0 2 2; 2 2 2 0; 2 0 0 1; 0 1 0 0")
+    == ["crossing at 2/3,2/3, about 0.6667,0.6667 (lines 1, 3)"]
+}
+
+test "lines through one point make one crossing" {
+  expect problems_in("-1 0 1 0; 0 -1 0 1; -1 -1 1 1").filter(line => line.starts_with("crossing"))
+    == ["crossing at 0,0 (lines 1, 2, 3)"]
+}
+
+test "a line that ends on another is a branch, and one that stops a hair short is loose" {
+  expect problems_in("0 0 0.3 0.9; 0.1 0.3 5 0")[1] == "branch at 0.1,0.3 (lines 1, 2)"
+  expect problems_in("0 0 0.3 0.9; 0.10000000000000000001 0.3 5 0")[1]
+    == "loose end at 0.10000000000000000001,0.3 (line 2)"
+}
+
+test "coordinates may be too large for a float" {
+  huge = "1{"0".repeat(400)}"
+  expect problems_in("-{huge} 0 {huge} 0; 1 -{huge} 1 {huge}").has("crossing at 1,0 (lines 1, 2)")
 }

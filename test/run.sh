@@ -18,8 +18,8 @@ expect_text() {
   grep -qF -- "$2" "$1" || { echo "expected '$2' in $1, but got: $(cat "$1")"; exit 1; }
 }
 
-printf '0 0 1.50 0\n' > in
-printf 'cut 1: 0,0 1.5,0\n' > expected
+printf '0 0 1.50 0\n1.5 0 0 1\n0 1 0 0\n' > in
+printf 'cut 1: 0,0 1.5,0\ncut 2: 0,1 1.5,0\ncut 3: 0,0 0,1\n' > expected
 expect_exit 0 "$PROGRAM" in
 diff expected out
 

@@ -1,0 +1,25 @@
+// A drawing whose lines have been split wherever they meet, so that it's a graph.
+import ./exact { Point }
+import ./input { Segment }
+
+// `from` and `to` are indexes of points, and `line` is the line of the input that drew the edge.
+pub data Edge { from: Size, to: Size, line: Size } where from < to
+
+// The points are distinct, and sorted by x and then y. Edges meet only at their ends, and are in
+// the order of the input's lines.
+pub data Drawing { points: List<Point>, edges: List<Edge> }
+
+// Returns the indexes of the edges that end at each point.
+pub fn Drawing.edges_by_point(self) -> List<List<Size>> {
+  var edges_at = List.filled(@points.size, List<Size>())
+  for index, edge in @edges {
+    edges_at[edge.from].push(index)
+    edges_at[edge.to].push(index)
+  }
+
+  edges_at
+}
+
+pub fn Drawing.segments(self) -> List<Segment> {
+  @edges.map(edge => Segment { from: @points[edge.from], to: @points[edge.to], line: edge.line })
+}
