@@ -69,9 +69,15 @@ func (t *boxTree) center() box {
 	return box{x, y, x, y}
 }
 
-// search visits each item whose box meets area, roughly from right to left. To skip the items that
-// it no longer needs, visit may shrink the area.
-func (t *boxTree) search(area *box, visit func(item int)) {
+// distanceTo only orders a search, so its rounding can't hide an item.
+func (t *boxTree) distanceTo(p *Point) float64 {
+	return max(t.bounds.left-p.nearX, p.nearX-t.bounds.right, 0) +
+		max(t.bounds.bottom-p.nearY, p.nearY-t.bounds.top, 0)
+}
+
+// search visits each item whose box meets area, roughly in order of distance from start. To skip
+// the items that it no longer needs, visit may shrink the area.
+func (t *boxTree) search(area *box, start *Point, visit func(item int)) {
 	if t == nil || !t.bounds.meets(*area) {
 		return
 	}
@@ -79,6 +85,10 @@ func (t *boxTree) search(area *box, visit func(item int)) {
 		visit(t.item)
 		return
 	}
-	t.high.search(area, visit)
-	t.low.search(area, visit)
+	nearer, farther := t.low, t.high
+	if farther.distanceTo(start) < nearer.distanceTo(start) {
+		nearer, farther = farther, nearer
+	}
+	nearer.search(area, start, visit)
+	farther.search(area, start, visit)
 }

@@ -40,7 +40,7 @@ func stopsAlong(segments []Segment) [][]*Point {
 	tree := newBoxTree(len(segments), func(index int) box { return segments[index].box() })
 	for index, segment := range segments {
 		area := segment.box()
-		tree.search(&area, func(other int) {
+		tree.search(&area, segment.From, func(other int) {
 			if other <= index {
 				return
 			}
@@ -62,4 +62,14 @@ func sortedDistinct(points []*Point) []*Point {
 func (d Drawing) indexOf(point *Point) int {
 	index, _ := slices.BinarySearchFunc(d.Points, point, comparePoints)
 	return index
+}
+
+// neighbors returns, for each point, the points at the other ends of its edges.
+func (d Drawing) neighbors() [][]int {
+	neighbors := make([][]int, len(d.Points))
+	for _, edge := range d.Edges {
+		neighbors[edge.From] = append(neighbors[edge.From], edge.To)
+		neighbors[edge.To] = append(neighbors[edge.To], edge.From)
+	}
+	return neighbors
 }

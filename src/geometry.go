@@ -18,6 +18,10 @@ func Split(segments []Segment) Drawing {
 	return Drawing{Points: convert(drawing.Points, fromPoint), Edges: convert(drawing.Edges, fromEdge)}
 }
 
+func Partners(drawing Drawing, gap Rational) [][]Int {
+	return toDrawing(drawing).Partners(toRat(gap))
+}
+
 func convert[From, To any](items []From, one func(From) To) []To {
 	converted := make([]To, len(items))
 	for index, item := range items {
@@ -57,6 +61,14 @@ func fromOverlap(overlap planar.Overlap) Overlap {
 		FirstLine:  overlap.FirstSource,
 		SecondLine: overlap.SecondSource,
 	}
+}
+
+func toDrawing(drawing Drawing) planar.Drawing {
+	return planar.Drawing{Points: convert(drawing.Points, toPoint), Edges: convert(drawing.Edges, toEdge)}
+}
+
+func toEdge(edge Edge) planar.Edge {
+	return planar.Edge{From: edge.From, To: edge.To, Source: edge.Line}
 }
 
 func fromEdge(edge planar.Edge) Edge {

@@ -1,6 +1,6 @@
 // Exact geometry, which Go works out with math/big. geometry.go answers the port.
 import ./drawing { Drawing }
-import ./exact { Point }
+import ./exact { Point, Rational }
 import ./input { Segment }
 
 // A stretch that two lines of the input both drew.
@@ -16,4 +16,8 @@ pub port Geometry {
 
   // Breaks trimmed segments wherever they meet.
   split(segments: [Segment]) readonly -> Drawing
+
+  // For each point that's a loose end, the other loose ends that are at most `gap` away, apart from
+  // the far end of its own edge. If there are more than two, it gives just two of them.
+  partners(drawing: Drawing, gap: Rational) readonly -> List<List<Size>>
 }

@@ -1,22 +1,29 @@
-// preflight [FILE]
+// preflight --gap DISTANCE [FILE]
 //
 // Reads a laser cutting drawing, and prints the order in which to cut it.
 import cli
 import io
+import ./exact { Rational }
 import ./input
 import ./preflight
 import ./report
 
 // Checks a laser cutting drawing, and orders its cuts.
 data Options {
+  gap: Text,        // the largest gap that may be repaired, in the drawing's units
   file: cli.File?,  // a segment on each line, as x1 y1 x2 y2 (default: standard input)
 }
 
-Options is cli.Cli { file as "FILE" }
+Options is cli.Cli { gap as "--gap DISTANCE", file as "FILE" }
 
 const problems_remain: u8 = 1
 const bad_input: u8 = 2
 const output_lost: u8 = 3
+
+fn read_gap(text: Str) -> Rational {
+  if Rational.from_decimal(text) is some(gap) and not gap.numerator.negative { return gap }
+  fail cli.invalid("preflight", "--gap has to be a plain decimal that's 0 or more, such as 0.1")
+}
 
 fn read_drawing(file: cli.File?) -> List<input.Segment> {
   input.read_segments(io.reader_or_stdin(file?.path()).read_all())
@@ -24,6 +31,7 @@ fn read_drawing(file: cli.File?) -> List<input.Segment> {
 
 fn main() -> u8 {
   options = cli.read<Options>("preflight") catch e { return cli.report(e) }
+  gap = read_gap(options.gap) catch e { return cli.report(e) }
   segments = read_drawing(options.file) catch e {
     return match e {
       input.InvalidLine(invalid) =>
@@ -32,7 +40,7 @@ fn main() -> u8 {
     }
   }
 
-  outcome = preflight.run(segments)
+  outcome = preflight.run(segments, gap)
   io.write_stdout(report.text(outcome)) catch e {
     return io.report(output_lost, "preflight: output was lost: {e}")
   }

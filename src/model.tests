@@ -1,7 +1,7 @@
 // Slow and obvious geometry for the tests to compare with, and drawings to try it on. It shares no
 // arithmetic with the program.
 import random
-import ./exact { Point }
+import ./exact { Point, Rational }
 import ./input { Segment }
 
 // The point (x / scale, y / scale), in lowest terms.
@@ -36,6 +36,20 @@ pub fn Line.of(segment: Segment) -> Line {
 pub fn Spot.order(self, other: Spot) -> i128 {
   by_x = (@x * other.scale - other.x * @scale).sign()
   if by_x != 0 { by_x } else { (@y * other.scale - other.y * @scale).sign() }
+}
+
+// A gap from 0 to 3, in halves.
+pub data Gap { halves: Int } where 0 <= halves <= 6
+
+pub fn Gap.exact(self) -> Rational {
+  Rational.from_decimal("{@halves / 2}.{@halves % 2 * 5}") else panic("that's a decimal")
+}
+
+pub fn Spot.is_within(self, gap: Gap, other: Spot) -> Bool {
+  across = 2 * (@x * other.scale - other.x * @scale)
+  up = 2 * (@y * other.scale - other.y * @scale)
+  reach = gap.halves * @scale * other.scale
+  across * across + up * up <= reach * reach
 }
 
 // Positive if the spot is on the line's left. It's the triangle's area times all three scales.
@@ -93,6 +107,19 @@ pub fn stretches(lines: [Line]) -> List<Line> {
   }
 
   found
+}
+
+pub fn ends_of(lines: [Line]) -> List<Spot> { lines.flat_map(line => [line.from, line.to]) }
+
+// Returns each loose end, with all of its possible partners.
+pub fn loose_ends(lines: [Line], gap: Gap) -> Map<Spot, List<Spot>> {
+  parts = stretches(lines)
+  ends = ends_of(parts)
+  loose = ends.filter(end => ends.count(other => other == end) == 1)
+  Map.of(loose, end => {
+    own = parts.first_where(part => part.has(end)) else panic("an end has a stretch")
+    (end, loose.filter(other => not own.has(other) and end.is_within(gap, other)))
+  })
 }
 
 // Returns a drawing of rectangles, triangles and stray lines, some of which have a gap. Its grid

@@ -1,5 +1,5 @@
 // The whole job, from the segments that were drawn to the cuts that should be made.
-import ./exact { Point }
+import ./exact { Point, Rational }
 import ./geometry { Geometry, Overlap }
 import ./input { Segment }
 import ./problems { Problem }
@@ -9,7 +9,7 @@ pub type Fix = no_length(at: Point, line: Size) | doubled(Overlap)
 
 pub data Outcome { cuts: List<Segment>, fixes: List<Fix>, problems: List<Problem> }
 
-pub fn run(segments: [Segment]) -> Outcome {
+pub fn run(segments: [Segment], gap: Rational) -> Outcome {
   var fixes = List<Fix>()
   for segment in segments {
     if segment.from == segment.to { fixes.push(:no_length(segment.from, segment.line)) }
@@ -18,5 +18,5 @@ pub fn run(segments: [Segment]) -> Outcome {
   trimmed = Geometry.trim_overlaps(segments.filter(segment => segment.from != segment.to))
   for overlap in trimmed.overlaps { fixes.push(:doubled(overlap)) }
   drawing = Geometry.split(trimmed.segments)
-  Outcome { cuts: drawing.segments(), fixes, problems: problems.find(drawing) }
+  Outcome { cuts: drawing.segments(), fixes, problems: problems.find(drawing, gap) }
 }

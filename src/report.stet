@@ -1,7 +1,7 @@
 // What the member reads: the cuts in order, what was fixed, and the problems that remain.
 import ./exact { Point }
 import ./preflight { Fix, Outcome }
-import ./problems { Problem }
+import ./problems { Problem, Reason }
 
 // A fraction is hard to find in a drawing program, so a place that needs one is rounded as well.
 fn describe_place(at: Point) -> Text {
@@ -24,10 +24,20 @@ fn describe_fix(fix: Fix) -> Text {
   }
 }
 
+fn describe_reason(reason: Reason) -> Text {
+  match reason {
+    :no_partner => "no other loose end is within the gap"
+    :several_partners(first, second) =>
+      "it has several possible partners, such as {first.exact_text()} and {second.exact_text()}"
+    :partner_has_others(partner) => "its partner at {partner.exact_text()} has others"
+    :cannot_join(partner) => "it can't be joined safely to {partner.exact_text()}"
+  }
+}
+
 fn describe_problem(problem: Problem) -> Text {
   place = "at {describe_place(problem.at)} {describe_lines(problem.lines)}"
   match problem.kind {
-    :loose_end => "loose end {place}"
+    :loose_end(reason) => "loose end {place}: {describe_reason(reason)}"
     :branch => "branch {place}"
     :crossing => "crossing {place}"
   }

@@ -1,15 +1,17 @@
+import ./exact { Rational }
 import ./input
 
 // The lines of the report that begin with `label`, without it. A semicolon ends a line of
 // `drawing`.
-fn reported(label: Str, drawing: Str) -> List<Text> {
-  report = text(preflight.run(input.read_segments(drawing.replace(";", "\n"))))
+fn reported(label: Str, drawing: Str, gap: Str) -> List<Text> {
+  segments = input.read_segments(drawing.replace(";", "\n"))
+  report = text(preflight.run(segments, Rational.from_decimal(gap) else panic("not a decimal")))
   report.lines().filter_map(line => line.strip_prefix(label).map(rest => "{rest}"))
 }
 
-fn cuts(drawing: Str) -> List<Text> { reported("cut ", drawing) }
-fn fixes(drawing: Str) -> List<Text> { reported("fixed: ", drawing) }
-fn problems_in(drawing: Str) -> List<Text> { reported("problem: ", drawing) }
+fn cuts(drawing: Str, gap: Str = "0") -> List<Text> { reported("cut ", drawing, gap) }
+fn fixes(drawing: Str, gap: Str = "0") -> List<Text> { reported("fixed: ", drawing, gap) }
+fn problems_in(drawing: Str, gap: Str = "0") -> List<Text> { reported("problem: ", drawing, gap) }
 
 test "a line that's drawn twice is cut once, whichever way it was drawn" {
   drawing = each("0 0 3 1; 0 0 3 1", "0 0 3 1; 3.0 1 0 0")
@@ -55,10 +57,26 @@ test "lines through one point make one crossing" {
 test "a line that ends on another is a branch, and one that stops a hair short is loose" {
   expect problems_in("0 0 0.3 0.9; 0.1 0.3 5 0")[1] == "branch at 0.1,0.3 (lines 1, 2)"
   expect problems_in("0 0 0.3 0.9; 0.10000000000000000001 0.3 5 0")[1]
-    == "loose end at 0.10000000000000000001,0.3 (line 2)"
+    == "loose end at 0.10000000000000000001,0.3 (line 2): no other loose end is within the gap"
 }
 
 test "coordinates may be too large for a float" {
   huge = "1{"0".repeat(400)}"
   expect problems_in("-{huge} 0 {huge} 0; 1 -{huge} 1 {huge}").has("crossing at 1,0 (lines 1, 2)")
+}
+
+test "a loose end with two partners names them, and they say why they're loose too" {
+  found = problems_in("0 0 0 9; 1 0 5 9; 2 0 9 9", gap: "1")
+  expect found.filter(line => line.contains("partner")) == [
+    "loose end at 0,0 (line 1): its partner at 1,0 has others",
+    "loose end at 1,0 (line 2): it has several possible partners, such as 0,0 and 2,0",
+    "loose end at 2,0 (line 3): its partner at 1,0 has others",
+  ]
+}
+
+test "the ends of one short line aren't each other's partners" {
+  expect problems_in("0 0 0.1 0", gap: "1") == [
+    "loose end at 0,0 (line 1): no other loose end is within the gap",
+    "loose end at 0.1,0 (line 1): no other loose end is within the gap",
+  ]
 }

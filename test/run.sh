@@ -20,10 +20,10 @@ expect_text() {
 
 printf '0 0 1.50 0\n1.5 0 0 1\n0 1 0 0\n' > in
 printf 'cut 1: 0,0 1.5,0\ncut 2: 0,1 1.5,0\ncut 3: 0,0 0,1\n' > expected
-expect_exit 0 "$PROGRAM" in
+expect_exit 0 "$PROGRAM" --gap 0.1 in
 diff expected out
 
-expect_exit 2 "$PROGRAM" missing
+expect_exit 2 "$PROGRAM" --gap 0.1 missing
 expect_text err 'no such file or folder'
 
 expect_exit 0 "$PROGRAM" --help
