@@ -20,6 +20,7 @@ pub fn Drawing.edges_by_point(self) -> List<List<Size>> {
   edges_at
 }
 
-pub fn Drawing.segments(self) -> List<Segment> {
-  @edges.map(edge => Segment { from: @points[edge.from], to: @points[edge.to], line: edge.line })
+// Returns the edges as segments, once each point has been moved to its place in `moved`.
+pub fn Drawing.segments(self, moved: [Point]) -> List<Segment> {
+  @edges.map(edge => Segment { from: moved[edge.from], to: moved[edge.to], line: edge.line })
 }

@@ -1,4 +1,5 @@
-// Exact numbers and points, as they're read and printed. The geometry on them is done in Go.
+// Exact numbers and points. The geometry on them is done in Go, apart from the one test of distance
+// that decides whether a repair is allowed.
 import big { Integer }
 
 // Rationals are made in lowest terms, both here and in Go, so `==` compares their values.
@@ -6,6 +7,22 @@ pub data Rational { numerator: Integer, denominator: Integer }
   where not denominator.negative and not denominator.is_zero()
 
 pub data Point { x: Rational, y: Rational }
+
+// The numerator of a - b, over the product of their denominators.
+fn difference(a: Rational, b: Rational) -> Integer {
+  a.numerator.mul(b.denominator).sub(b.numerator.mul(a.denominator))
+}
+
+fn square(number: Integer) -> Integer { number.mul(number) }
+
+pub fn Point.is_within(self, distance: Rational, other: Point) -> Bool {
+  x_scale = @x.denominator.mul(other.x.denominator)
+  y_scale = @y.denominator.mul(other.y.denominator)
+  across = difference(@x, other.x).mul(y_scale).mul(distance.denominator)
+  up = difference(@y, other.y).mul(x_scale).mul(distance.denominator)
+  reach = distance.numerator.mul(x_scale).mul(y_scale)
+  square(across).add(square(up)).compare(square(reach)) <= 0
+}
 
 fn power_of_ten(exponent: Size) -> Integer { Integer.from_int(10).pow(exponent) }
 

@@ -22,6 +22,11 @@ func Partners(drawing Drawing, gap Rational) [][]Int {
 	return toDrawing(drawing).Partners(toRat(gap))
 }
 
+func MeetingPlaces(drawing Drawing, pairs []Pair) [][]Point {
+	places := toDrawing(drawing).MeetingPlaces(convert(pairs, toPair))
+	return convert(places, func(points []*planar.Point) []Point { return convert(points, fromPoint) })
+}
+
 func convert[From, To any](items []From, one func(From) To) []To {
 	converted := make([]To, len(items))
 	for index, item := range items {
@@ -74,3 +79,5 @@ func toEdge(edge Edge) planar.Edge {
 func fromEdge(edge planar.Edge) Edge {
 	return Edge{From: edge.From, To: edge.To, Line: edge.Source}
 }
+
+func toPair(pair Pair) planar.Pair { return planar.Pair(pair) }

@@ -9,6 +9,9 @@ pub data Overlap { from: Point, to: Point, first_line: Size, second_line: Size }
 // `segments` cover just what was drawn, and no two of them share a stretch.
 pub data Trimmed { segments: List<Segment>, overlaps: List<Overlap> }
 
+// Two loose ends, by the indexes of their points.
+pub data Pair { first: Size, second: Size }
+
 pub port Geometry {
   // Shortens or drops each segment that goes over a stretch that another has.
   trim_overlaps(segments: [Segment]) readonly -> Trimmed
@@ -20,4 +23,8 @@ pub port Geometry {
   // For each point that's a loose end, the other loose ends that are at most `gap` away, apart from
   // the far end of its own edge. If there are more than two, it gives just two of them.
   partners(drawing: Drawing, gap: Rational) readonly -> List<List<Size>>
+
+  // For each pair, the places where joining it would keep the drawing's shape, with the best first.
+  // They may be any distance away.
+  meeting_places(drawing: Drawing, pairs: [Pair]) readonly -> List<List<Point>>
 }

@@ -1,13 +1,38 @@
 // The whole job, from the segments that were drawn to the cuts that should be made.
+import ./drawing { Drawing }
 import ./exact { Point, Rational }
 import ./geometry { Geometry, Overlap }
 import ./input { Segment }
 import ./problems { Problem }
+import ./repair
 
 // Something that was wrong with the drawing, and is right in the cuts.
-pub type Fix = no_length(at: Point, line: Size) | doubled(Overlap)
+pub type Fix =
+  | no_length(at: Point, line: Size)
+  | doubled(Overlap)
+  | joined(first: Point, second: Point, meeting: Point)
 
 pub data Outcome { cuts: List<Segment>, fixes: List<Fix>, problems: List<Problem> }
+
+// Merges doubled lines, and splits the rest where they meet.
+fn arrange(segments: [Segment], edit fixes: List<Fix>) -> Drawing {
+  trimmed = Geometry.trim_overlaps(segments.filter(segment => segment.from != segment.to))
+  for overlap in trimmed.overlaps { fixes.push(:doubled(overlap)) }
+  Geometry.split(trimmed.segments)
+}
+
+fn join_loose_ends(take drawn: Drawing, gap: Rational, edit fixes: List<Fix>) -> Drawing {
+  repaired = repair.close_gaps(drawn, Geometry.partners(drawn, gap), gap)
+  if repaired.joins.is_empty() { return drawn }
+
+  for join in repaired.joins {
+    fixes.push(:joined(drawn.points[join.pair.first], drawn.points[join.pair.second], join.meeting))
+  }
+
+  // An edge that has moved may now cross another, or lie along it. Repairs aren't repeated, so no
+  // point can creep farther than the gap.
+  arrange(drawn.segments(repaired.points), edit fixes)
+}
 
 pub fn run(segments: [Segment], gap: Rational) -> Outcome {
   var fixes = List<Fix>()
@@ -15,8 +40,7 @@ pub fn run(segments: [Segment], gap: Rational) -> Outcome {
     if segment.from == segment.to { fixes.push(:no_length(segment.from, segment.line)) }
   }
 
-  trimmed = Geometry.trim_overlaps(segments.filter(segment => segment.from != segment.to))
-  for overlap in trimmed.overlaps { fixes.push(:doubled(overlap)) }
-  drawing = Geometry.split(trimmed.segments)
-  Outcome { cuts: drawing.segments(), fixes, problems: problems.find(drawing, gap) }
+  drawn = arrange(segments, edit fixes)
+  cleaned = join_loose_ends(drawn, gap, edit fixes)
+  Outcome { cuts: cleaned.segments(cleaned.points), fixes, problems: problems.find(cleaned, gap) }
 }

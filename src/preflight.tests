@@ -5,12 +5,57 @@ fn cut_lines(outcome: Outcome) -> List<Line> { outcome.cuts.map(cut => Line.of(c
 
 const no_gap = Gap { halves: 0 }
 
-test "each stretch that was drawn is cut exactly once, and nothing else is" (seed: u64) {
+// Where the report says that each loose end was moved to.
+fn reported_moves(outcome: Outcome) -> Map<Spot, Spot> {
+  var moves = Map<Spot, Spot>()
+  for fix in outcome.fixes {
+    :joined(first, second, meeting) = fix else continue
+    for end in [first, second] { moves[Spot.of(end)] = Spot.of(meeting) }
+  }
+
+  moves
+}
+
+test "with no gap, each stretch that was drawn is cut once, and nothing else is" (seed: u64) {
   drawn = sketch(seed).map(segment => Line.of(segment))
   cut = cut_lines(run(sketch(seed), no_gap.exact()))
   for stretch in stretches(drawn + cut) {
     expect cut.count(line => line.covers(stretch)) == 1
     expect drawn.any(line => line.covers(stretch))
+  }
+}
+
+test "with a gap, the cuts differ only by the repairs that are reported" (seed: u64, gap: Gap) {
+  outcome = run(sketch(seed), gap.exact())
+  moves = reported_moves(outcome)
+  repaired = cut_lines(run(sketch(seed), no_gap.exact())).map(line => Line {
+    from: moves.get(line.from) else line.from,
+    to: moves.get(line.to) else line.to,
+  })
+
+  cut = cut_lines(outcome)
+  for stretch in stretches(repaired + cut) {
+    expect cut.count(line => line.covers(stretch)) == 1
+    expect repaired.any(line => line.covers(stretch))
+  }
+}
+
+test "unambiguous loose ends are joined within the gap, and no others" (seed: u64, gap: Gap) {
+  moves = reported_moves(run(sketch(seed), gap.exact()))
+  unrepaired = cut_lines(run(sketch(seed), no_gap.exact()))
+  partners = loose_ends(unrepaired, gap)
+  for end, meeting in moves {
+    expect end.is_within(gap, meeting)
+    expect partners[end].size == 1 and partners[partners[end][0]] == [end]
+    expect moves[partners[end][0]] == meeting
+  }
+
+  // Only a pair whose edges already meet may be left.
+  for end, near in partners {
+    if near.size == 1 and partners[near[0]] == [end] and not moves.has(end) {
+      pair_ends = ends_of(unrepaired.filter(line => line.has(end) or line.has(near[0])))
+      expect Set.of(pair_ends).size == 3
+    }
   }
 }
 

@@ -21,6 +21,8 @@ fn describe_fix(fix: Fix) -> Text {
       stretch = "from {overlap.from.exact_text()} to {overlap.to.exact_text()}"
       "merged a doubled line {stretch} {describe_lines([overlap.first_line, overlap.second_line])}"
     }
+    :joined(first, second, meeting) =>
+      "joined loose ends {first.exact_text()} and {second.exact_text()} at {meeting.exact_text()}"
   }
 }
 

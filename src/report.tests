@@ -80,3 +80,57 @@ test "the ends of one short line aren't each other's partners" {
     "loose end at 0.1,0 (line 1): no other loose end is within the gap",
   ]
 }
+
+test "a side that stops short is extended to its corner, and nothing is tilted" {
+  drawing = "0 0 3.9 0; 4 0.05 4 3; 4 3 0 0"
+  expect fixes(drawing, gap: "0.2") == ["joined loose ends 3.9,0 and 4,0.05 at 4,0"]
+  expect problems_in(drawing, gap: "0.2").is_empty()
+}
+
+test "a gap of exactly the largest size is closed, and one that's a hair wider isn't" {
+  drawing = "-9 0 0 0; 0.3 0.4 9 0.4"
+  expect fixes(drawing, gap: "0.5") == ["joined loose ends 0,0 and 0.3,0.4 at 0.15,0.2"]
+  expect fixes(drawing, gap: "0.49999999999999999999").is_empty()
+}
+
+test "ends meet halfway if their corner is too far, isn't a decimal or is behind one of them" {
+  expect fixes("0 0 9 0; 0 1 9 0.1", gap: "0.5") == ["joined loose ends 9,0 and 9,0.1 at 9,0.05"]
+  expect fixes("-9 0 0 0; 0 0.1 -1 3.1", gap: "0.5")
+    == ["joined loose ends 0,0 and 0,0.1 at 0,0.05"]
+  expect fixes("0 -9 0 0; 0 0 0.1 0; -0.1 0.1 -0.1 9", gap: "0.5")
+    == ["joined loose ends -0.1,0.1 and 0.1,0 at 0,0.05"]
+}
+
+test "lines that overshoot their corner are trimmed to it" {
+  drawing = "0 0 4.1 0; 4 -0.1 4 3; 4 3 0 0"
+  expect fixes(drawing, gap: "0.2") == ["joined loose ends 4,-0.1 and 4.1,0 at 4,0"]
+  expect problems_in(drawing, gap: "0.2").is_empty()
+}
+
+test "a narrow V, a small fork, a small X and a long overshoot are left as they are" {
+  drawing = each(
+    "0 0 9 0; 0 0 9 0.5",
+    "-9 0 0 0; 0 0 0.5 0.1; 0 0 0.5 -0.1",
+    "-0.8 -0.1 0.8 0.1; -0.8 0.1 0.8 -0.1",
+    "-50 -5 2 0.2; -50 5 2 -0.2",
+  )
+
+  expect fixes(drawing, gap: "1").is_empty()
+  expect problems_in(drawing, gap: "1").any(line => line.contains("can't be joined safely"))
+}
+
+test "a loose end with several partners isn't joined, even to one that's much nearer" {
+  expect fixes("-9 0 0 0; 0.01 0 9 0; -0.6 0.8 -5 9", gap: "1").is_empty()
+}
+
+test "a crossing that a repair makes is reported" {
+  expect problems_in("-9 0 -0.1 0; 0.1 0 9 0; 0.05 -9 0.05 9", gap: "0.2")
+    .has("crossing at 0.05,0 (lines 2, 3)")
+}
+
+test "lines that a repair lays on each other are cut once" {
+  drawing = "0 0 9 0; 0 0.1 9 0.1"
+  expect cuts(drawing, gap: "0.1") == ["1: 0,0.05 9,0.05"]
+  expect fixes(drawing, gap: "0.1").last()
+    == "merged a doubled line from 0,0.05 to 9,0.05 (lines 1, 2)"
+}
