@@ -8,20 +8,44 @@ pub data Rational { numerator: Integer, denominator: Integer }
 
 pub data Point { x: Rational, y: Rational }
 
+// Says that (a.x - b.x)² + (a.y - b.y)² <= distance², with the denominators multiplied out.
+pub spec fn is_near(a: Point, b: Point, distance: Rational) -> Bool {
+  x_scale = a.x.denominator.value() * b.x.denominator.value()
+  y_scale = a.y.denominator.value() * b.y.denominator.value()
+  across = scaled_difference(a.x, b.x) * y_scale * distance.denominator.value()
+  up = scaled_difference(a.y, b.y) * x_scale * distance.denominator.value()
+  reach = distance.numerator.value() * x_scale * y_scale
+  in_circle(across, up, reach)
+}
+
+spec fn in_circle(x: Int, y: Int, radius: Int) -> Bool { x * x + y * y <= radius * radius }
+
+spec fn scaled_difference(a: Rational, b: Rational) -> Int {
+  a.numerator.value() * b.denominator.value() - b.numerator.value() * a.denominator.value()
+}
+
 // The numerator of a - b, over the product of their denominators.
 fn difference(a: Rational, b: Rational) -> Integer {
+  claim result.value() == scaled_difference(a, b)
+
   a.numerator.mul(b.denominator).sub(b.numerator.mul(a.denominator))
 }
 
-fn square(number: Integer) -> Integer { number.mul(number) }
+fn is_in_circle(x: Integer, y: Integer, radius: Integer) -> Bool {
+  claim result == in_circle(x.value(), y.value(), radius.value())
+
+  x.mul(x).add(y.mul(y)).compare(radius.mul(radius)) <= 0
+}
 
 pub fn Point.is_within(self, distance: Rational, other: Point) -> Bool {
+  claim result == is_near(self, other, distance)
+
   x_scale = @x.denominator.mul(other.x.denominator)
   y_scale = @y.denominator.mul(other.y.denominator)
   across = difference(@x, other.x).mul(y_scale).mul(distance.denominator)
   up = difference(@y, other.y).mul(x_scale).mul(distance.denominator)
   reach = distance.numerator.mul(x_scale).mul(y_scale)
-  square(across).add(square(up)).compare(square(reach)) <= 0
+  is_in_circle(across, up, reach)
 }
 
 fn power_of_ten(exponent: Size) -> Integer { Integer.from_int(10).pow(exponent) }

@@ -1,6 +1,6 @@
 // Closes gaps. Go finds the partners and proposes where a pair could meet, and this module decides.
 import ./drawing { Drawing }
-import ./exact { Point, Rational }
+import ./exact { Point, Rational, is_near }
 import ./geometry { Geometry, Pair }
 
 // The two loose ends of `pair` were both moved to `meeting`.
@@ -9,10 +9,27 @@ pub data Join { pair: Pair, meeting: Point }
 // `points` has the new place of each of the drawing's points.
 pub data Repaired { points: List<Point>, joins: List<Join> }
 
-// Returns the pairs of loose ends that have no partner but each other.
+// The two have no partner but each other.
+spec fn is_unambiguous(pair: Pair, partners: [List<Size>]) -> Bool {
+  pair.first < pair.second < partners.size
+    and partners[pair.first].size == 1
+    and partners[pair.first][0] == pair.second
+    and partners[pair.second].size == 1
+    and partners[pair.second][0] == pair.first
+}
+
 fn unambiguous_pairs(partners: [List<Size>]) -> List<Pair> {
+  claim every pair in result { is_unambiguous(pair, partners) }
+  claim every pair: Pair {
+    if is_unambiguous(pair, partners) { result.has(pair) }
+  }
+
   var pairs = List<Pair>()
   for first, choices in partners {
+    invariant every pair: Pair {
+      if pair.first < first and is_unambiguous(pair, partners) { pairs.has(pair) }
+    }
+
     [second] = choices else continue
     if first < second and partners[second] == [first] { pairs.push(Pair { first, second }) }
   }
@@ -26,6 +43,33 @@ fn choose_meeting(first: Point, second: Point, places: [Point], gap: Rational) -
 }
 
 pub fn close_gaps(drawing: Drawing, partners: [List<Size>], gap: Rational) -> Repaired {
+  claim result.points.size == drawing.points.size
+
+  // No point moves farther than the gap.
+  claim every index, point in drawing.points {
+    result.points[index] == point or is_near(point, result.points[index], gap)
+  }
+
+  // A loose end with several possible partners stays where it is.
+  claim every index, point in drawing.points {
+    if index < partners.size and partners[index].size > 1 { result.points[index] == point }
+  }
+
+  // A join is unambiguous, and closes a gap that's no wider than allowed.
+  claim every join in result.joins {
+    is_unambiguous(join.pair, partners)
+      and join.pair.second < drawing.points.size
+      and is_near(drawing.points[join.pair.first], drawing.points[join.pair.second], gap)
+  }
+
+  // A point only moves to the meeting of a join that names it.
+  claim every index, point in drawing.points {
+    result.points[index] == point or any join in result.joins {
+      (join.pair.first == index or join.pair.second == index)
+        and result.points[index] == join.meeting
+    }
+  }
+
   pairs = unambiguous_pairs(partners)
   places = Geometry.meeting_places(drawing, pairs)
   var points = drawing.points, joins = List<Join>()
