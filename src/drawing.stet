@@ -9,6 +9,17 @@ pub data Edge { from: Size, to: Size, line: Size } where from < to
 // the order of the input's lines.
 pub data Drawing { points: List<Point>, edges: List<Edge> }
 
+// A face is a part of the sheet that would come loose once every edge is cut. This one is the rest
+// of the sheet, which holds everything until then.
+pub const outside: Size = 0
+
+// The faces beside an edge. A figure is a set of edges that are connected to each other, and
+// `nesting` is the number of other figures that enclose this edge.
+pub data Sides { left: Size, right: Size, nesting: Size }
+
+// `sides` has an item for each edge.
+pub data Faces { count: Size, sides: List<Sides> }
+
 // Returns the indexes of the edges that end at each point.
 pub fn Drawing.edges_by_point(self) -> List<List<Size>> {
   var edges_at = List.filled(@points.size, List<Size>())

@@ -27,6 +27,11 @@ func MeetingPlaces(drawing Drawing, pairs []Pair) [][]Point {
 	return convert(places, func(points []*planar.Point) []Point { return convert(points, fromPoint) })
 }
 
+func FindFaces(drawing Drawing) Faces {
+	count, sides := toDrawing(drawing).Faces()
+	return Faces{Count: count, Sides: convert(sides, fromSides)}
+}
+
 func convert[From, To any](items []From, one func(From) To) []To {
 	converted := make([]To, len(items))
 	for index, item := range items {
@@ -81,3 +86,5 @@ func fromEdge(edge planar.Edge) Edge {
 }
 
 func toPair(pair Pair) planar.Pair { return planar.Pair(pair) }
+
+func fromSides(sides planar.Sides) Sides { return Sides(sides) }

@@ -1,5 +1,5 @@
 // Exact geometry, which Go works out with math/big. geometry.go answers the port.
-import ./drawing { Drawing }
+import ./drawing { Drawing, Faces }
 import ./exact { Point, Rational }
 import ./input { Segment }
 
@@ -27,4 +27,7 @@ pub port Geometry {
   // For each pair, the places where joining it would keep the drawing's shape, with the best first.
   // They may be any distance away.
   meeting_places(drawing: Drawing, pairs: [Pair]) readonly -> List<List<Point>>
+
+  // Finds what lies inside what.
+  find_faces(drawing: Drawing) readonly -> Faces
 }

@@ -1,5 +1,6 @@
 // Slow and obvious geometry for the tests to compare with, and drawings to try it on. It shares no
 // arithmetic with the program.
+import graph
 import random
 import ./exact { Point, Rational }
 import ./input { Segment }
@@ -120,6 +121,47 @@ pub fn loose_ends(lines: [Line], gap: Gap) -> Map<Spot, List<Spot>> {
     own = parts.first_where(part => part.has(end)) else panic("an end has a stretch")
     (end, loose.filter(other => not own.has(other) and end.is_within(gap, other)))
   })
+}
+
+// Groups lines that are connected by their ends.
+pub fn figures(lines: [Line]) -> List<List<Line>> {
+  var found = List<List<Line>>()
+  for line in lines {
+    var joined: List<Line> = [line], others = List<List<Line>>()
+    for figure in found {
+      if figure.any(other => other.has(line.from) or other.has(line.to)) {
+        joined.extend(figure)
+      } else {
+        others.push(figure)
+      }
+    }
+
+    found = others + [joined]
+  }
+
+  found
+}
+
+// Whether the line passes directly above the spot. It includes its left end, but not its right.
+fn Line.is_above(self, spot: Spot) -> Bool {
+  starts_left = @from.x * spot.scale <= spot.x * @from.scale
+  ends_left = @to.x * spot.scale <= spot.x * @to.scale
+  starts_left != ends_left and (@area_with(spot) < 0) == starts_left
+}
+
+// Whether some of the lines make a loop around a spot that's on none of them. Such a loop passes
+// above it an odd number of times, so it reaches one of its own ends with both parities.
+pub fn encloses(lines: [Line], spot: Spot) -> Bool {
+  var numbers = Map<Spot, Int>(), connected = graph.UnionFind.new()
+  for line in lines {
+    from = numbers.get_or_insert(line.from, numbers.size)
+    to = numbers.get_or_insert(line.to, numbers.size)
+    flip = if line.is_above(spot) { 1 } else { 0 }
+    _ = connected.union(2 * from, 2 * to + flip)
+    _ = connected.union(2 * from + 1, 2 * to + 1 - flip)
+  }
+
+  numbers.any((_, number) => connected.find(2 * number) == connected.find(2 * number + 1))
 }
 
 // Returns a drawing of rectangles, triangles and stray lines, some of which have a gap. Its grid

@@ -1,0 +1,158 @@
+package planar
+
+import (
+	"cmp"
+	"math"
+	"math/big"
+	"slices"
+)
+
+// A face is a part of the sheet that would come loose once every edge is cut. Face 0 is the rest of
+// the sheet, outside everything. A figure is a set of edges that are connected to each other.
+const (
+	outside = 0
+	unknown = -1
+)
+
+// Sides has the faces beside an edge, as it runs from From to To with y pointing up. Nesting is the
+// number of other figures that enclose it.
+type Sides struct{ Left, Right, Nesting int }
+
+// A half is an edge in one direction: 2e runs along edge e, and 2e+1 runs back.
+type half int
+
+func along(edge int) half   { return half(2 * edge) }
+func (h half) edge() int    { return int(h / 2) }
+func (h half) back() half   { return h ^ 1 }
+func (h half) isBack() bool { return h%2 == 1 }
+
+type faceFinder struct {
+	Drawing
+	segments []Segment // By edge.
+	tree     *boxTree  // Of the segments.
+	leaving  [][]half  // By point, counterclockwise from just past straight down.
+	next     []half    // By half, the one that follows it around the face on its left.
+	leftFace []int     // By half.
+	nesting  []int     // By face, the nesting of a figure that lies in it.
+}
+
+// Faces returns the number of faces, and the sides of each edge.
+func (d Drawing) Faces() (int, []Sides) {
+	f := newFaceFinder(d)
+	sides := make([]Sides, len(d.Edges))
+
+	// Figures come in order of their least points, so whatever is around one is already known.
+	isSeen := make([]bool, len(d.Points))
+	for least := range d.Points {
+		if isSeen[least] {
+			continue
+		}
+		around := f.faceAround(d.Points[least])
+		f.label(f.leaving[least][len(f.leaving[least])-1], around)
+		halves := f.figure(least, isSeen)
+		for _, h := range halves {
+			if f.leftFace[h] == unknown {
+				f.label(h, len(f.nesting))
+				f.nesting = append(f.nesting, f.nesting[around]+1)
+			}
+		}
+		for _, h := range halves {
+			if !h.isBack() {
+				sides[h.edge()] = Sides{f.leftFace[h], f.leftFace[h.back()], f.nesting[around]}
+			}
+		}
+	}
+	return len(f.nesting), sides
+}
+
+func newFaceFinder(d Drawing) *faceFinder {
+	f := &faceFinder{
+		Drawing:  d,
+		leaving:  make([][]half, len(d.Points)),
+		next:     make([]half, 2*len(d.Edges)),
+		leftFace: slices.Repeat([]int{unknown}, 2*len(d.Edges)),
+		nesting:  []int{outside: 0},
+	}
+	for index, edge := range d.Edges {
+		f.segments = append(f.segments, NewSegment(d.Points[edge.From], d.Points[edge.To], edge.Source))
+		f.leaving[edge.From] = append(f.leaving[edge.From], along(index))
+		f.leaving[edge.To] = append(f.leaving[edge.To], along(index).back())
+	}
+	f.tree = newBoxTree(len(f.segments), func(edge int) box { return f.segments[edge].box() })
+
+	for _, halves := range f.leaving {
+		slices.SortFunc(halves, f.compareAngles)
+		for index, h := range halves {
+			f.next[h.back()] = halves[(index+len(halves)-1)%len(halves)]
+		}
+	}
+	return f
+}
+
+// compareAngles relies on every edge running rightward or straight up, within half a turn.
+func (f *faceFinder) compareAngles(g, h half) int {
+	if g.isBack() != h.isBack() {
+		return cmp.Compare(g%2, h%2)
+	}
+	first, second := f.segments[g.edge()].line, f.segments[h.edge()].line
+	return -determinant(first[0], first[1], second[0], second[1]).Sign()
+}
+
+// label goes once around the face on the left of start.
+func (f *faceFinder) label(start half, face int) {
+	for h := start; f.leftFace[h] == unknown; h = f.next[h] {
+		f.leftFace[h] = face
+	}
+}
+
+// figure returns all the halves that are connected to a point, and marks their points as seen.
+func (f *faceFinder) figure(start int, isSeen []bool) []half {
+	isSeen[start] = true
+	halves := slices.Clone(f.leaving[start])
+	for index := 0; index < len(halves); index++ {
+		edge := f.Edges[halves[index].edge()]
+		for _, point := range []int{edge.From, edge.To} {
+			if !isSeen[point] {
+				isSeen[point] = true
+				halves = append(halves, f.leaving[point]...)
+			}
+		}
+	}
+	return halves
+}
+
+// faceAround looks left from a figure's least point, and returns the face on this side of the first
+// edge that it sees. It looks along a level that's infinitesimally higher, to miss every corner.
+func (f *faceFinder) faceAround(p *Point) int {
+	face := outside
+	var bestX, bestLean *big.Rat
+	area := box{math.Inf(-1), p.nearY, p.nearX, p.nearY}
+	f.tree.search(&area, p, func(edge int) {
+		segment := f.segments[edge]
+		isFromAbove, isToAbove := compareY(segment.From, p) > 0, compareY(segment.To, p) > 0
+		if isFromAbove == isToAbove {
+			return
+		}
+		downward, side := along(edge), segment.side(p)
+		if isToAbove {
+			downward, side = downward.back(), -side
+		}
+		if side <= 0 {
+			return
+		}
+		x, lean := segment.atLevel(p.Y)
+		if bestX == nil || cmp.Or(x.Cmp(bestX), lean.Cmp(bestLean)) > 0 {
+			face, bestX, bestLean = f.leftFace[downward], x, lean
+			area.left = nearest(x)
+		}
+	})
+	return face
+}
+
+// atLevel returns the x of a line that isn't level at some y, and how fast x grows with y.
+func (s Segment) atLevel(y *big.Rat) (x, lean *big.Rat) {
+	minusA := new(big.Int).Neg(s.line[0])
+	lean = new(big.Rat).SetFrac(s.line[1], minusA)
+	x = new(big.Rat).Mul(lean, y)
+	return x.Add(x, new(big.Rat).SetFrac(s.line[2], minusA)), lean
+}
