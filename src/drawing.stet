@@ -5,6 +5,12 @@ import ./input { Segment }
 // `from` and `to` are indexes of points, and `line` is the line of the input that drew the edge.
 pub data Edge { from: Size, to: Size, line: Size } where from < to
 
+pub fn Edge.far_end(self, near_end: Size) -> Size {
+  require near_end == @from or near_end == @to
+
+  if near_end == @from { @to } else { @from }
+}
+
 // The points are distinct, and sorted by x and then y. Edges meet only at their ends, and are in
 // the order of the input's lines.
 pub data Drawing { points: List<Point>, edges: List<Edge> }
@@ -20,6 +26,10 @@ pub data Sides { left: Size, right: Size, nesting: Size }
 // `sides` has an item for each edge.
 pub data Faces { count: Size, sides: List<Sides> }
 
+// One run of the laser, from the point `start` along each of `edges`. `inside` is the position in
+// the cutting order of the nearest outline around it.
+pub data Cut { is_closed: Bool, start: Size, edges: List<Size>, inside: Size? = none }
+
 // Returns the indexes of the edges that end at each point.
 pub fn Drawing.edges_by_point(self) -> List<List<Size>> {
   var edges_at = List.filled(@points.size, List<Size>())
@@ -34,4 +44,15 @@ pub fn Drawing.edges_by_point(self) -> List<List<Size>> {
 // Returns the edges as segments, once each point has been moved to its place in `moved`.
 pub fn Drawing.segments(self, moved: [Point]) -> List<Segment> {
   @edges.map(edge => Segment { from: moved[edge.from], to: moved[edge.to], line: edge.line })
+}
+
+// Returns the points that a cut goes through, which end with its start again if it's closed.
+pub fn Drawing.route(self, cut: Cut) -> List<Point> {
+  var at = cut.start, route: List<Point> = [@points[cut.start]]
+  for edge in cut.edges {
+    at = @edges[edge].far_end(at)
+    route.push(@points[at])
+  }
+
+  route
 }

@@ -9,7 +9,7 @@ fn with_tool(scene: fn()) {
 
 test "a drawing comes from a file or from standard input" with scenarios {
   with_tool(() => {
-    expected = CommandResult { stdout: "cut 1: 0,0 4,0\ncut 2: 0,3 4,0\ncut 3: 0,0 0,3\n" }
+    expected = CommandResult { stdout: "cut 1: outline: 0,0 4,0 0,3 0,0\n" }
     expect run_command("--gap 0.1 triangle") == expected
     expect run_command("--gap 0.1", input: triangle) == expected
   })
@@ -20,7 +20,7 @@ test "a problem that remains exits with 1" with scenarios {
     expect run_command("--gap 0.1", input: "0 0 1 0") == CommandResult {
       exit_code: 1,
       stdout: """
-        cut 1: 0,0 1,0
+        cut 1: path: 0,0 1,0
         problem: loose end at 0,0 (line 1): no other loose end is within the gap
         problem: loose end at 1,0 (line 1): no other loose end is within the gap
 

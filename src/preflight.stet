@@ -1,8 +1,9 @@
 // The whole job, from the segments that were drawn to the cuts that should be made.
-import ./drawing { Drawing }
+import ./drawing { Cut, Drawing }
 import ./exact { Point, Rational }
 import ./geometry { Geometry, Overlap }
 import ./input { Segment }
+import ./order
 import ./problems { Problem }
 import ./repair
 
@@ -12,7 +13,7 @@ pub type Fix =
   | doubled(Overlap)
   | joined(first: Point, second: Point, meeting: Point)
 
-pub data Outcome { cuts: List<Segment>, fixes: List<Fix>, problems: List<Problem> }
+pub data Outcome { cleaned: Drawing, cuts: List<Cut>, fixes: List<Fix>, problems: List<Problem> }
 
 // Merges doubled lines, and splits the rest where they meet.
 fn arrange(segments: [Segment], edit fixes: List<Fix>) -> Drawing {
@@ -42,5 +43,7 @@ pub fn run(segments: [Segment], gap: Rational) -> Outcome {
 
   drawn = arrange(segments, edit fixes)
   cleaned = join_loose_ends(drawn, gap, edit fixes)
-  Outcome { cuts: cleaned.segments(cleaned.points), fixes, problems: problems.find(cleaned, gap) }
+  cuts = order.order_cuts(cleaned, Geometry.find_faces(cleaned))
+  remaining = problems.find(cleaned, gap)
+  Outcome { cleaned, cuts, fixes, problems: remaining }
 }

@@ -1,7 +1,15 @@
 // These tests compare the whole job with a plain model, on generated drawings.
 import ./model { Gap, Line, Spot, ends_of, loose_ends, sketch, stretches }
 
-fn cut_lines(outcome: Outcome) -> List<Line> { outcome.cuts.map(cut => Line.of(cut)) }
+fn lines_of(cut: Cut, outcome: Outcome) -> List<Line> {
+  route = outcome.cleaned.route(cut).map(point => Spot.of(point))
+  List.filled_by(route.size - 1, index => Line { from: route[index], to: route[index + 1] })
+}
+
+// The laser's moves, in order.
+fn cut_lines(outcome: Outcome) -> List<Line> {
+  outcome.cuts.flat_map(cut => lines_of(cut, outcome))
+}
 
 const no_gap = Gap { halves: 0 }
 

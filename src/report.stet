@@ -1,4 +1,5 @@
 // What the member reads: the cuts in order, what was fixed, and the problems that remain.
+import ./drawing { Cut, Drawing }
 import ./exact { Point }
 import ./preflight { Fix, Outcome }
 import ./problems { Problem, Reason }
@@ -12,6 +13,12 @@ fn describe_place(at: Point) -> Text {
 fn describe_lines(lines: [Size]) -> Text {
   noun = if lines.size == 1 { "line" } else { "lines" }
   "({noun} {lines.map(line => "{line}").join(", ")})"
+}
+
+fn describe_cut(cut: Cut, drawing: Drawing) -> Text {
+  kind = if cut.is_closed { "outline" } else { "path" }
+  inside = if cut.inside is some(index) { " inside cut {index + 1}" } else { "" }
+  "{kind}{inside}: {drawing.route(cut).map(point => point.exact_text()).join(" ")}"
 }
 
 fn describe_fix(fix: Fix) -> Text {
@@ -48,7 +55,7 @@ fn describe_problem(problem: Problem) -> Text {
 pub fn text(outcome: Outcome) -> Text {
   var report = ""
   for index, cut in outcome.cuts {
-    report.add("cut {index + 1}: {cut.from.exact_text()} {cut.to.exact_text()}\n")
+    report.add("cut {index + 1}: {describe_cut(cut, outcome.cleaned)}\n")
   }
 
   for fix in outcome.fixes { report.add("fixed: {describe_fix(fix)}\n") }

@@ -15,19 +15,19 @@ fn problems_in(drawing: Str, gap: Str = "0") -> List<Text> { reported("problem: 
 
 test "a line that's drawn twice is cut once, whichever way it was drawn" {
   drawing = each("0 0 3 1; 0 0 3 1", "0 0 3 1; 3.0 1 0 0")
-  expect cuts(drawing) == ["1: 0,0 3,1"]
+  expect cuts(drawing) == ["1: path: 0,0 3,1"]
   expect fixes(drawing) == ["merged a doubled line from 0,0 to 3,1 (lines 1, 2)"]
 }
 
 test "lines that partly overlap share the stretch, even where floats would miss it" {
   drawing = "0.1 0.3 0.3 0.9; 0.2 0.6 0.7 2.1"
-  expect cuts(drawing) == ["1: 0.1,0.3 0.3,0.9", "2: 0.3,0.9 0.7,2.1"]
+  expect cuts(drawing) == ["1: path: 0.1,0.3 0.3,0.9 0.7,2.1"]
   expect fixes(drawing) == ["merged a doubled line from 0.2,0.6 to 0.3,0.9 (lines 1, 2)"]
 }
 
 test "a line within another is dropped" {
   drawing = "0 2 0 3; 0 0 0 9; 0 5 0 9"
-  expect cuts(drawing) == ["1: 0,0 0,9"]
+  expect cuts(drawing) == ["1: path: 0,0 0,9"]
   expect fixes(drawing) == [
     "merged a doubled line from 0,2 to 0,3 (lines 1, 2)",
     "merged a doubled line from 0,5 to 0,9 (lines 2, 3)",
@@ -130,7 +130,45 @@ test "a crossing that a repair makes is reported" {
 
 test "lines that a repair lays on each other are cut once" {
   drawing = "0 0 9 0; 0 0.1 9 0.1"
-  expect cuts(drawing, gap: "0.1") == ["1: 0,0.05 9,0.05"]
+  expect cuts(drawing, gap: "0.1") == ["1: path: 0,0.05 9,0.05"]
   expect fixes(drawing, gap: "0.1").last()
     == "merged a doubled line from 0,0.05 to 9,0.05 (lines 1, 2)"
+}
+
+fn rectangle(left: Int, bottom: Int, right: Int, top: Int) -> Text {
+  across = "{left} {bottom} {right} {bottom}; {left} {top} {right} {top}"
+  "{across}; {left} {bottom} {left} {top}; {right} {bottom} {right} {top}"
+}
+
+test "an island is cut before its hole, and the hole before its outline" {
+  expect cuts("{rectangle(0, 0, 9, 9)}; {rectangle(2, 2, 3, 3)}; {rectangle(1, 1, 8, 8)}") == [
+    "1: outline inside cut 2: 2,2 3,2 3,3 2,3 2,2",
+    "2: outline inside cut 3: 1,1 8,1 8,8 1,8 1,1",
+    "3: outline: 0,0 9,0 9,9 0,9 0,0",
+  ]
+}
+
+test "a hole that touches its outline is still cut first" {
+  expect cuts("{rectangle(0, 0, 9, 9)}; 0 0 5 1; 5 1 1 5; 1 5 0 0")
+    == ["1: outline inside cut 2: 0,0 5,1 1,5 0,0", "2: outline: 0,0 9,0 9,9 0,9 0,0"]
+}
+
+test "a side that two parts share is cut once, after their holes and before they come loose" {
+  expect cuts("{rectangle(0, 0, 4, 4)}; {rectangle(4, 0, 8, 4)}; {rectangle(5, 1, 6, 2)}") == [
+    "1: outline inside cut 3: 5,1 6,1 6,2 5,2 5,1",
+    "2: path inside cut 3: 4,0 4,4",
+    "3: outline: 0,0 4,0 8,0 8,4 4,4 0,4 0,0",
+  ]
+}
+
+test "outlines that touch at a corner are separate cuts" {
+  expect cuts("{rectangle(0, 0, 1, 1)}; {rectangle(1, 1, 2, 2)}")
+    == ["1: outline: 0,0 1,0 1,1 0,1 0,0", "2: outline: 1,1 2,1 2,2 1,2 1,1"]
+}
+
+test "a hole comes first whether or not the gap in its outline is closed" {
+  drawing = "0 0 9 0; 9 0 0 9; 0 9 0 0.1; {rectangle(1, 1, 2, 2)}"
+  expect cuts(drawing, gap: "0.1")
+    == ["1: outline inside cut 2: 1,1 2,1 2,2 1,2 1,1", "2: outline: 0,0 9,0 0,9 0,0"]
+  expect cuts(drawing) == ["1: outline: 1,1 2,1 2,2 1,2 1,1", "2: path: 0,0 9,0 0,9 0,0.1"]
 }

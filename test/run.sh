@@ -19,7 +19,7 @@ expect_text() {
 }
 
 printf '0 0 1.50 0\n1.5 0 0 1\n0 1 0 0\n' > in
-printf 'cut 1: 0,0 1.5,0\ncut 2: 0,1 1.5,0\ncut 3: 0,0 0,1\n' > expected
+printf 'cut 1: outline: 0,0 1.5,0 0,1 0,0\n' > expected
 expect_exit 0 "$PROGRAM" --gap 0.1 in
 diff expected out
 

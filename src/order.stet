@@ -1,0 +1,126 @@
+// Chains edges into cuts, and orders them from the inside out.
+//
+// A face's depth is the fewest edges that lie between it and the outside. An edge's depth is that
+// of its shallower side, which is held in the sheet by edges that are shallower still. So if deeper
+// edges are cut first, nothing comes loose while it has an edge left to cut.
+import ./drawing { Cut, Drawing, Faces, Sides, outside }
+
+// `entry` is the edge that's crossed last on the way in, so it's on the outline around the face.
+data Level { depth: Size, entry: Size? }
+
+fn find_levels(faces: Faces) -> List<Level> {
+  var edges_by_face = List.filled(faces.count, List<Size>())
+  for edge, sides in faces.sides {
+    edges_by_face[sides.left].push(edge)
+    edges_by_face[sides.right].push(edge)
+  }
+
+  var levels = List<Level?>.filled(faces.count, none), waiting = Deque<(Size, Size)>()
+  levels[outside] = Level { depth: 0, entry: none }
+  waiting.push_back((outside, 0))
+  while waiting.pop_front() is some((face, depth)) {
+    for edge in edges_by_face[face] {
+      sides = faces.sides[edge]
+      beyond = if sides.left == face { sides.right } else { sides.left }
+      if levels[beyond] is none {
+        levels[beyond] = Level { depth: depth + 1, entry: edge }
+        waiting.push_back((beyond, depth + 1))
+      }
+    }
+  }
+
+  levels.map(level => level else panic("every face can be reached from the outside"))
+}
+
+fn shallower_side(sides: Sides, levels: [Level]) -> Level {
+  if levels[sides.left].depth <= levels[sides.right].depth {
+    levels[sides.left]
+  } else {
+    levels[sides.right]
+  }
+}
+
+fn is_on_outline(sides: Sides, levels: [Level]) -> Bool {
+  levels[sides.left].depth != levels[sides.right].depth
+}
+
+// The edges between one depth and the next make loops. Each is cut counterclockwise.
+fn trace_outlines(drawing: Drawing, faces: Faces, levels: [Level]) -> List<Cut> {
+  var leaving = Map<(Size, Size), List<Size>>()  // By point and depth.
+  for index, sides in faces.sides {
+    if not is_on_outline(sides, levels) { continue }
+    edge = drawing.edges[index]
+    is_deeper_on_left = levels[sides.left].depth > levels[sides.right].depth
+    start = if is_deeper_on_left { edge.from } else { edge.to }
+    leaving.get_or_insert((start, shallower_side(sides, levels).depth), []).push(index)
+  }
+
+  var outlines = List<Cut>()
+  for (start, depth) in leaving.keys() {
+    // Two loops may touch at a point, so one is split off whenever the trail comes back to itself.
+    // No two share more than a point, so the trail never returns to one that was split off.
+    var at = start, trail = List<Size>(), position_in_trail = Map<Size, Size>()
+    while leaving[(at, depth)].pop() is some(edge) {
+      position_in_trail[at] = trail.size
+      trail.push(edge)
+      at = drawing.edges[edge].far_end(at)
+      if position_in_trail.get(at) is some(position) {
+        outlines.push(Cut { is_closed: true, start: at, edges: trail.split_off(position) })
+      }
+    }
+  }
+
+  outlines
+}
+
+// The other edges make open paths, which stop at loose ends, branches and crossings.
+fn trace_paths(drawing: Drawing, faces: Faces, levels: [Level]) -> List<Cut> {
+  edges_by_point = drawing.edges_by_point()
+  var is_traced = faces.sides.map(sides => is_on_outline(sides, levels)), paths = List<Cut>()
+  for start, first_edges in edges_by_point {
+    if first_edges.size == 2 { continue }
+    for first in first_edges {
+      if is_traced[first] { continue }
+      var edges = List<Size>(), edge = first, at = start
+      loop {
+        is_traced[edge] = true
+        edges.push(edge)
+        at = drawing.edges[edge].far_end(at)
+        [one, other] = edges_by_point[at] else break
+        edge = if one == edge { other } else { one }
+      }
+
+      paths.push(Cut { is_closed: false, start, edges })
+    }
+  }
+
+  paths
+}
+
+// Sets each cut's `inside`, once the cuts are in their final order.
+fn mark_outlines_around(edit cuts: List<Cut>, faces: Faces, levels: [Level]) {
+  var cut_by_edge = Map<Size, Size>()
+  for index, cut in cuts {
+    for edge in cut.edges { cut_by_edge[edge] = index }
+  }
+
+  for edit cut in cuts {
+    cut.inside =
+      shallower_side(faces.sides[cut.edges[0]], levels).entry.map(entry => cut_by_edge[entry])
+  }
+}
+
+pub fn order_cuts(drawing: Drawing, faces: Faces) -> List<Cut> {
+  levels = find_levels(faces)
+  var cuts = trace_outlines(drawing, faces, levels) + trace_paths(drawing, faces, levels)
+
+  // Nesting comes before depth, so that a figure isn't begun until all that it encloses is done.
+  // Open paths follow outlines, since one may be an outline with a gap that's still to be mended.
+  cuts.sort_by(cut => {
+    sides = faces.sides[cut.edges[0]]
+    (-sides.nesting, -shallower_side(sides, levels).depth, not cut.is_closed, cut.edges[0])
+  })
+
+  mark_outlines_around(edit cuts, faces, levels)
+  cuts
+}
