@@ -4,6 +4,7 @@
 // of its shallower side, which is held in the sheet by edges that are shallower still. So if deeper
 // edges are cut first, nothing comes loose while it has an edge left to cut.
 import ./drawing { Cut, Drawing, Faces, Sides, outside }
+import ./safety
 
 // `entry` is the edge that's crossed last on the way in, so it's on the outline around the face.
 data Level { depth: Size, entry: Size? }
@@ -111,6 +112,9 @@ fn mark_outlines_around(edit cuts: List<Cut>, faces: Faces, levels: [Level]) {
 }
 
 pub fn order_cuts(drawing: Drawing, faces: Faces) -> List<Cut> {
+  require faces.sides.size == drawing.edges.size
+  claim safety.is_safe(result, faces.sides)
+
   levels = find_levels(faces)
   var cuts = trace_outlines(drawing, faces, levels) + trace_paths(drawing, faces, levels)
 
@@ -122,5 +126,6 @@ pub fn order_cuts(drawing: Drawing, faces: Faces) -> List<Cut> {
   })
 
   mark_outlines_around(edit cuts, faces, levels)
+  if not safety.check(cuts, faces.sides) { panic("the cutting order isn't safe") }
   cuts
 }

@@ -1,5 +1,5 @@
 // These tests compare the whole job with a plain model, on generated drawings.
-import ./model { Gap, Line, Spot, ends_of, loose_ends, sketch, stretches }
+import ./model { Gap, Line, Spot, encloses, ends_of, figures, loose_ends, sketch, stretches }
 
 fn lines_of(cut: Cut, outcome: Outcome) -> List<Line> {
   route = outcome.cleaned.route(cut).map(point => Spot.of(point))
@@ -110,6 +110,33 @@ test "each loose end is reported with the true reason" (seed: u64, gap: Gap) {
       :partner_has_others(partner) =>
         expect near == [Spot.of(partner)] and partners[near[0]].size > 1
       :cannot_join(partner) => expect near == [Spot.of(partner)] and partners[near[0]].size == 1
+    }
+  }
+}
+
+test "no line is cut in a piece that has already come loose" (seed: u64, gap: Gap) {
+  lines = cut_lines(run(sketch(seed), gap.exact()))
+  for index, line in lines { expect not encloses(lines[..index], line.middle()) }
+}
+
+test "a figure isn't begun until the figures that it encloses are cut" (seed: u64, gap: Gap) {
+  lines = cut_lines(run(sketch(seed), gap.exact()))
+  for figure in figures(lines) {
+    begun_at = lines.find_where(line => figure.has(line)) else panic("a figure has a line")
+    expect lines[begun_at..].all(line => figure.has(line) or not encloses(figure, line.middle()))
+  }
+}
+
+test "each cut comes before the outlines around it, and names the nearest" (seed: u64, gap: Gap) {
+  outcome = run(sketch(seed), gap.exact())
+  routes = outcome.cuts.map(cut => lines_of(cut, outcome))
+  for index, cut in outcome.cuts {
+    route = routes[index]
+    expect cut.is_closed == (route[0].from == route[route.size - 1].to)
+    for line in route {
+      expect routes[..index].all(earlier => not encloses(earlier, line.middle()))
+      nearest = routes[index + 1..].find_where(later => encloses(later, line.middle()))
+      expect cut.inside == nearest.map(offset => index + 1 + offset)
     }
   }
 }

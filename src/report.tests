@@ -172,3 +172,11 @@ test "a hole comes first whether or not the gap in its outline is closed" {
     == ["1: outline inside cut 2: 1,1 2,1 2,2 1,2 1,1", "2: outline: 0,0 9,0 0,9 0,0"]
   expect cuts(drawing) == ["1: outline: 1,1 2,1 2,2 1,2 1,1", "2: path: 0,0 9,0 0,9 0,0.1"]
 }
+
+test "the middle of a grid is cut before the lines that hold it" {
+  drawing = "{rectangle(0, 0, 3, 3)}; 1 0 1 3; 2 0 2 3; 0 1 3 1; 0 2 3 2"
+  order = cuts(drawing)
+  expect order.size == 10
+  expect order[0] == "1: outline inside cut 10: 1,2 1,1 2,1 2,2 1,2"
+  expect order[9].starts_with("10: outline: 0,0 1,0 2,0 3,0")
+}
