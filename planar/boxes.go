@@ -85,7 +85,7 @@ func (t *boxTree) search(area *box, start *Point, visit func(item int)) {
 		visit(t.item)
 		return
 	}
-	nearer, farther := t.low, t.high
+	nearer, farther := t.high, t.low // In a tie, this suits a search that looks left.
 	if farther.distanceTo(start) < nearer.distanceTo(start) {
 		nearer, farther = farther, nearer
 	}

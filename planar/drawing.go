@@ -37,6 +37,7 @@ func stopsAlong(segments []Segment) [][]*Point {
 		}
 	}
 
+	var tester sideTester
 	tree := newBoxTree(len(segments), func(index int) box { return segments[index].box() })
 	for index, segment := range segments {
 		area := segment.box()
@@ -44,7 +45,7 @@ func stopsAlong(segments []Segment) [][]*Point {
 			if other <= index {
 				return
 			}
-			if stop := intersection(segment, segments[other]); stop != nil {
+			if stop := intersection(segment, segments[other], &tester); stop != nil {
 				add(index, stop)
 				add(other, stop)
 			}

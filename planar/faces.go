@@ -125,7 +125,9 @@ func (f *faceFinder) figure(start int, isSeen []bool) []half {
 // edge that it sees. It looks along a level that's infinitesimally higher, to miss every corner.
 func (f *faceFinder) faceAround(p *Point) int {
 	face := outside
-	var bestX, bestLean *big.Rat
+	var hit *Point
+	var hitLean *big.Rat
+	var tester sideTester
 	area := box{math.Inf(-1), p.nearY, p.nearX, p.nearY}
 	f.tree.search(&area, p, func(edge int) {
 		segment := f.segments[edge]
@@ -133,17 +135,18 @@ func (f *faceFinder) faceAround(p *Point) int {
 		if isFromAbove == isToAbove {
 			return
 		}
-		downward, side := along(edge), segment.side(p)
+		downward, eastward := along(edge), 1
 		if isToAbove {
-			downward, side = downward.back(), -side
+			downward, eastward = downward.back(), -1
 		}
-		if side <= 0 {
+		passesLeftOf := func(q *Point) bool { return eastward*tester.side(segment, q) > 0 }
+		if !passesLeftOf(p) || hit != nil && passesLeftOf(hit) {
 			return
 		}
 		x, lean := segment.atLevel(p.Y)
-		if bestX == nil || cmp.Or(x.Cmp(bestX), lean.Cmp(bestLean)) > 0 {
-			face, bestX, bestLean = f.leftFace[downward], x, lean
-			area.left = nearest(x)
+		if hit == nil || cmp.Or(x.Cmp(hit.X), lean.Cmp(hitLean)) > 0 {
+			face, hit, hitLean = f.leftFace[downward], NewPoint(x, p.Y), lean
+			area.left = hit.nearX
 		}
 	})
 	return face

@@ -69,6 +69,9 @@ func compareY(p, q *Point) int { return compareNumbers(p.Y, q.Y, p.nearY, q.near
 
 // comparePoints orders points by x and then by y, which is also their order along any line.
 func comparePoints(p, q *Point) int {
+	if p == q {
+		return 0
+	}
 	if order := compareX(p, q); order != 0 {
 		return order
 	}

@@ -32,13 +32,16 @@ func compareLines(s, t Segment) int {
 
 func (s Segment) box() box { return boxAround(s.From, s.To) }
 
+// A sideTester reuses its integers, since allocating them would take most of each test's time.
+type sideTester struct{ sum, term big.Int }
+
 // side is 1 for a point on the left of the segment's line, -1 on its right, and 0 on the line.
-func (s Segment) side(p *Point) int {
-	var sum, term big.Int
+func (t *sideTester) side(s Segment, p *Point) int {
+	t.sum.SetInt64(0)
 	for index, coefficient := range s.line {
-		sum.Add(&sum, term.Mul(coefficient, p.homogeneous[index]))
+		t.sum.Add(&t.sum, t.term.Mul(coefficient, p.homogeneous[index]))
 	}
-	return sum.Sign()
+	return t.sum.Sign()
 }
 
 // corner returns the point where the two segments' lines meet, or nil if they're parallel.
@@ -52,12 +55,12 @@ func corner(s, t Segment) *Point {
 
 // intersection returns the point that two segments have in common. It's nil if there's none, or
 // if they're on the same line.
-func intersection(s, t Segment) *Point {
-	tFrom, tTo := s.side(t.From), s.side(t.To)
+func intersection(s, t Segment, tester *sideTester) *Point {
+	tFrom, tTo := tester.side(s, t.From), tester.side(s, t.To)
 	if tFrom == tTo {
 		return nil
 	}
-	sFrom, sTo := t.side(s.From), t.side(s.To)
+	sFrom, sTo := tester.side(t, s.From), tester.side(t, s.To)
 	switch {
 	case sFrom == sTo:
 		return nil
