@@ -90,10 +90,6 @@ pub fn check(cuts: [Cut], sides: [Sides]) -> Bool {
   claim result == is_safe(cuts, sides)
 
   for index, cut in cuts {
-    invariant every done in 0..index {
-      if cuts[done].inside is some(outline) { done < outline < cuts.size }
-    }
-
     if cut.inside is some(outline) and not (index < outline < cuts.size) { return false }
   }
 
