@@ -31,6 +31,10 @@ test "a line that's level with a corner is on the right side of it" {
   expect nestings("{diamond}; {each("11 5 12 5", "6 0 7 0", "6 10 7 10")}").last() == 0
 }
 
+test "a line that's level with a corner is outside, though the farther side leans over it" {
+  expect nestings("0 0 1 1; 1 1 10 100; 10 100 0 0; 5 0 6 0").last() == 0
+}
+
 test "a line in the notch of an outline isn't inside it" {
   expect nestings("0 0 9 0; 9 0 9 9; 9 9 5 1; 5 1 0 9; 0 9 0 0; 4 7 6 7").last() == 0
 }

@@ -1,4 +1,5 @@
 import ./exact { Rational }
+import ./geometry { Geometry }
 import ./input
 
 // The lines of the report that begin with `label`, without it. A semicolon ends a line of
@@ -180,3 +181,11 @@ test "the middle of a grid is cut before the lines that hold it" {
   expect order[0] == "1: outline inside cut 10: 1,2 1,1 2,1 2,2 1,2"
   expect order[9].starts_with("10: outline: 0,0 1,0 2,0 3,0")
 }
+
+test "a meeting place that's too far is refused, whatever Go proposes" {
+  far = input.read_segments("0 0.21 0 0")[0].from
+  Geometry.meeting_places.answer_next([[far]])
+  expect fixes("-9 0 0 0; 0.1 0 9 0", gap: "0.2").is_empty()
+}
+
+test "an empty drawing has nothing to report" { expect reported("", "# empty", "0").is_empty() }
