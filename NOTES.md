@@ -19,3 +19,24 @@
 4. A repair never closes a gap wider than I allowed, and never moves a point farther than that.
 5. A loose end with several possible partners is left where it is, for me to resolve.
 6. I'm told where every remaining loose end and crossing is.
+
+## Other rules
+- A coordinate or a gap is a plain decimal of any length. Exponents and commas are refused.
+- The gap is a straight-line distance, and ends that are exactly that far apart are partners.
+- The two ends of one straight piece aren't each other's partners, however short it is.
+- An end isn't joined if its one partner has others, even if it's much the nearest.
+- Ends meet at the corner that their lines point to, if it has decimal coordinates, is within the
+  gap of both and turns neither line back. Otherwise they meet halfway. Only the stretch after a
+  line's last junction moves.
+- Two lines that overshoot their corner are trimmed to it, if their ends are partners and are both
+  within the gap of it. A narrow V, a small fork or a small X is reported, and isn't collapsed.
+- Repairs are made once. Problems are those of the repaired drawing, so they include any crossing
+  that a repair made.
+- A doubled line or a line with no length is fixed and reported, and doesn't affect the exit code.
+- An end with several partners is reported with two of them.
+- Outlines that touch count as a crossing.
+- Lines that have problems are still in the cutting order. Where lines cross or parts share a side,
+  the inner lines are paths, and the outline around them all comes last.
+- Outlines are cut counterclockwise, with y pointing up. At one level they come before paths, and
+  ties go by the order of the input. The laser's travel between cuts isn't minimized.
+- An empty drawing prints nothing, and exits with 0.
