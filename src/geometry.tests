@@ -1,5 +1,7 @@
+import random
 import ./input
-import ./model { Line, encloses, figures, sketch }
+import ./model { Line, Spot, encloses, figures }
+import ./sketches
 
 fn arranged(segments: [Segment]) -> Drawing {
   trimmed = Geometry.trim_overlaps(segments.filter(segment => segment.from != segment.to))
@@ -12,8 +14,10 @@ fn nestings(text: Str) -> List<Size> {
 }
 
 test "an edge's nesting is the number of other figures around it" (seed: u64) {
-  split = arranged(sketch(seed))
-  lines = split.segments(split.points).map(segment => Line.of(segment))
+  var rng = random.new(seed)
+  split = arranged(input.read_segments(sketches.on_grid(edit rng).drawing))
+  spots = split.points.map(point => Spot.read(point.exact_text()))
+  lines = split.edges.map(edge => Line { from: spots[edge.from], to: spots[edge.to] })
   faces = Geometry.find_faces(split)
   groups = figures(lines)
   for index, line in lines {

@@ -1,5 +1,8 @@
 // These tests run the real main on a simulated machine.
+import random
 import server/scenarios { CommandResult, run_command, start_command }
+import ./printed { Printed }
+import ./sketches
 
 const triangle = "0 0 4 0\n4 0 0 3\n0 3 0 0\n"
 
@@ -26,6 +29,17 @@ test "a problem that remains exits with 1" with scenarios {
 
         """,
     }
+  })
+}
+
+test "the command prints the report, and its problems set the exit code" (seed: u64)
+    with scenarios {
+  var rng = random.new(seed)
+  sketch = sketches.on_grid(edit rng)
+  with_tool(() => {
+    ended = run_command("--gap {sketch.gap}", input: sketch.drawing)
+    expect Printed.read(ended.stdout) == Printed.of(sketch) and ended.stderr == ""
+    expect ended.exit_code == if ended.stdout.contains("problem:") { 1 } else { 0 }
   })
 }
 

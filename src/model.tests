@@ -1,119 +1,128 @@
-// Slow and obvious geometry for the tests to compare with, and drawings to try it on. It shares no
-// arithmetic with the program.
+// Slow and obvious geometry for the tests to compare with. It shares no arithmetic with the program
+// but std's big integers, and it uses no floats.
+import big { Integer }
 import graph
-import random
-import ./exact { Point, Rational }
-import ./input { Segment }
+
+pub data Number { top: Integer, bottom: Integer }
 
 // The point (x / scale, y / scale), in lowest terms.
-pub data Spot { x: i128, y: i128, scale: i128 } where scale > 0
+pub data Spot { x: Integer, y: Integer, scale: Integer } where scale.sign() > 0
 
 pub data Line { from: Spot, to: Spot }
 
-fn gcd(a: i128, b: i128) -> i128 {
-  if b == 0 { a.abs() } else { gcd(b, a % b) }
+fn read_integer(digits: Str) -> Integer {
+  Integer.parse_decimal(digits) else panic("{digits} isn't an integer")
 }
 
-fn Spot.reduced(x: i128, y: i128, scale: i128) -> Spot {
-  common = gcd(gcd(x, y), scale) * scale.sign()
-  Spot { x: x / common, y: y / common, scale: scale / common }
+// Reads a decimal, or a fraction such as 10/3.
+pub fn Number.read(text: Str) -> Number {
+  if text.cut('/') is (top, some(bottom)) {
+    return Number { top: read_integer(top), bottom: read_integer(bottom) }
+  }
+
+  places = (text.cut('.').1 else "").size
+  Number { top: read_integer(text.replace(".", "")), bottom: Integer.from_int(10).pow(places) }
 }
 
-pub fn Spot.of(point: Point) -> Spot {
-  [x, x_scale, y, y_scale] = [
-    point.x.numerator,
-    point.x.denominator,
-    point.y.numerator,
-    point.y.denominator,
-  ].map(number => number.to_i128() else panic("a sketch's numbers are small"))
-    else panic("there are four")
-  Spot.reduced(x * y_scale, y * x_scale, x_scale * y_scale)
+// Returns ad - bc.
+fn cross(a: Integer, b: Integer, c: Integer, d: Integer) -> Integer { a.mul(d).sub(b.mul(c)) }
+
+fn quotient(a: Integer, b: Integer) -> Integer {
+  a.div_rem_floor(b)?.quotient else panic("a scale isn't zero")
 }
 
-pub fn Line.of(segment: Segment) -> Line {
-  Line { from: Spot.of(segment.from), to: Spot.of(segment.to) }
+fn Spot.reduced(x: Integer, y: Integer, scale: Integer) -> Spot {
+  common = scale.magnitude.gcd(x.magnitude).gcd(y.magnitude).to_integer().mul_int(scale.sign())
+  Spot { x: quotient(x, common), y: quotient(y, common), scale: quotient(scale, common) }
 }
 
-pub fn Spot.order(self, other: Spot) -> i128 {
-  by_x = (@x * other.scale - other.x * @scale).sign()
-  if by_x != 0 { by_x } else { (@y * other.scale - other.y * @scale).sign() }
+// Reads a point such as 1.5,10/3.
+pub fn Spot.read(text: Str) -> Spot {
+  [x, y] = text.split(',').map(part => Number.read(part)) else panic("{text} isn't a point")
+  Spot.reduced(x.top.mul(y.bottom), y.top.mul(x.bottom), x.bottom.mul(y.bottom))
 }
 
-// A gap from 0 to 3, in halves.
-pub data Gap { halves: Int } where 0 <= halves <= 6
+fn Spot.order_by_x(self, other: Spot) -> Int { @x.mul(other.scale).compare(other.x.mul(@scale)) }
 
-pub fn Gap.exact(self) -> Rational {
-  Rational.from_decimal("{@halves / 2}.{@halves % 2 * 5}") else panic("that's a decimal")
+pub fn Spot.order(self, other: Spot) -> Int {
+  by_x = @order_by_x(other)
+  if by_x != 0 { by_x } else { @y.mul(other.scale).compare(other.y.mul(@scale)) }
 }
 
-pub fn Spot.is_within(self, gap: Gap, other: Spot) -> Bool {
-  across = 2 * (@x * other.scale - other.x * @scale)
-  up = 2 * (@y * other.scale - other.y * @scale)
-  reach = gap.halves * @scale * other.scale
-  across * across + up * up <= reach * reach
+pub fn Spot.is_within(self, gap: Number, other: Spot) -> Bool {
+  across = cross(@x, @scale, other.x, other.scale).mul(gap.bottom)
+  up = cross(@y, @scale, other.y, other.scale).mul(gap.bottom)
+  reach = gap.top.mul(@scale).mul(other.scale)
+  across.mul(across).add(up.mul(up)).compare(reach.mul(reach)) <= 0
 }
 
-// Positive if the spot is on the line's left. It's the triangle's area times all three scales.
-fn Line.area_with(self, spot: Spot) -> i128 {
-  a = @from
-  b = @to
-  spot.x * (a.y * b.scale - b.y * a.scale)
-    + spot.y * (b.x * a.scale - a.x * b.scale)
-    + spot.scale * (a.x * b.y - b.x * a.y)
+// The line ax + by + c = 0.
+data Equation { a: Integer, b: Integer, c: Integer }
+
+fn Line.equation(self) -> Equation {
+  Equation {
+    a: cross(@from.y, @from.scale, @to.y, @to.scale),
+    b: cross(@from.scale, @from.x, @to.scale, @to.x),
+    c: cross(@from.x, @from.y, @to.x, @to.y),
+  }
+}
+
+// Positive if the spot is on the line's left. It's twice the triangle's area, times three scales.
+fn Equation.at(self, spot: Spot) -> Integer {
+  @a.mul(spot.x).add(@b.mul(spot.y)).add(@c.mul(spot.scale))
 }
 
 pub fn Line.has(self, spot: Spot) -> Bool {
-  @area_with(spot) == 0 and spot.order(@from) * spot.order(@to) <= 0
+  spot.order(@from) * spot.order(@to) <= 0 and @equation().at(spot).is_zero()
 }
 
 pub fn Line.covers(self, other: Line) -> Bool { @has(other.from) and @has(other.to) }
 
 pub fn Line.middle(self) -> Spot {
   Spot.reduced(
-    @from.x * @to.scale + @to.x * @from.scale,
-    @from.y * @to.scale + @to.y * @from.scale,
-    2 * @from.scale * @to.scale,
+    @from.x.mul(@to.scale).add(@to.x.mul(@from.scale)),
+    @from.y.mul(@to.scale).add(@to.y.mul(@from.scale)),
+    @from.scale.mul(@to.scale).mul_int(2),
   )
 }
 
-// Where each line passes from one side of the other to its other side.
-pub fn Line.crossing(self, other: Line) -> Spot? {
-  before = other.area_with(@from)
-  after = other.area_with(@to)
+// Where the line passes from one side of an endless line to its other side.
+fn Line.crossing(self, endless: Equation) -> Spot? {
+  before = endless.at(@from)
+  after = endless.at(@to)
   if before.sign() * after.sign() >= 0 { return none }
 
-  spot = Spot.reduced(
-    before * @to.x - after * @from.x,
-    before * @to.y - after * @from.y,
-    before * @to.scale - after * @from.scale,
+  Spot.reduced(
+    cross(before, after, @from.x, @to.x),
+    cross(before, after, @from.y, @to.y),
+    cross(before, after, @from.scale, @to.scale),
   )
-
-  if other.has(spot) { spot } else { none }
 }
 
 // Returns each stretch that's drawn, once, between neighboring ends and crossings.
 pub fn stretches(lines: [Line]) -> List<Line> {
-  var stops = Set<Spot>(), found = List<Line>()
-  for line in lines {
-    stops.extend([line.from, line.to])
-    stops.extend(lines.filter_map(other => line.crossing(other)))
+  var stops = Set.of(ends_of(lines)), found = Set<Line>()
+  for index, line in lines {
+    equation = line.equation()
+    crossings = lines[..index].filter_map(other => other.crossing(equation))
+    stops.extend(crossings.filter(spot => line.has(spot)))
   }
 
+  var in_order = stops.keys()
+  in_order.sort_with((a, b) => a.order(b) < 0)
   for line in lines {
-    var along = stops.keys().filter(stop => line.has(stop))
-    along.sort_with((a, b) => a.order(b) < 0)
-    for index in 1..along.size {
-      found.push_unique(Line { from: along[index - 1], to: along[index] })
-    }
+    equation = line.equation()
+    along = in_order.filter(stop => equation.at(stop).is_zero() and line.has(stop))
+    for index in 1..along.size { found.add(Line { from: along[index - 1], to: along[index] }) }
   }
 
-  found
+  found.keys()
 }
 
 pub fn ends_of(lines: [Line]) -> List<Spot> { lines.flat_map(line => [line.from, line.to]) }
 
 // Returns each loose end, with all of its possible partners.
-pub fn loose_ends(lines: [Line], gap: Gap) -> Map<Spot, List<Spot>> {
+pub fn loose_ends(lines: [Line], gap: Number) -> Map<Spot, List<Spot>> {
   parts = stretches(lines)
   ends = ends_of(parts)
   loose = ends.filter(end => ends.count(other => other == end) == 1)
@@ -123,13 +132,17 @@ pub fn loose_ends(lines: [Line], gap: Gap) -> Map<Spot, List<Spot>> {
   })
 }
 
+fn Line.shares_end_with(self, other: Line) -> Bool {
+  @from == other.from or @from == other.to or @to == other.from or @to == other.to
+}
+
 // Groups lines that are connected by their ends.
 pub fn figures(lines: [Line]) -> List<List<Line>> {
   var found = List<List<Line>>()
   for line in lines {
     var joined: List<Line> = [line], others = List<List<Line>>()
     for figure in found {
-      if figure.any(other => other.has(line.from) or other.has(line.to)) {
+      if figure.any(other => other.shares_end_with(line)) {
         joined.extend(figure)
       } else {
         others.push(figure)
@@ -144,9 +157,9 @@ pub fn figures(lines: [Line]) -> List<List<Line>> {
 
 // Whether the line passes directly above the spot. It includes its left end, but not its right.
 fn Line.is_above(self, spot: Spot) -> Bool {
-  starts_left = @from.x * spot.scale <= spot.x * @from.scale
-  ends_left = @to.x * spot.scale <= spot.x * @to.scale
-  starts_left != ends_left and (@area_with(spot) < 0) == starts_left
+  starts_left = @from.order_by_x(spot) <= 0
+  ends_left = @to.order_by_x(spot) <= 0
+  starts_left != ends_left and @equation().at(spot).negative == starts_left
 }
 
 // Whether some of the lines make a loop around a spot that's on none of them. Such a loop passes
@@ -162,39 +175,4 @@ pub fn encloses(lines: [Line], spot: Spot) -> Bool {
   }
 
   numbers.any((_, number) => connected.find(2 * number) == connected.find(2 * number + 1))
-}
-
-// Returns a drawing of rectangles, triangles and stray lines, some of which have a gap. Its grid
-// is small, so that lines often touch and overlap, and some shapes go around the one before.
-pub fn sketch(seed: u64) -> List<Segment> {
-  var rng = random.new(seed), text = ""
-  grid = 2 + rng.below(9)
-  var left = 0, bottom = 0, right = 0, top = 0
-  for _ in 0..1 + rng.below(6) {
-    if rng.below(2) == 0 {
-      left = rng.below(grid)
-      bottom = rng.below(grid)
-      right = left
-      top = bottom
-    }
-
-    left -= rng.below(3)
-    bottom -= rng.below(3)
-    right += 1 + rng.below(2)
-    top += 1 + rng.below(2)
-    corners: List<(Int, Int)> = match rng.below(6) {
-      0 => [(left, rng.below(grid)), (rng.below(grid), top)]
-      1 => [(left, bottom), (right, rng.below(grid)), (rng.below(grid), top), (left, bottom)]
-      else => [(left, bottom), (right, bottom), (right, top), (left, top), (left, bottom)]
-    }
-
-    for index in 1..corners.size {
-      (x1, y1) = corners[index - 1]
-      (x2, y2) = corners[index]
-      slip = if rng.below(8) == 0 { ".5" } else { "" }
-      text.add("{x1} {y1}{slip} {x2} {y2}\n")
-    }
-  }
-
-  input.read_segments(text) catch _ { panic("a sketch is valid") }
 }

@@ -1,59 +1,61 @@
-// These tests compare the whole job with a plain model, on generated drawings.
-import ./model { Gap, Line, Spot, encloses, ends_of, figures, loose_ends, sketch, stretches }
+// These tests compare the printed report with a plain model, on generated drawings.
+import random
+import ./model { Line, Number, Spot, encloses, ends_of, figures, loose_ends, stretches }
+import ./printed { Printed }
+import ./sketches { Sketch }
 
-fn lines_of(cut: Cut, outcome: Outcome) -> List<Line> {
-  route = outcome.cleaned.route(cut).map(point => Spot.of(point))
-  List.filled_by(route.size - 1, index => Line { from: route[index], to: route[index + 1] })
+// A sketch, what's printed for it, and what's printed if no gap may be repaired.
+data Trial { drawn: List<Line>, gap: Number, printed: Printed, unrepaired: Printed }
+
+fn Trial.of(sketch: Sketch) -> Trial {
+  Trial {
+    drawn: sketch.lines(),
+    gap: Number.read(sketch.gap),
+    printed: Printed.of(sketch),
+    unrepaired: Printed.of(sketch.with_no_gap()),
+  }
 }
-
-// The laser's moves, in order.
-fn cut_lines(outcome: Outcome) -> List<Line> {
-  outcome.cuts.flat_map(cut => lines_of(cut, outcome))
-}
-
-const no_gap = Gap { halves: 0 }
 
 // Where the report says that each loose end was moved to.
-fn reported_moves(outcome: Outcome) -> Map<Spot, Spot> {
+fn reported_moves(printed: Printed) -> Map<Spot, Spot> {
   var moves = Map<Spot, Spot>()
-  for fix in outcome.fixes {
-    :joined(first, second, meeting) = fix else continue
-    for end in [first, second] { moves[Spot.of(end)] = Spot.of(meeting) }
+  for join in printed.joined {
+    for end in [join.first, join.second] {
+      expect not moves.has(end)
+      moves[end] = join.meeting
+    }
   }
 
   moves
 }
 
-test "with no gap, each stretch that was drawn is cut once, and nothing else is" (seed: u64) {
-  drawn = sketch(seed).map(segment => Line.of(segment))
-  cut = cut_lines(run(sketch(seed), no_gap.exact()))
-  for stretch in stretches(drawn + cut) {
+fn expect_cut_once(wanted: [Line], cut: [Line]) {
+  for stretch in stretches(wanted + cut) {
     expect cut.count(line => line.covers(stretch)) == 1
-    expect drawn.any(line => line.covers(stretch))
+    expect wanted.any(line => line.covers(stretch))
   }
 }
 
-test "with a gap, the cuts differ only by the repairs that are reported" (seed: u64, gap: Gap) {
-  outcome = run(sketch(seed), gap.exact())
-  moves = reported_moves(outcome)
-  repaired = cut_lines(run(sketch(seed), no_gap.exact())).map(line => Line {
+// The cuts differ from the drawing only by the repairs that are reported.
+fn Trial.expect_each_stretch_once(self) {
+  expect_cut_once(@drawn, @unrepaired.moves())
+
+  moves = reported_moves(@printed)
+  repaired = @unrepaired.moves().map(line => Line {
     from: moves.get(line.from) else line.from,
     to: moves.get(line.to) else line.to,
   })
 
-  cut = cut_lines(outcome)
-  for stretch in stretches(repaired + cut) {
-    expect cut.count(line => line.covers(stretch)) == 1
-    expect repaired.any(line => line.covers(stretch))
-  }
+  expect_cut_once(repaired, @printed.moves())
 }
 
-test "unambiguous loose ends are joined within the gap, and no others" (seed: u64, gap: Gap) {
-  moves = reported_moves(run(sketch(seed), gap.exact()))
-  unrepaired = cut_lines(run(sketch(seed), no_gap.exact()))
-  partners = loose_ends(unrepaired, gap)
+// Unambiguous loose ends are joined within the gap, and no others.
+fn Trial.expect_right_joins(self) {
+  moves = reported_moves(@printed)
+  unrepaired = @unrepaired.moves()
+  partners = loose_ends(unrepaired, @gap)
   for end, meeting in moves {
-    expect end.is_within(gap, meeting)
+    expect end.is_within(@gap, meeting)
     expect partners[end].size == 1 and partners[partners[end][0]] == [end]
     expect moves[partners[end][0]] == meeting
   }
@@ -67,76 +69,94 @@ test "unambiguous loose ends are joined within the gap, and no others" (seed: u6
   }
 }
 
-test "a stretch is reported as doubled once for each extra line that drew it" (seed: u64) {
-  drawn = sketch(seed).map(segment => Line.of(segment))
-  doubled = run(sketch(seed), no_gap.exact()).fixes.filter_map(fix => {
-    :doubled(overlap) = fix else return none
-    some(Line { from: Spot.of(overlap.from), to: Spot.of(overlap.to) })
-  })
-
-  for stretch in stretches(drawn + doubled) {
+// A stretch is reported as doubled once for each extra line that drew it, with lines that did.
+fn Trial.expect_right_fixes(self) {
+  doubled = @unrepaired.doubled.map(each => each.stretch)
+  for stretch in stretches(@drawn + doubled) {
     expect doubled.count(line => line.covers(stretch))
-      == drawn.count(line => line.covers(stretch)) - 1
+      == @drawn.count(line => line.covers(stretch)) - 1
+  }
+
+  for each in @unrepaired.doubled {
+    expect each.lines.size == 2 and each.lines[0] < each.lines[1]
+    expect each.lines.all(line => @drawn[line - 1].covers(each.stretch))
+  }
+
+  expect @printed.dropped.size == @drawn.count(line => line.from == line.to)
+  for each in @printed.dropped {
+    expect @drawn[each.line - 1] == Line { from: each.at, to: each.at }
   }
 }
 
-test "every loose end, branch and crossing of the cuts is reported" (seed: u64, gap: Gap) {
-  outcome = run(sketch(seed), gap.exact())
+// Every loose end, branch and crossing of the cuts is reported, and an end with the true reason.
+fn Trial.expect_right_problems(self) {
   var stretches_at = Map<Spot, Int>()
-  for end in ends_of(stretches(cut_lines(outcome))) { stretches_at.increment(end) }
+  for end in ends_of(stretches(@printed.moves())) { stretches_at.increment(end) }
 
-  expect outcome.problems.size == stretches_at.count((_, count) => count != 2)
-  for spot, count in stretches_at {
-    found = outcome.problems.first_where(problem => Spot.of(problem.at) == spot)
-    match count {
-      1 => expect found?.kind is some(:loose_end(_))
-      2 => expect found is none
-      3 => expect found?.kind is some(:branch)
-      else => expect found?.kind is some(:crossing)
-    }
-  }
-}
+  stretches_at.retain((_, count) => count != 2)
+  expect @printed.problems.size == stretches_at.size
+  expect Set.of(@printed.problems.map(problem => problem.at)) == Set.of(stretches_at.keys())
 
-test "each loose end is reported with the true reason" (seed: u64, gap: Gap) {
-  outcome = run(sketch(seed), gap.exact())
-  partners = loose_ends(cut_lines(outcome), gap)
-  for problem in outcome.problems {
-    :loose_end(reason) = problem.kind else continue
-    near = partners[Spot.of(problem.at)]
-    match reason {
-      :no_partner => expect near.is_empty()
+  partners = loose_ends(@printed.moves(), @gap)
+  for problem in @printed.problems {
+    near = partners.get(problem.at)
+    match problem.kind {
+      :branch => expect stretches_at[problem.at] == 3
+      :crossing => expect stretches_at[problem.at] > 3
+      :no_partner => expect near is some([])
       :several_partners(first, second) =>
-        expect first != second and near.has(Spot.of(first)) and near.has(Spot.of(second))
-      :partner_has_others(partner) =>
-        expect near == [Spot.of(partner)] and partners[near[0]].size > 1
-      :cannot_join(partner) => expect near == [Spot.of(partner)] and partners[near[0]].size == 1
+        expect near is some(ends) and first != second and ends.has(first) and ends.has(second)
+      :partner_has_others(partner) => expect near == [partner] and partners[partner].size > 1
+      :cannot_join(partner) => expect near == [partner] and partners[partner].size == 1
     }
+  }
+
+  for problem in @unrepaired.problems {
+    expect problem.lines.all(line => @drawn[line - 1].has(problem.at))
   }
 }
 
-test "no line is cut in a piece that has already come loose" (seed: u64, gap: Gap) {
-  lines = cut_lines(run(sketch(seed), gap.exact()))
-  for index, line in lines { expect not encloses(lines[..index], line.middle()) }
-}
+fn Trial.expect_inside_first(self) {
+  // No line is cut in a piece that has already come loose.
+  lines = @printed.moves()
+  middles = lines.map(line => line.middle())
+  for index, middle in middles { expect not encloses(lines[..index], middle) }
 
-test "a figure isn't begun until the figures that it encloses are cut" (seed: u64, gap: Gap) {
-  lines = cut_lines(run(sketch(seed), gap.exact()))
+  // A figure isn't begun until the figures that it encloses are cut.
   for figure in figures(lines) {
     begun_at = lines.find_where(line => figure.has(line)) else panic("a figure has a line")
-    expect lines[begun_at..].all(line => figure.has(line) or not encloses(figure, line.middle()))
+    for index in begun_at..lines.size {
+      expect figure.has(lines[index]) or not encloses(figure, middles[index])
+    }
   }
 }
 
-test "each cut comes before the outlines around it, and names the nearest" (seed: u64, gap: Gap) {
-  outcome = run(sketch(seed), gap.exact())
-  routes = outcome.cuts.map(cut => lines_of(cut, outcome))
-  for index, cut in outcome.cuts {
-    route = routes[index]
-    expect cut.is_closed == (route[0].from == route[route.size - 1].to)
-    for line in route {
-      expect routes[..index].all(earlier => not encloses(earlier, line.middle()))
-      nearest = routes[index + 1..].find_where(later => encloses(later, line.middle()))
+// Each cut comes before the outlines around it, and names the nearest.
+fn Trial.expect_right_outlines(self) {
+  cuts = @printed.cuts
+  for index, cut in cuts {
+    expect cut.is_outline == (cut.moves[0].from == cut.moves[cut.moves.size - 1].to)
+    for line in cut.moves {
+      middle = line.middle()
+      expect cuts[..index].all(earlier => not encloses(earlier.moves, middle))
+      nearest = cuts[index + 1..].find_where(later => encloses(later.moves, middle))
       expect cut.inside == nearest.map(offset => index + 1 + offset)
     }
   }
+}
+
+fn expect_every_rule(sketch: Sketch) {
+  Log.line("--gap {sketch.gap}: {sketch.drawing}")  // This is only shown if the test fails.
+  trial = Trial.of(sketch)
+  trial.expect_each_stretch_once()
+  trial.expect_right_joins()
+  trial.expect_right_fixes()
+  trial.expect_right_problems()
+  trial.expect_inside_first()
+  trial.expect_right_outlines()
+}
+
+test "the report keeps every rule on a small grid" (seed: u64) {
+  var rng = random.new(seed)
+  for _ in 0..9 { expect_every_rule(sketches.on_grid(edit rng)) }
 }
