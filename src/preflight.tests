@@ -160,3 +160,46 @@ test "the report keeps every rule on a small grid" (seed: u64) {
   var rng = random.new(seed)
   for _ in 0..9 { expect_every_rule(sketches.on_grid(edit rng)) }
 }
+
+test "the report keeps every rule where floats would go wrong" (seed: u64) {
+  var rng = random.new(seed)
+  expect_every_rule(sketches.distorted(sketches.on_grid(edit rng), edit rng))
+}
+
+test "the report keeps every rule on curves of many short segments" (seed: u64) {
+  var rng = random.new(seed)
+  expect_every_rule(sketches.curves(edit rng))
+}
+
+test "the report keeps every rule on a crowded sheet" {
+  set_time_limit(120s)
+  var rng = random.new(1)
+  sketch = sketches.crowded(edit rng)
+  expect_every_rule(if each(false, true) { sketches.distorted(sketch, edit rng) } else { sketch })
+}
+
+// What a report says, apart from its order and its numbers for lines and cuts.
+data Findings {
+  cuts: Set<(List<Line>, List<Line>?)> = Set(),  // Each with the outline that it's inside.
+  joined: Set<printed.Joined> = Set(),
+  problems: Set<Spot> = Set(),
+}
+
+fn Findings.add(edit self, report: Printed) {
+  @cuts.extend(report.cuts.map(cut => (cut.moves, cut.inside.map(at => report.cuts[at].moves))))
+  @joined.extend(report.joined)
+  @problems.extend(report.problems.map(problem => problem.at))
+}
+
+// The model is too slow for some 1,500 segments, so each part is compared with itself alone.
+test "parts that are far apart on a large sheet don't affect each other" {
+  var rng = random.new(each(0..4)), sheet = "", alone = Findings {}, together = Findings {}
+  for index in 0..144 {
+    part = sketches.on_grid(edit rng).shifted(50 * (index % 12), 50 * (index / 12))
+    alone.add(Printed.of(Sketch { ..part, gap: "1" }))
+    sheet.add(part.drawing)
+  }
+
+  together.add(Printed.of(Sketch { drawing: sheet, gap: "1" }))
+  expect together == alone
+}

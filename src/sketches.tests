@@ -1,6 +1,8 @@
 // Generated drawings, as the text that a member would give.
+import big { Integer }
+import math { tau }
 import random { Rng }
-import ./model { Line, Spot }
+import ./model { Line, Number, Spot }
 
 // The drawing has a segment on each of its lines.
 pub data Sketch { drawing: Text, gap: Text }
@@ -17,10 +19,18 @@ pub fn Sketch.with_no_gap(self) -> Sketch { Sketch { ..self, gap: "0" } }
 // Returns a drawing of rectangles, triangles and stray lines, some of which have a gap. Its grid
 // is small, so that lines often touch and overlap, and some shapes go around the one before.
 pub fn on_grid(edit rng: Rng) -> Sketch {
-  var text = ""
   grid = 2 + rng.below(9)
+  shapes = 1 + rng.below(6)
+  shapes_on_grid(edit rng, grid, shapes)
+}
+
+// The same with about 130 segments, so that Go's tree of boxes has eight levels or so.
+pub fn crowded(edit rng: Rng) -> Sketch { shapes_on_grid(edit rng, grid: 30, shapes: 40) }
+
+fn shapes_on_grid(edit rng: Rng, grid: Int, shapes: Int) -> Sketch {
+  var text = ""
   var left = 0, bottom = 0, right = 0, top = 0
-  for _ in 0..1 + rng.below(6) {
+  for _ in 0..shapes {
     if rng.below(2) == 0 {
       left = rng.below(grid)
       bottom = rng.below(grid)
@@ -48,4 +58,117 @@ pub fn on_grid(edit rng: Rng) -> Sketch {
 
   halves = rng.below(7)
   Sketch { drawing: text, gap: "{halves / 2}.{halves % 2 * 5}" }
+}
+
+fn pick(edit rng: Rng, choices: [Text]) -> Text { choices[rng.below(choices.size)] }
+
+// Returns circles of many short segments, as a drawing program exports them. They may nest or
+// cross, and a segment may be missing, doubled, rounded another way or shorter than the gap.
+pub fn curves(edit rng: Rng) -> Sketch {
+  var text = "", center = 0.0
+  for _ in 0..1 + rng.below(3) {
+    center += F64(rng.below(3)) * rng.float()
+    radius = 0.2 + 2.0 * rng.float()
+    steps = 12 + rng.below(36)
+    for step in 0..steps {
+      start = on_circle(center, radius, step, steps, if rng.below(12) == 0 { 2 } else { 3 })
+      end = on_circle(center, radius, (step + 1) % steps, steps, 3)
+      match rng.below(40) {
+        0 => {}
+        1 => text.add("{start} {end}\n{end} {start}\n")
+        2 => text.add("{start} {end}\n{end} {end}\n")
+        else => text.add("{start} {end}\n")
+      }
+    }
+  }
+
+  Sketch { drawing: text, gap: pick(edit rng, ["0.005", "0.01", "0.2", "1"]) }
+}
+
+fn on_circle(center: F64, radius: F64, step: Int, steps: Int, places: Size) -> Text {
+  angle = tau * F64(step) / F64(steps)
+  "{(center + radius * angle.cos()).to_fixed(places)} {(radius * angle.sin()).to_fixed(places)}"
+}
+
+fn plus(a: Number, b: Number) -> Number {
+  Number { top: a.top.mul(b.bottom).add(b.top.mul(a.bottom)), bottom: a.bottom.mul(b.bottom) }
+}
+
+fn times(a: Number, b: Number) -> Number {
+  Number { top: a.top.mul(b.top), bottom: a.bottom.mul(b.bottom) }
+}
+
+// The number's bottom is a power of ten.
+fn decimal(number: Number) -> Text {
+  places = number.bottom.decimal().size - 1
+  digits = number.top.abs().decimal().pad_start(places + 1, '0')
+  sign = if number.top.negative { "-" } else { "" }
+  "{sign}{digits[..digits.size - places]}.{digits[digits.size - places..]}"
+}
+
+pub fn Sketch.shifted(self, right: Int, up: Int) -> Sketch {
+  var text = ""
+  for line in @drawing.lines() {
+    for index, word in line.split(' ').list() {
+      shift = if index % 2 == 0 { right } else { up }
+      text.add(" {decimal(plus(Number.read(word), Number.read("{shift}")))}")
+    }
+
+    text.add("\n")
+  }
+
+  Sketch { ..self, drawing: text }
+}
+
+// Adds -1, 0 or 1 in the twentieth place, which no float can show.
+fn nudged(number: Number, edit rng: Rng) -> Number {
+  hair = Number { top: Integer.from_int(rng.below(3) - 1), bottom: Integer.from_int(10).pow(20) }
+  plus(number, hair)
+}
+
+// Returns the sketch turned, scaled and moved to where floats can't tell its points apart, or
+// can't hold them at all. That's done exactly, so ends that were just the gap apart still are.
+// In half of the results, some points and the gap are a hair off as well.
+pub fn distorted(sketch: Sketch, edit rng: Rng) -> Sketch {
+  (cos, sin, minus_sin) = if rng.below(2) == 0 { ("1", "0", "0") } else { ("0.6", "0.8", "-0.8") }
+  rows = [(Number.read(cos), Number.read(minus_sin)), (Number.read(sin), Number.read(cos))]
+  scale = Number.read(pick(edit rng, [
+    "1",
+    "0.1234567890123456789012345",
+    "0.0000000000000001",
+    "0.{"0".repeat(323)}1",
+    "3{"0".repeat(307)}",
+  ]))
+  shift = Number.read(pick(edit rng, ["0", "1", "-0.30000000000000000007", "9007199254740993"]))
+  has_hairs = rng.below(2) == 0
+
+  var text = "", places = Map<Text, Text>()
+  for line in sketch.drawing.lines() {
+    for point in line.split(' ').list().chunks(2) {
+      // A point is moved in the same way each time that it's named, so corners stay closed.
+      key = point.join(" ")
+      if not places.has(key) {
+        var x = Number.read(point[0]), y = Number.read(point[1]), place = ""
+        if has_hairs and rng.below(3) == 0 {
+          x = nudged(x, edit rng)
+          y = nudged(y, edit rng)
+        }
+
+        for (by_x, by_y) in rows {
+          turned = plus(times(x, by_x), times(y, by_y))
+          place.add(" {decimal(plus(times(turned, scale), shift))}")
+        }
+
+        places[key] = place
+      }
+
+      text.add(places[key])
+    }
+
+    text.add("\n")
+  }
+
+  var gap = Number.read(sketch.gap)
+  if has_hairs and not gap.top.is_zero() { gap = nudged(gap, edit rng) }
+  Sketch { drawing: text, gap: decimal(times(gap, scale)) }
 }

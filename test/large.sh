@@ -28,6 +28,21 @@ expect_lines 10000 '^fixed: merged'
 expect_lines 10000 '^cut [0-9]*: outline inside'
 expect_lines 1 '^cut 10000: outline inside cut 20000:'
 
+# 200 washers, whose two circles each have 100 short segments and a gap of exactly the limit.
+awk 'BEGIN {
+  for (n = 0; n < 200; n++) for (r = 5; r <= 10; r += 5) for (i = 0; i < 100; i++) {
+    x = n % 20 * 30; y = int(n / 20) * 30; a = i * 0.0628318530718; b = a + 0.0628318530718
+    printf "%.9f %.9f ", x + r * cos(a), y + r * sin(a)
+    if (i < 99) printf "%.9f %.9f\n", x + r * cos(b), y + r * sin(b)
+    else printf "%d.00000000000000000003 %d.00000000000000000004\n", x + r, y
+  }
+}' > in
+run 0.00000000000000000005 0
+expect_lines 400 '^fixed: joined'
+expect_lines 200 '^cut [0-9]*: outline inside'
+run 0.000000000000000000049999999999999999999 1
+expect_lines 0 '^fixed: joined'
+
 # 5,000 squares, each inside the one before.
 awk 'BEGIN {
   for (r = 5000; r > 0; r--) { print -r, -r, r, -r; print r, -r, r, r; print r, r, -r, r; print -r, r, -r, -r }
