@@ -5,6 +5,8 @@ import ./input { Segment }
 // `from` and `to` are indexes of points, and `line` is the line of the input that drew the edge.
 pub data Edge { from: Size, to: Size, line: Size } where from < to
 
+pub spec fn Edge.touches(self, point: Int) -> Bool { point == @from or point == @to }
+
 pub fn Edge.far_end(self, near_end: Size) -> Size {
   require near_end == @from or near_end == @to
 
@@ -14,6 +16,7 @@ pub fn Edge.far_end(self, near_end: Size) -> Size {
 // The points are distinct, and sorted by x and then y. Edges meet only at their ends, and are in
 // the order of the input's lines.
 pub data Drawing { points: List<Point>, edges: List<Edge> }
+  where every edge in edges { edge.to < points.size }
 
 // A face is a part of the sheet that would come loose once every edge is cut. This one is the rest
 // of the sheet, which holds everything until then.
@@ -29,6 +32,13 @@ pub data Faces { count: Size, sides: List<Sides> }
 // One run of the laser, from the point `start` along each of `edges`. `inside` is the position in
 // the cutting order of the nearest outline around it.
 pub data Cut { is_closed: Bool, start: Size, edges: List<Size>, inside: Size? = none }
+
+// The point that the laser has reached after this many of the cut's edges.
+pub spec fn Cut.stop(self, all_edges: [Edge], steps: Int) -> Int {
+  if steps <= 0 { return @start }
+  edge = all_edges.get(@edges.get(steps - 1) else 0) else return @start
+  if @stop(all_edges, steps - 1) == edge.from { edge.to } else { edge.from }
+}
 
 // Returns the indexes of the edges that end at each point.
 pub fn Drawing.edges_by_point(self) -> List<List<Size>> {

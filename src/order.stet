@@ -4,7 +4,7 @@
 // of its shallower side, which is held in the sheet by edges that are shallower still. So if deeper
 // edges are cut first, nothing comes loose while it has an edge left to cut.
 import ./drawing { Cut, Drawing, Faces, Sides, outside }
-import ./safety
+import ./safety { Around }
 
 // `entry` is the edge that's crossed last on the way in, so it's on the outline around the face.
 data Level { depth: Size, entry: Size? }
@@ -33,13 +33,11 @@ fn find_levels(faces: Faces) -> List<Level> {
   levels.map(level => level else panic("every face can be reached from the outside"))
 }
 
-fn shallower_side(sides: Sides, levels: [Level]) -> Level {
-  if levels[sides.left].depth <= levels[sides.right].depth {
-    levels[sides.left]
-  } else {
-    levels[sides.right]
-  }
+fn shallower_side(sides: Sides, levels: [Level]) -> Size {
+  if levels[sides.left].depth <= levels[sides.right].depth { sides.left } else { sides.right }
 }
+
+fn edge_depth(sides: Sides, levels: [Level]) -> Size { levels[shallower_side(sides, levels)].depth }
 
 fn is_on_outline(sides: Sides, levels: [Level]) -> Bool {
   levels[sides.left].depth != levels[sides.right].depth
@@ -53,7 +51,7 @@ fn trace_outlines(drawing: Drawing, faces: Faces, levels: [Level]) -> List<Cut> 
     edge = drawing.edges[index]
     is_deeper_on_left = levels[sides.left].depth > levels[sides.right].depth
     start = if is_deeper_on_left { edge.from } else { edge.to }
-    leaving.get_or_insert((start, shallower_side(sides, levels).depth), []).push(index)
+    leaving.get_or_insert((start, edge_depth(sides, levels)), []).push(index)
   }
 
   var outlines = List<Cut>()
@@ -98,22 +96,23 @@ fn trace_paths(drawing: Drawing, faces: Faces, levels: [Level]) -> List<Cut> {
   paths
 }
 
-// Sets each cut's `inside`, once the cuts are in their final order.
-fn mark_outlines_around(edit cuts: List<Cut>, faces: Faces, levels: [Level]) {
-  var cut_by_edge = Map<Size, Size>()
+// The cuts have to be in their final order.
+fn find_outlines_around(cuts: [Cut], levels: [Level]) -> Around {
+  var cut_by_edge = Map<Size, Size>(), around = Map<Size, Size>()
   for index, cut in cuts {
     for edge in cut.edges { cut_by_edge[edge] = index }
   }
 
-  for edit cut in cuts {
-    cut.inside =
-      shallower_side(faces.sides[cut.edges[0]], levels).entry.map(entry => cut_by_edge[entry])
+  for face, level in levels {
+    if level.entry is some(entry) { around[face] = cut_by_edge[entry] }
   }
+
+  around
 }
 
 pub fn order_cuts(drawing: Drawing, faces: Faces) -> List<Cut> {
   require faces.sides.size == drawing.edges.size
-  claim safety.is_safe(result, faces.sides)
+  claim any around: Around { safety.is_safe(result, drawing.edges, faces.sides, around) }
 
   levels = find_levels(faces)
   var cuts = trace_outlines(drawing, faces, levels) + trace_paths(drawing, faces, levels)
@@ -122,10 +121,17 @@ pub fn order_cuts(drawing: Drawing, faces: Faces) -> List<Cut> {
   // Open paths follow outlines, since one may be an outline with a gap that's still to be mended.
   cuts.sort_by(cut => {
     sides = faces.sides[cut.edges[0]]
-    (-sides.nesting, -shallower_side(sides, levels).depth, not cut.is_closed, cut.edges[0])
+    (-sides.nesting, -edge_depth(sides, levels), not cut.is_closed, cut.edges[0])
   })
 
-  mark_outlines_around(edit cuts, faces, levels)
-  if not safety.check(cuts, faces.sides) { panic("the cutting order isn't safe") }
+  around = find_outlines_around(cuts, levels)
+  for edit cut in cuts {
+    cut.inside = around.get(shallower_side(faces.sides[cut.edges[0]], levels))
+  }
+
+  if not safety.check(cuts, drawing.edges, faces.sides, around) {
+    panic("the cutting order isn't safe")
+  }
+
   cuts
 }
