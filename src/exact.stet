@@ -1,5 +1,4 @@
-// Exact numbers and points. The geometry on them is done in Go, apart from the one test of distance
-// that decides whether a repair is allowed.
+// Exact numbers and points, with the tests of order and distance that Go's answers are checked by.
 import big { Integer }
 
 // Rationals are made in lowest terms, both here and in Go, so `==` compares their values.
@@ -20,12 +19,12 @@ pub spec fn is_near(a: Point, b: Point, distance: Rational) -> Bool {
 
 spec fn in_circle(x: Int, y: Int, radius: Int) -> Bool { x * x + y * y <= radius * radius }
 
-spec fn scaled_difference(a: Rational, b: Rational) -> Int {
+pub spec fn scaled_difference(a: Rational, b: Rational) -> Int {
   a.numerator.value() * b.denominator.value() - b.numerator.value() * a.denominator.value()
 }
 
 // The numerator of a - b, over the product of their denominators.
-fn difference(a: Rational, b: Rational) -> Integer {
+pub fn difference(a: Rational, b: Rational) -> Integer {
   claim result.value() == scaled_difference(a, b)
 
   a.numerator.mul(b.denominator).sub(b.numerator.mul(a.denominator))
@@ -47,6 +46,90 @@ pub fn Point.is_within(self, distance: Rational, other: Point) -> Bool {
   reach = distance.numerator.mul(x_scale).mul(y_scale)
   is_in_circle(across, up, reach)
 }
+
+// Returns -1, 0 or 1, as a / b is below, equal to or above c / d. Both b and d are positive.
+pub spec fn fraction_order(a: Int, b: Int, c: Int, d: Int) -> Int {
+  if a * d < c * b { -1 } else if a * d == c * b { 0 } else { 1 }
+}
+
+pub fn compare_fractions(a: Integer, b: Integer, c: Integer, d: Integer) -> Int {
+  proved require b.value() > 0 and d.value() > 0
+  claim result == fraction_order(a.value(), b.value(), c.value(), d.value())
+
+  proof scaling_keeps_order(a.value(), c.value(), b.value())
+  if b == d { a.compare(c) } else { a.mul(d).compare(c.mul(b)) }
+}
+
+// Given how a compares with b, and b with c, this holds of how a compares with c in a true order.
+pub spec fn is_transitive(ab: Int, bc: Int, ac: Int) -> Bool {
+  (if ab <= 0 and bc <= 0 { ac == min(ab, bc) }) and if ab >= 0 and bc >= 0 { ac == max(ab, bc) }
+}
+
+pub proof fn fractions_are_ordered(a: Int, b: Int, c: Int, d: Int, e: Int, f: Int) {
+  require b > 0, d > 0, f > 0
+  claim is_transitive(
+    fraction_order(a, b, c, d),
+    fraction_order(c, d, e, f),
+    fraction_order(a, b, e, f),
+  )
+
+  scaling_keeps_order(a * d, c * b, f)
+  scaling_keeps_order(c * f, e * d, b)
+  scaling_keeps_order(a * f, e * b, d)
+}
+
+pub spec fn Rational.order(self, other: Rational) -> Int {
+  fraction_order(
+    @numerator.value(),
+    @denominator.value(),
+    other.numerator.value(),
+    other.denominator.value(),
+  )
+}
+
+fn Rational.compare(self, other: Rational) -> Int {
+  claim result == @order(other)
+
+  compare_fractions(@numerator, @denominator, other.numerator, other.denominator)
+}
+
+proof fn rationals_are_ordered(a: Rational, b: Rational, c: Rational) {
+  claim is_transitive(a.order(b), b.order(c), a.order(c))
+
+  fractions_are_ordered(
+    a.numerator.value(),
+    a.denominator.value(),
+    b.numerator.value(),
+    b.denominator.value(),
+    c.numerator.value(),
+    c.denominator.value(),
+  )
+}
+
+// Points are ordered by x and then by y, which is also their order along any straight line.
+pub spec fn Point.order(self, other: Point) -> Int {
+  opaque
+
+  claim -1 <= result <= 1
+
+  if @x.order(other.x) != 0 { @x.order(other.x) } else { @y.order(other.y) }
+}
+
+pub fn Point.compare(self, other: Point) -> Int {
+  claim result == @order(other)
+
+  by_x = @x.compare(other.x)
+  if by_x != 0 { by_x } else { @y.compare(other.y) }
+}
+
+pub proof fn points_are_ordered(a: Point, b: Point, c: Point) {
+  claim is_transitive(a.order(b), b.order(c), a.order(c))
+
+  rationals_are_ordered(a.x, b.x, c.x)
+  rationals_are_ordered(a.y, b.y, c.y)
+}
+
+pub proof fn point_order_reverses(a: Point, b: Point) { claim a.order(b) == -b.order(a) }
 
 fn power_of_ten(exponent: Size) -> Integer { Integer.from_int(10).pow(exponent) }
 
