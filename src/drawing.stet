@@ -51,8 +51,14 @@ pub fn Drawing.edges_by_point(self) -> List<List<Size>> {
   edges_at
 }
 
+pub spec fn Drawing.as_segments(self) -> [Segment] {
+  @edges.map(edge => Segment { from: @points[edge.from], to: @points[edge.to], line: edge.line })
+}
+
 // Returns the edges as segments, once each point has been moved to its place in `moved`.
 pub fn Drawing.segments(self, moved: [Point]) -> List<Segment> {
+  claim if moved == @points { result == @as_segments() }
+
   @edges.map(edge => Segment { from: moved[edge.from], to: moved[edge.to], line: edge.line })
 }
 

@@ -1,4 +1,5 @@
 // The whole job, from the segments that were drawn to the cuts that should be made.
+import ./coverage { cover_the_same, has_no_stretch_twice }
 import ./drawing { Cut, Drawing }
 import ./exact { Point, Rational }
 import ./geometry { Geometry, Overlap }
@@ -17,9 +18,17 @@ pub data Outcome { cleaned: Drawing, cuts: List<Cut>, fixes: List<Fix>, problems
 
 // Merges doubled lines, and splits the rest where they meet.
 fn arrange(segments: [Segment], edit fixes: List<Fix>) -> Drawing {
+  claim cover_the_same(segments, result.as_segments())
+    and has_no_stretch_twice(result.as_segments())
+
   trimmed = Geometry.trim_overlaps(segments.filter(segment => segment.from != segment.to))
   for overlap in trimmed.overlaps { fixes.push(:doubled(overlap)) }
-  Geometry.split(trimmed.segments)
+  arranged = Geometry.split(trimmed.segments)
+  if not coverage.check(segments, arranged.segments(arranged.points)) {
+    panic("a stretch was lost, made up or left doubled")
+  }
+
+  arranged
 }
 
 fn join_loose_ends(take drawn: Drawing, gap: Rational, edit fixes: List<Fix>) -> Drawing {
