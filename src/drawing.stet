@@ -16,7 +16,18 @@ pub fn Edge.far_end(self, near_end: Size) -> Size {
 // The points are distinct, and sorted by x and then y. Edges meet only at their ends, and are in
 // the order of the input's lines.
 pub data Drawing { points: List<Point>, edges: List<Edge> }
-  where every edge in edges { edge.to < points.size }
+  where (every edge in edges { edge.to < points.size })
+    and every at in 1..points.size { points[at - 1].compare(points[at]) < 0 }
+
+pub proof fn Drawing.points_rise(self, first: Int, second: Int) {
+  require 0 <= first < second < @points.size
+  claim @points[first].order(@points[second]) < 0
+
+  if first < second - 1 {
+    @points_rise(first, second - 1)
+    exact.points_are_ordered(@points[first], @points[second - 1], @points[second])
+  }
+}
 
 // A face is a part of the sheet that would come loose once every edge is cut. This one is the rest
 // of the sheet, which holds everything until then.
@@ -40,10 +51,36 @@ pub spec fn Cut.stop(self, all_edges: [Edge], steps: Int) -> Int {
   if @stop(all_edges, steps - 1) == edge.from { edge.to } else { edge.from }
 }
 
+// The number of edges that end at a point. A loose end has one.
+pub spec fn Drawing.degree(self, point: Int) -> Int { @edges.count(edge => edge.touches(point)) }
+
+pub spec fn Drawing.lists_edges(self, edges_at: [List<Size>]) -> Bool {
+  edges_at.size == @points.size
+    and (every point, listed in edges_at {
+      listed.size == @degree(point)
+        and every edge in listed { edge < @edges.size and @edges[edge].touches(point) }
+    })
+    and every index, edge in @edges {
+      edges_at[edge.from].has(index) and edges_at[edge.to].has(index)
+    }
+}
+
 // Returns the indexes of the edges that end at each point.
 pub fn Drawing.edges_by_point(self) -> List<List<Size>> {
+  claim @lists_edges(result)
+
   var edges_at = List.filled(@points.size, List<Size>())
   for index, edge in @edges {
+    invariant edges_at.size == @points.size
+    invariant every point, listed in edges_at {
+      listed.size == @edges[..index].count(each => each.touches(point))
+        and every done in listed { done < index and @edges[done].touches(point) }
+    }
+
+    invariant every done in 0..index {
+      edges_at[@edges[done].from].has(done) and edges_at[@edges[done].to].has(done)
+    }
+
     edges_at[edge.from].push(index)
     edges_at[edge.to].push(index)
   }

@@ -5,6 +5,9 @@ import big { Integer }
 pub data Rational { numerator: Integer, denominator: Integer }
   where not denominator.negative and not denominator.is_zero()
 
+// The largest gap that may be repaired.
+pub type Gap = Rational where not it.numerator.negative
+
 pub data Point { x: Rational, y: Rational }
 
 // Says that (a.x - b.x)² + (a.y - b.y)² <= distance², with the denominators multiplied out.
@@ -187,3 +190,45 @@ fn Rational.rounded_text(self) -> Text {
 
 pub fn Point.exact_text(self) -> Text { "{@x.exact_text()},{@y.exact_text()}" }
 pub fn Point.rounded_text(self) -> Text { "{@x.rounded_text()},{@y.rounded_text()}" }
+
+// Says that a - b <= distance.
+pub spec fn is_at_most_above(a: Rational, b: Rational, distance: Rational) -> Bool {
+  scaled_difference(a, b) * distance.denominator.value()
+    <= distance.numerator.value() * a.denominator.value() * b.denominator.value()
+}
+
+proof fn circle_is_in_square(x: Int, y: Int, radius: Int) {
+  require radius >= 0, in_circle(x, y, radius)
+  claim -radius <= x <= radius and -radius <= y <= radius
+
+  product_grows(radius + 1, radius + 1, x.abs(), x.abs())
+  product_grows(radius + 1, radius + 1, y.abs(), y.abs())
+}
+
+pub proof fn near_points_have_near_coordinates(a: Point, b: Point, distance: Rational) {
+  require distance.numerator.value() >= 0, is_near(a, b, distance)
+  claim is_at_most_above(a.x, b.x, distance) and is_at_most_above(b.x, a.x, distance)
+  claim is_at_most_above(a.y, b.y, distance) and is_at_most_above(b.y, a.y, distance)
+
+  x_scale = a.x.denominator.value() * b.x.denominator.value()
+  y_scale = a.y.denominator.value() * b.y.denominator.value()
+  across = scaled_difference(a.x, b.x) * distance.denominator.value()
+  up = scaled_difference(a.y, b.y) * distance.denominator.value()
+  length = distance.numerator.value()
+  circle_is_in_square(across * y_scale, up * x_scale, length * x_scale * y_scale)
+  scaling_keeps_order(across, length * x_scale, y_scale)
+  scaling_keeps_order(-across, length * x_scale, y_scale)
+  scaling_keeps_order(up, length * y_scale, x_scale)
+  scaling_keeps_order(-up, length * y_scale, x_scale)
+}
+
+pub proof fn no_distance_is_one_place(a: Point, b: Point, distance: Rational) {
+  require distance.numerator.value() == 0, is_near(a, b, distance)
+  claim a.order(b) == 0
+
+  near_points_have_near_coordinates(a, b, distance)
+}
+
+pub proof fn nearness_is_mutual(a: Point, b: Point, distance: Rational) {
+  claim is_near(a, b, distance) == is_near(b, a, distance)
+}

@@ -27,3 +27,10 @@ test "the job stops if Go leaves a stretch doubled, or loses one" {
   Geometry.trim_overlaps.answer_next(Trimmed { segments: trimmed, overlaps: [] })
   expect stops(drawing, gap: "0")
 }
+
+test "the job stops if Go misses one of a loose end's partners" {
+  drawing = "0 0 9 -9; 1 0 9 -5; 2 0 9 9"
+  expect not stops(drawing, gap: "1")
+  Geometry.partners.answer_next([[1], [0], [], [], [], []])
+  expect stops(drawing, gap: "1")
+}

@@ -3,7 +3,7 @@
 // Reads a laser cutting drawing, and prints the order in which to cut it.
 import cli
 import io
-import ./exact { Rational }
+import ./exact { Gap, Rational }
 import ./input
 import ./preflight
 import ./report
@@ -20,7 +20,7 @@ const problems_remain: u8 = 1
 const bad_input: u8 = 2
 const output_lost: u8 = 3
 
-fn read_gap(text: Str) -> Rational {
+fn read_gap(text: Str) -> Gap {
   if Rational.from_decimal(text) is some(gap) and not gap.numerator.negative { return gap }
   fail cli.invalid("preflight", "--gap has to be a plain decimal that's 0 or more, such as 0.1")
 }

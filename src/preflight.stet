@@ -1,10 +1,11 @@
 // The whole job, from the segments that were drawn to the cuts that should be made.
 import ./coverage { cover_the_same, has_no_stretch_twice }
 import ./drawing { Cut, Drawing }
-import ./exact { Point, Rational }
+import ./exact { Gap, Point }
 import ./geometry { Geometry, Overlap }
 import ./input { Segment }
 import ./order
+import ./partners { find_partners }
 import ./problems { Problem }
 import ./repair
 
@@ -31,8 +32,8 @@ fn arrange(segments: [Segment], edit fixes: List<Fix>) -> Drawing {
   arranged
 }
 
-fn join_loose_ends(take drawn: Drawing, gap: Rational, edit fixes: List<Fix>) -> Drawing {
-  repaired = repair.close_gaps(drawn, Geometry.partners(drawn, gap), gap)
+fn join_loose_ends(take drawn: Drawing, gap: Gap, edit fixes: List<Fix>) -> Drawing {
+  repaired = repair.close_gaps(drawn, find_partners(drawn, gap), gap)
   if repaired.joins.is_empty() { return drawn }
 
   for join in repaired.joins {
@@ -44,7 +45,7 @@ fn join_loose_ends(take drawn: Drawing, gap: Rational, edit fixes: List<Fix>) ->
   arrange(drawn.segments(repaired.points), edit fixes)
 }
 
-pub fn run(segments: [Segment], gap: Rational) -> Outcome {
+pub fn run(segments: [Segment], gap: Gap) -> Outcome {
   var fixes = List<Fix>()
   for segment in segments {
     if segment.from == segment.to { fixes.push(:no_length(segment.from, segment.line)) }

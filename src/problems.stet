@@ -1,7 +1,7 @@
 // What's left for the member to resolve: each point where other than two edges meet.
 import ./drawing { Drawing }
-import ./exact { Point, Rational }
-import ./geometry { Geometry }
+import ./exact { Gap, Point }
+import ./partners { find_partners }
 
 pub type Kind =
   | loose_end(Reason)
@@ -27,8 +27,8 @@ fn why_loose(end: Size, points: [Point], partners: [List<Size>]) -> Reason {
   }
 }
 
-pub fn find(drawing: Drawing, gap: Rational) -> List<Problem> {
-  partners = Geometry.partners(drawing, gap)
+pub fn find(drawing: Drawing, gap: Gap) -> List<Problem> {
+  partners = find_partners(drawing, gap)
   var problems = List<Problem>()
   for point, edges in drawing.edges_by_point() {
     kind: Kind = match edges.size {

@@ -1,6 +1,6 @@
 // Closes gaps. Go finds the partners and proposes where a pair could meet, and this module decides.
 import ./drawing { Drawing }
-import ./exact { Point, Rational, is_near }
+import ./exact { Gap, Point, is_near }
 import ./geometry { Geometry, Pair }
 
 // The two loose ends of `pair` were both moved to `meeting`.
@@ -37,12 +37,12 @@ fn unambiguous_pairs(partners: [List<Size>]) -> List<Pair> {
   pairs
 }
 
-fn choose_meeting(first: Point, second: Point, places: [Point], gap: Rational) -> Point? {
+fn choose_meeting(first: Point, second: Point, places: [Point], gap: Gap) -> Point? {
   if not first.is_within(gap, second) { panic("partners are within the gap") }
   places.first_where(place => first.is_within(gap, place) and second.is_within(gap, place))
 }
 
-pub fn close_gaps(drawing: Drawing, partners: [List<Size>], gap: Rational) -> Repaired {
+pub fn close_gaps(drawing: Drawing, partners: [List<Size>], gap: Gap) -> Repaired {
   claim result.points.size == drawing.points.size
 
   // No point moves farther than the gap.
