@@ -99,10 +99,19 @@ pub fn Drawing.segments(self, moved: [Point]) -> List<Segment> {
   @edges.map(edge => Segment { from: moved[edge.from], to: moved[edge.to], line: edge.line })
 }
 
-// Returns the points that a cut goes through, which end with its start again if it's closed.
+// The points that a cut goes through, which end with its start again if it's closed.
+pub spec fn Drawing.stops(self, cut: Cut) -> [Point] {
+  range_list(0, cut.edges.size + 1)
+    .map(steps => @points.get(cut.stop(@edges, steps)) else exact.origin)
+}
+
 pub fn Drawing.route(self, cut: Cut) -> List<Point> {
+  claim result == @stops(cut)
+
   var at = cut.start, route: List<Point> = [@points[cut.start]]
-  for edge in cut.edges {
+  for step, edge in cut.edges {
+    invariant at == cut.stop(@edges, step) and route == @stops(cut)[..step + 1]
+
     at = @edges[edge].far_end(at)
     route.push(@points[at])
   }

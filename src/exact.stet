@@ -10,6 +10,9 @@ pub type Gap = Rational where not it.numerator.negative
 
 pub data Point { x: Rational, y: Rational }
 
+const zero = Rational { numerator: Integer.from_int(0), denominator: Integer.from_int(1) }
+pub const origin = Point { x: zero, y: zero }
+
 // Says that (a.x - b.x)² + (a.y - b.y)² <= distance², with the denominators multiplied out.
 pub spec fn is_near(a: Point, b: Point, distance: Rational) -> Bool {
   x_scale = a.x.denominator.value() * b.x.denominator.value()

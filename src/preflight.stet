@@ -4,6 +4,7 @@ import ./drawing { Cut, Drawing }
 import ./exact { Gap, Point }
 import ./geometry { Geometry, Overlap }
 import ./input { Segment }
+import ./laser
 import ./order
 import ./partners { find_partners }
 import ./problems { Problem }
@@ -33,6 +34,10 @@ fn arrange(segments: [Segment], edit fixes: List<Fix>) -> Drawing {
 }
 
 fn join_loose_ends(take drawn: Drawing, gap: Gap, edit fixes: List<Fix>) -> Drawing {
+  claim if has_no_stretch_twice((old drawn).as_segments()) {
+    has_no_stretch_twice(result.as_segments())
+  }
+
   repaired = repair.close_gaps(drawn, find_partners(drawn, gap), gap)
   if repaired.joins.is_empty() { return drawn }
 
@@ -46,6 +51,9 @@ fn join_loose_ends(take drawn: Drawing, gap: Gap, edit fixes: List<Fix>) -> Draw
 }
 
 pub fn run(segments: [Segment], gap: Gap) -> Outcome {
+  // No stretch of line is cut twice.
+  claim has_no_stretch_twice(laser.moves(result.cleaned, result.cuts))
+
   var fixes = List<Fix>()
   for segment in segments {
     if segment.from == segment.to { fixes.push(:no_length(segment.from, segment.line)) }
@@ -54,6 +62,7 @@ pub fn run(segments: [Segment], gap: Gap) -> Outcome {
   drawn = arrange(segments, edit fixes)
   cleaned = join_loose_ends(drawn, gap, edit fixes)
   cuts = order.order_cuts(cleaned, Geometry.find_faces(cleaned))
+  proof laser.moves_are_the_edges(cleaned, cuts)
   remaining = problems.find(cleaned, gap)
   Outcome { cleaned, cuts, fixes, problems: remaining }
 }
