@@ -88,13 +88,20 @@ pub fn Drawing.edges_by_point(self) -> List<List<Size>> {
   edges_at
 }
 
-pub spec fn Drawing.as_segments(self) -> [Segment] {
-  @edges.map(edge => Segment { from: @points[edge.from], to: @points[edge.to], line: edge.line })
+// The edges as segments, once each point has been moved to its place in `moved`.
+pub spec fn Drawing.moved_segments(self, moved: [Point]) -> [Segment] {
+  @edges.map(edge => Segment {
+    from: moved.get(edge.from) else exact.origin,
+    to: moved.get(edge.to) else exact.origin,
+    line: edge.line,
+  })
 }
 
-// Returns the edges as segments, once each point has been moved to its place in `moved`.
+pub spec fn Drawing.as_segments(self) -> [Segment] { @moved_segments(@points) }
+
 pub fn Drawing.segments(self, moved: [Point]) -> List<Segment> {
-  claim if moved == @points { result == @as_segments() }
+  require moved.size == @points.size
+  claim result == @moved_segments(moved)
 
   @edges.map(edge => Segment { from: moved[edge.from], to: moved[edge.to], line: edge.line })
 }

@@ -14,6 +14,21 @@ pub spec fn are_partners(drawing: Drawing, end: Int, other: Int, gap: Gap) -> Bo
     and is_near(drawing.points[end], drawing.points[other], gap)
 }
 
+pub spec fn has_several_partners(drawing: Drawing, end: Int, gap: Gap) -> Bool {
+  any one in 0..drawing.points.size {
+    any other in 0..one {
+      are_partners(drawing, end, one, gap) and are_partners(drawing, end, other, gap)
+    }
+  }
+}
+
+// The two are partners, and neither has another.
+pub spec fn are_only_partners(drawing: Drawing, first: Int, second: Int, gap: Gap) -> Bool {
+  are_partners(drawing, first, second, gap)
+    and not has_several_partners(drawing, first, gap)
+    and not has_several_partners(drawing, second, gap)
+}
+
 // The list has all of the end's partners, or else two of them.
 spec fn is_right_list(drawing: Drawing, end: Int, listed: [Size], gap: Gap) -> Bool {
   (every other in listed { are_partners(drawing, end, other, gap) })
@@ -35,6 +50,31 @@ spec fn has_every_partner(drawing: Drawing, end: Int, listed: [Size], gap: Gap) 
 pub spec fn lists_partners(drawing: Drawing, partners: [List<Size>], gap: Gap) -> Bool {
   partners.size == drawing.points.size
     and every end, listed in partners { is_right_list(drawing, end, listed, gap) }
+}
+
+// So the lists show who has several partners, and who has only each other.
+pub proof fn lists_show_choices(drawing: Drawing, partners: [List<Size>], gap: Gap) {
+  require lists_partners(drawing, partners, gap)
+  claim every end, listed in partners {
+    has_several_partners(drawing, end, gap) == (listed.size > 1)
+  } by {
+    if listed.size > 1 {
+      prove are_partners(drawing, end, max(listed[0], listed[1]), gap)
+      prove are_partners(drawing, end, min(listed[0], listed[1]), gap)
+    }
+  }
+
+  claim every first in 0..partners.size {
+    every second in 0..partners.size {
+      are_only_partners(drawing, first, second, gap)
+        == (partners[first].size == 1
+          and partners[first][0] == second
+          and partners[second].size == 1
+          and partners[second][0] == first)
+    }
+  } by {
+    exact.nearness_is_mutual(drawing.points[first], drawing.points[second], gap)
+  }
 }
 
 fn is_partner(drawing: Drawing, edges_at: [List<Size>], end: Size, other: Size, gap: Gap) -> Bool {

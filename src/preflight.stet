@@ -9,6 +9,8 @@ import ./order
 import ./partners { find_partners }
 import ./problems { Problem }
 import ./repair
+import ./repair_rules { Repairs, joins_all_it_can }
+import ./safety { Around }
 
 // Something that was wrong with the drawing, and is right in the cuts.
 pub type Fix =
@@ -16,12 +18,20 @@ pub type Fix =
   | doubled(Overlap)
   | joined(first: Point, second: Point, meeting: Point)
 
-pub data Outcome { cleaned: Drawing, cuts: List<Cut>, fixes: List<Fix>, problems: List<Problem> }
+pub data Outcome {
+  repairs: ProofOnly<Repairs>,
+  cleaned: Drawing,
+  cuts: List<Cut>,
+  fixes: List<Fix>,
+  problems: List<Problem>,
+}
 
 // Merges doubled lines, and splits the rest where they meet.
 fn arrange(segments: [Segment], edit fixes: List<Fix>) -> Drawing {
   claim cover_the_same(segments, result.as_segments())
-    and has_no_stretch_twice(result.as_segments())
+  claim has_no_stretch_twice(result.as_segments())
+  claim every fix in old fixes { fixes.has(fix) }
+  claim every fix in fixes { fix is :doubled(_) or (old fixes).has(fix) }
 
   trimmed = Geometry.trim_overlaps(segments.filter(segment => segment.from != segment.to))
   for overlap in trimmed.overlaps { fixes.push(:doubled(overlap)) }
@@ -33,36 +43,85 @@ fn arrange(segments: [Segment], edit fixes: List<Fix>) -> Drawing {
   arranged
 }
 
-fn join_loose_ends(take drawn: Drawing, gap: Gap, edit fixes: List<Fix>) -> Drawing {
-  claim if has_no_stretch_twice((old drawn).as_segments()) {
-    has_no_stretch_twice(result.as_segments())
+data Cleaned { drawing: Drawing, repairs: ProofOnly<Repairs> }
+
+fn join_loose_ends(take drawn: Drawing, gap: Gap, edit fixes: List<Fix>) -> Cleaned {
+  proved require has_no_stretch_twice(drawn.as_segments())
+  proved require every fix in fixes { fix is not :joined(..) }
+  claim result.repairs.drawn == old drawn
+  claim has_no_stretch_twice(result.drawing.as_segments())
+  claim cover_the_same(
+    (old drawn).moved_segments(result.repairs.moved),
+    result.drawing.as_segments(),
+  )
+  claim result.repairs.stay_within(gap) and result.repairs.leave_choices(gap)
+  claim result.repairs.make_every_join(fixes, gap) and result.repairs.are_all_reported(fixes)
+  claim any Geometry.meeting_places(asked, pairs) returned places {
+    asked == old drawn and joins_all_it_can(asked, fixes, pairs, places, gap)
   }
 
-  repaired = repair.close_gaps(drawn, find_partners(drawn, gap), gap)
-  if repaired.joins.is_empty() { return drawn }
+  found = find_partners(drawn, gap)
+  proof partners.lists_show_choices(drawn, found, gap)
+  repaired = repair.close_gaps(drawn, found, gap)
+  spec repairs = Repairs { drawn, moved: repaired.points }
+  if repaired.joins.is_empty() {
+    return Cleaned { drawing: drawn, repairs: proof_only(repairs) }
+  }
 
   for join in repaired.joins {
-    fixes.push(:joined(drawn.points[join.pair.first], drawn.points[join.pair.second], join.meeting))
+    invariant repairs.make_every_join(fixes, gap)
+
+    fix = Fix.joined(drawn.points[join.pair.first], drawn.points[join.pair.second], join.meeting)
+    prove repairs.bear_out(fix, join.pair, gap)
+    fixes.push(fix)
   }
 
   // An edge that has moved may now cross another, or lie along it. Repairs aren't repeated, so no
   // point can creep farther than the gap.
-  arrange(drawn.segments(repaired.points), edit fixes)
+  Cleaned {
+    drawing: arrange(drawn.segments(repaired.points), edit fixes),
+    repairs: proof_only(repairs),
+  }
 }
 
 pub fn run(segments: [Segment], gap: Gap) -> Outcome {
+  spec drawn = result.repairs.drawn
+  spec moves = laser.moves(result.cleaned, result.cuts)
+
   // No stretch of line is cut twice.
-  claim has_no_stretch_twice(laser.moves(result.cleaned, result.cuts))
+  claim has_no_stretch_twice(moves)
+
+  // All that was drawn is cut, and nothing else, apart from the joins that are reported.
+  claim cover_the_same(segments, drawn.as_segments())
+  claim cover_the_same(drawn.moved_segments(result.repairs.moved), moves)
+  claim result.repairs.make_every_join(result.fixes, gap)
+  claim result.repairs.are_all_reported(result.fixes)
+
+  // No point moves farther than the gap, and a loose end with several partners doesn't move.
+  claim result.repairs.stay_within(gap)
+  claim result.repairs.leave_choices(gap)
+
+  // Unambiguous loose ends are joined.
+  claim any Geometry.meeting_places(asked, pairs) returned places {
+    asked == drawn and joins_all_it_can(drawn, result.fixes, pairs, places, gap)
+  }
+
+  // The order is safe for the faces that Go found.
+  claim any Geometry.find_faces(asked) returned faces {
+    asked == result.cleaned and any around: Around {
+      safety.is_safe(result.cuts, asked.edges, faces.sides, around)
+    }
+  }
 
   var fixes = List<Fix>()
   for segment in segments {
     if segment.from == segment.to { fixes.push(:no_length(segment.from, segment.line)) }
   }
 
-  drawn = arrange(segments, edit fixes)
-  cleaned = join_loose_ends(drawn, gap, edit fixes)
+  arranged = arrange(segments, edit fixes)
+  Cleaned { drawing: cleaned, repairs } = join_loose_ends(arranged, gap, edit fixes)
   cuts = order.order_cuts(cleaned, Geometry.find_faces(cleaned))
   proof laser.moves_are_the_edges(cleaned, cuts)
   remaining = problems.find(cleaned, gap)
-  Outcome { cleaned, cuts, fixes, problems: remaining }
+  Outcome { repairs, cleaned, cuts, fixes, problems: remaining }
 }
