@@ -30,6 +30,16 @@ fn read_drawing(file: cli.File?) -> List<input.Segment> {
 }
 
 fn main() -> u8 {
+  // What's printed is the report of an outcome that the job returned, so the claims on
+  // `preflight.run` hold of it.
+  claim before io.write_stdout(bytes) {
+    any report.text(_) returned text { text.bytes == bytes }
+  }
+
+  claim before report.text(reported) {
+    any preflight.run(_, _) returned ran { ran == reported }
+  }
+
   options = cli.read<Options>("preflight") catch e { return cli.report(e) }
   gap = read_gap(options.gap) catch e { return cli.report(e) }
   segments = read_drawing(options.file) catch e {

@@ -113,6 +113,9 @@ pub fn run(segments: [Segment], gap: Gap) -> Outcome {
     }
   }
 
+  // Each loose end, branch and crossing of the edges is listed.
+  claim problems.lists_problems(result.problems, result.cleaned, gap)
+
   var fixes = List<Fix>()
   for segment in segments {
     if segment.from == segment.to { fixes.push(:no_length(segment.from, segment.line)) }
