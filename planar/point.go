@@ -50,6 +50,10 @@ func NewPoint(x, y *big.Rat) *Point {
 }
 
 func nearest(number *big.Rat) float64 {
+	// Floats hold both parts exactly, so their quotient is rounded just once.
+	if number.Num().BitLen() <= 53 && number.Denom().BitLen() <= 53 {
+		return float64(number.Num().Int64()) / float64(number.Denom().Int64())
+	}
 	near, _ := number.Float64()
 	return near
 }

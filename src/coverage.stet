@@ -103,6 +103,8 @@ fn sorted_spans(segments: [Segment]) -> List<Span> {
     if Span.of(segment) is some(span) { spans.push(span) }
   }
 
+  // The exact sort decides. It's quick on a list that's nearly in order, so floats go first.
+  spans.sort_by(span => (span.line.rough_key(), span.from.x.rough(), span.from.y.rough()))
   spans.sort_with((a, b) => a.starts_before(b))
   spans
 }

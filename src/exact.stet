@@ -137,6 +137,11 @@ pub proof fn points_are_ordered(a: Point, b: Point, c: Point) {
 
 pub proof fn point_order_reverses(a: Point, b: Point) { claim a.order(b) == -b.order(a) }
 
+// Returns the float that's nearest to a / b, or 0 if that's too large. It's only for a rough sort.
+pub fn rough_ratio(a: Integer, b: Integer) -> F64 { a.divide_to_float(b) else 0.0 }
+
+pub fn Rational.rough(self) -> F64 { rough_ratio(@numerator, @denominator) }
+
 fn power_of_ten(exponent: Size) -> Integer { Integer.from_int(10).pow(exponent) }
 
 fn divide(dividend: Integer, divisor: Integer) -> big.Division {

@@ -40,8 +40,11 @@ func convert[From, To any](items []From, one func(From) To) []To {
 	return converted
 }
 
+// toRat takes a number in lowest terms, so it skips the reduction that SetFrac would make.
 func toRat(number Rational) *big.Rat {
-	return new(big.Rat).SetFrac(number.Numerator, number.Denominator)
+	rat := new(big.Rat).SetInt(number.Numerator)
+	rat.Denom().Set(number.Denominator) // Denom is a reference, once the Rat has been set.
+	return rat
 }
 
 func fromRat(number *big.Rat) Rational {

@@ -87,3 +87,9 @@ pub fn Line.compare(self, other: Line) -> Int {
   by_slope = compare_fractions(@a, @b, other.a, other.b)
   if by_slope != 0 { by_slope } else { compare_fractions(@c, @b, other.c, other.b) }
 }
+
+// A key that nearly always sorts as `compare` does.
+pub fn Line.rough_key(self) -> (F64, F64) {
+  if @b.is_zero() { return (-F64.infinity(), exact.rough_ratio(@c, @a)) }
+  (exact.rough_ratio(@a, @b), exact.rough_ratio(@c, @b))
+}
