@@ -102,7 +102,6 @@ proof fn close_numbers_are_in_close_bands(
     (b_band + 1) * length * b_scale,
     a_scale,
   )
-  scaling_keeps_order(b_band + 2, a_band, length * a_scale * b_scale)
 }
 
 pub proof fn near_points_are_in_touching_cells(

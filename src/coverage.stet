@@ -128,11 +128,7 @@ fn merged(take spans: List<Span>) -> List<Span> {
   claim every point: Point { is_spanned(point, result) == is_spanned(point, old spans) }
 
   var runs = List<Span>()
-  for index, span in take spans {
-    invariant every point: Point {
-      is_spanned(point, runs) == is_spanned(point, (old spans)[..index])
-    }
-
+  for span in take spans {
     if runs.pop() is some(last) {
       if last.is_continued_by(span) {
         runs.push(last.extended_by(span))

@@ -71,16 +71,6 @@ pub fn Drawing.edges_by_point(self) -> List<List<Size>> {
 
   var edges_at = List.filled(@points.size, List<Size>())
   for index, edge in @edges {
-    invariant edges_at.size == @points.size
-    invariant every point, listed in edges_at {
-      listed.size == @edges[..index].count(each => each.touches(point))
-        and every done in listed { done < index and @edges[done].touches(point) }
-    }
-
-    invariant every done in 0..index {
-      edges_at[@edges[done].from].has(done) and edges_at[@edges[done].to].has(done)
-    }
-
     edges_at[edge.from].push(index)
     edges_at[edge.to].push(index)
   }

@@ -62,7 +62,6 @@ pub fn compare_fractions(a: Integer, b: Integer, c: Integer, d: Integer) -> Int 
   proved require b.value() > 0 and d.value() > 0
   claim result == fraction_order(a.value(), b.value(), c.value(), d.value())
 
-  proof scaling_keeps_order(a.value(), c.value(), b.value())
   if b == d { a.compare(c) } else { a.mul(d).compare(c.mul(b)) }
 }
 
@@ -78,10 +77,6 @@ pub proof fn fractions_are_ordered(a: Int, b: Int, c: Int, d: Int, e: Int, f: In
     fraction_order(c, d, e, f),
     fraction_order(a, b, e, f),
   )
-
-  scaling_keeps_order(a * d, c * b, f)
-  scaling_keeps_order(c * f, e * d, b)
-  scaling_keeps_order(a * f, e * b, d)
 }
 
 pub spec fn Rational.order(self, other: Rational) -> Int {
@@ -97,19 +92,6 @@ fn Rational.compare(self, other: Rational) -> Int {
   claim result == @order(other)
 
   compare_fractions(@numerator, @denominator, other.numerator, other.denominator)
-}
-
-proof fn rationals_are_ordered(a: Rational, b: Rational, c: Rational) {
-  claim is_transitive(a.order(b), b.order(c), a.order(c))
-
-  fractions_are_ordered(
-    a.numerator.value(),
-    a.denominator.value(),
-    b.numerator.value(),
-    b.denominator.value(),
-    c.numerator.value(),
-    c.denominator.value(),
-  )
 }
 
 // Points are ordered by x and then by y, which is also their order along any straight line.
@@ -130,9 +112,6 @@ pub fn Point.compare(self, other: Point) -> Int {
 
 pub proof fn points_are_ordered(a: Point, b: Point, c: Point) {
   claim is_transitive(a.order(b), b.order(c), a.order(c))
-
-  rationals_are_ordered(a.x, b.x, c.x)
-  rationals_are_ordered(a.y, b.y, c.y)
 }
 
 pub proof fn point_order_reverses(a: Point, b: Point) { claim a.order(b) == -b.order(a) }
@@ -208,9 +187,6 @@ pub spec fn is_at_most_above(a: Rational, b: Rational, distance: Rational) -> Bo
 proof fn circle_is_in_square(x: Int, y: Int, radius: Int) {
   require radius >= 0, in_circle(x, y, radius)
   claim -radius <= x <= radius and -radius <= y <= radius
-
-  product_grows(radius + 1, radius + 1, x.abs(), x.abs())
-  product_grows(radius + 1, radius + 1, y.abs(), y.abs())
 }
 
 pub proof fn near_points_have_near_coordinates(a: Point, b: Point, distance: Rational) {

@@ -116,11 +116,4 @@ pub proof fn moves_are_the_edges(drawing: Drawing, cuts: [Cut]) {
   } by {
     moves_count_as_edges(drawing, cuts, from, to)
   }
-
-  prove every point: Point {
-    coverage.is_covered(point, moves(drawing, cuts))
-      == coverage.is_covered(point, drawing.as_segments())
-  } by {
-    moves_count_as_edges(drawing, cuts, point, point)
-  }
 }

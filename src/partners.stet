@@ -57,11 +57,6 @@ pub proof fn lists_show_choices(drawing: Drawing, partners: [List<Size>], gap: G
   require lists_partners(drawing, partners, gap)
   claim every end, listed in partners {
     has_several_partners(drawing, end, gap) == (listed.size > 1)
-  } by {
-    if listed.size > 1 {
-      prove are_partners(drawing, end, max(listed[0], listed[1]), gap)
-      prove are_partners(drawing, end, min(listed[0], listed[1]), gap)
-    }
   }
 
   claim every first in 0..partners.size {

@@ -34,11 +34,6 @@ fn unambiguous_pairs(partners: [List<Size>]) -> List<Pair> {
       if pair.first < first and is_unambiguous(pair, partners) { pairs.has(pair) }
     }
 
-    invariant every pair in pairs { pair.first < first and is_unambiguous(pair, partners) }
-    invariant every later in 0..pairs.size {
-      every earlier in 0..later { pairs[earlier].first < pairs[later].first }
-    }
-
     [second] = choices else continue
     if first < second and partners[second] == [first] { pairs.push(Pair { first, second }) }
   }
@@ -119,7 +114,6 @@ pub fn close_gaps(drawing: Drawing, partners: [List<Size>], gap: Gap) -> Repaire
   places = Geometry.meeting_places(drawing, pairs)
   var points = drawing.points, joins = List<Join>()
   for index, pair in pairs {
-    invariant points.size == drawing.points.size
     invariant every join in joins {
       pairs[..index].has(join.pair)
         and join.pair.first < join.pair.second < points.size

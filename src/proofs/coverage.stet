@@ -34,7 +34,6 @@ proof fn two_apart_share_nothing(a: Span, b: Span, from: Point, to: Point) {
     exact.points_are_ordered(a.to, b.from, from)
     exact.points_are_ordered(a.to, b.from, to)
     exact.points_are_ordered(from, a.to, to)
-    exact.points_are_ordered(to, a.to, from)
     exact.point_order_reverses(from, to)
   }
 }
@@ -67,9 +66,7 @@ proof fn spans_unite(first: Span, next: Span) {
     exact.points_are_ordered(first.from, next.from, point)
     exact.points_are_ordered(next.from, first.to, point)
     exact.points_are_ordered(point, first.to, next.to)
-    exact.points_are_ordered(point, next.to, first.to)
     exact.point_order_reverses(point, first.to)
-    exact.point_order_reverses(first.to, next.to)
   }
 }
 

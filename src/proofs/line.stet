@@ -7,6 +7,8 @@ pub proof fn lines_are_ordered(first: Line, second: Line, third: Line) {
   k = first.equation()
   l = second.equation()
   m = third.equation()
+
+  // Lines of one kind are ordered by fractions.
   if k.b > 0 and l.b > 0 and m.b > 0 {
     exact.fractions_are_ordered(k.a, k.b, l.a, l.b, m.a, m.b)
     exact.fractions_are_ordered(k.c, k.b, l.c, l.b, m.c, m.b)
@@ -25,12 +27,7 @@ proof fn multiples_agree(k: Equation, k_factor: Int, l: Equation, l_factor: Int,
     k.c * k_factor == l.c * l_factor
   claim (k.at(p) == 0) == (l.at(p) == 0)
 
-  multiply_both_sides(k.a * k_factor, l.a * l_factor, p.x)
-  multiply_both_sides(k.b * k_factor, l.b * l_factor, p.y)
-  multiply_both_sides(k.c * k_factor, l.c * l_factor, p.scale)
   prove k.at(p) * k_factor == l.at(p) * l_factor
-  factor_cancels(k.at(p), k_factor)
-  factor_cancels(l.at(p), l_factor)
 }
 
 pub proof fn tied_lines_agree(first: Line, second: Line, point: Point) {
@@ -50,35 +47,16 @@ pub proof fn tied_lines_agree(first: Line, second: Line, point: Point) {
 proof fn follows_direction(k: Equation, p: Scaled, q: Scaled) {
   require k.at(p) == 0, k.at(q) == 0
   claim k.a * (q.x * p.scale - p.x * q.scale) == k.b * (q.y * p.scale - p.y * q.scale)
-
-  multiply_both_sides(k.at(p), 0, q.scale)
-  multiply_both_sides(k.at(q), 0, p.scale)
 }
 
 proof fn one_direction_is_one_slope(k: Equation, l: Equation, across: Int, up: Int) {
   require across != 0 or up != 0, k.a * across == k.b * up, l.a * across == l.b * up
   claim k.a * l.b == l.a * k.b
-
-  multiply_both_sides(k.a * across, k.b * up, l.b)
-  multiply_both_sides(l.a * across, l.b * up, k.b)
-  factor_cancels(k.a * l.b - l.a * k.b, across)
-  multiply_both_sides(k.a * across, k.b * up, l.a)
-  multiply_both_sides(l.a * across, l.b * up, k.a)
-  factor_cancels(k.a * l.b - l.a * k.b, up)
 }
 
 proof fn parallels_that_meet_are_one(k: Equation, l: Equation, p: Scaled) {
   require p.scale > 0, k.a * l.b == l.a * k.b, k.at(p) == 0, l.at(p) == 0
   claim k.c * l.b == l.c * k.b and k.c * l.a == l.c * k.a
-
-  multiply_both_sides(k.at(p), 0, l.b)
-  multiply_both_sides(l.at(p), 0, k.b)
-  multiply_both_sides(k.a * l.b, l.a * k.b, p.x)
-  factor_cancels(k.c * l.b - l.c * k.b, p.scale)
-  multiply_both_sides(k.at(p), 0, l.a)
-  multiply_both_sides(l.at(p), 0, k.a)
-  multiply_both_sides(k.a * l.b, l.a * k.b, p.y)
-  factor_cancels(k.c * l.a - l.c * k.a, p.scale)
 }
 
 proof fn places_differ(from: Point, to: Point) {
