@@ -35,34 +35,53 @@ then the problems that remain:
 
 An outline is closed, and a path isn't. A problem is a loose end, a branch where three lines meet,
 or a crossing where more do. The exit code is 0 if no problem remains, 1 if some do, 2 for a bad
-option or drawing, and 3 if output was lost. NOTES.md has the finer rules.
+option or drawing, 3 if output was lost, and 101 if one of the checks below fails. NOTES.md has the
+finer rules.
 
 200,000 short segments take about ten seconds. Long slanted lines are compared in pairs, so 10,000
 side by side take about forty.
 
 ## How sure it is
-The geometry is in planar/, in Go with math/big. Nothing is proved about that code. The decisions
-are in src/, in Stet.
+The geometry is in planar/, in Go with math/big. Nothing is proved about that code, so Stet checks
+most of its answers on every run. If a check fails, the program stops and prints no cuts. That Go's
+answers pass, so that a drawing gets a report at all, is only tested.
 
-**Proved,** whatever Go answers:
-- The repair step moves no point farther than the gap, and moves a point only to the meeting place
-  of a join that it lists.
-- It joins two ends only if Go lists each as the other's one partner. An end with several listed
-  partners stays where it is. Finding the partners is only tested.
+The claims on `run` in src/preflight.stet state the rules below. They start at the segments that
+were read, and end at the points, fixes and problems that are handed to the printer. An *edge* is a
+piece of a line, once Go has merged doubled lines and split them where they meet.
 
-**Checked on every run,** by checks that are proved to match these rules. If one fails, the program
-stops and prints no cuts.
-- Two ends that are joined were no farther apart than the gap.
-- Each edge of the cleaned drawing is cut exactly once.
-- Each cut comes before the outline that it's marked as inside, and connected lines are all cut
-  before any separate outline around them is begun.
-- No edge is cut in a piece that has already come loose.
+**Checked on every run,** by checks that are proved to pass nothing that breaks these rules:
+- No stretch of line is cut twice, however short it is.
+- Every stretch that was drawn is cut, and nothing else, once the reported joins are made.
+- No partner of a loose end is missed or made up, up to the two that show that it has a choice.
+- Each cut is an unbroken run of edges. An outline ends where it began, and a path doesn't.
+- Each cut names the nearest outline around it, if there is one, and comes before it. Outlines go
+  counterclockwise.
+- Connected lines are all cut before any separate outline around them is begun, and no edge is cut
+  in a piece that has already come loose.
 
 The last two take Go's word for what lies beside and around each edge.
 
-**Only tested,** by examples, and against a separate plain model on generated drawings:
-- Finding overlaps, so that no two edges share a stretch and no stretch is lost.
-- Finding crossings, loose ends and their partners, and what lies inside what.
-- That the cuts differ from the drawing only by the repairs that are reported.
+**Proved** of every run that passes those checks, whatever Go answered:
+- No end is moved farther than the gap.
+- A loose end with several partners stays where it is.
+- An end moves only by a join that's reported. The two ends of a reported join were within the gap,
+  had no partner but each other, and both arrive at its meeting place.
+- Two such ends are always joined, if Go proposes a place that's within the gap of both.
+- Each point where one, three or more edges end is reported as a loose end, a branch or a crossing,
+  and no other point is. A loose end gets the right kind of reason.
 
-Reading and printing are tested by examples, and numbers by generated ones too.
+**Only tested:**
+- That Go splits lines at every point where they meet, and nowhere else. Loose ends, partners and
+  problems are counted from the edges, so the rules about them rest on this.
+- What lies beside and around each edge. So that holes are cut first is checked only as far as Go
+  found them.
+- That Go proposes a meeting place for each real gap, and the best one first.
+- The reports of doubled lines and lines with no length, the line numbers, and which two partners
+  are named.
+- Reading the drawing, turning the result into text, and the exit code.
+
+The tests read the printed report back, and compare it with a separate plain model on generated
+drawings: shapes on a small grid, curves of many short segments, and a crowded sheet. They also
+turn, scale and move drawings to where floats can't tell their points apart, with gaps exactly at
+the limit or a hair off. test/large.sh runs the built program on up to 70,000 segments.
