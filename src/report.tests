@@ -120,6 +120,13 @@ test "a narrow V, a small fork, a small X and a long overshoot are left as they 
   expect problems_in(drawing, gap: "1").any(line => line.contains("can't be joined safely"))
 }
 
+test "a small tick, V or X on an outline isn't taken for an overshoot" {
+  mark = each("4 -0.5 4 0.5", "4 0 3.8 0.8; 4 0 4.2 0.8", "3.9 -0.8 4.1 0.8; 4.1 -0.8 3.9 0.8")
+  drawing = "0 0 9 0; 9 0 0 9; 0 9 0 0; {mark}"
+  expect fixes(drawing, gap: "1").is_empty()
+  expect problems_in(drawing, gap: "1").any(line => line.starts_with("crossing at 4,0"))
+}
+
 test "a loose end with several partners isn't joined, even to one that's much nearer" {
   expect fixes("-9 0 0 0; 0.01 0 9 0; -0.6 0.8 -5 9", gap: "1").is_empty()
 }
