@@ -78,6 +78,12 @@ pub fn Line.has(self, spot: Spot) -> Bool {
 
 pub fn Line.covers(self, other: Line) -> Bool { @has(other.from) and @has(other.to) }
 
+// Whether the other line has an end on this one, and runs in the same direction.
+pub fn Line.is_continued_by(self, other: Line) -> Bool {
+  (@has(other.from) or @has(other.to))
+    and [other.from, other.to].all(end => @equation().at(end).is_zero())
+}
+
 pub fn Line.middle(self) -> Spot {
   Spot.reduced(
     @from.x.mul(@to.scale).add(@to.x.mul(@from.scale)),

@@ -69,6 +69,19 @@ fn Trial.expect_right_joins(self) {
   }
 }
 
+// A join that erases both of its stretches only shortens lines: each goes on in one that's kept.
+fn Trial.expect_no_mark_erased(self) {
+  moves = reported_moves(@printed)
+  unrepaired = @unrepaired.moves()
+  kept =
+    unrepaired.filter(line => moves.get(line.from) != line.to and moves.get(line.to) != line.from)
+  for join in @printed.joined {
+    joined = unrepaired.filter(line => line.has(join.first) or line.has(join.second))
+    if joined.any(line => kept.has(line)) { continue }
+    for erased in joined { expect kept.any(line => erased.is_continued_by(line)) }
+  }
+}
+
 // A stretch is reported as doubled once for each extra line that drew it, with lines that did.
 fn Trial.expect_right_fixes(self) {
   doubled = @unrepaired.doubled.map(each => each.stretch)
@@ -150,6 +163,7 @@ fn expect_every_rule(sketch: Sketch) {
   trial = Trial.of(sketch)
   trial.expect_each_stretch_once()
   trial.expect_right_joins()
+  trial.expect_no_mark_erased()
   trial.expect_right_fixes()
   trial.expect_right_problems()
   trial.expect_inside_first()
@@ -169,6 +183,11 @@ test "the report keeps every rule where floats would go wrong" (seed: u64) {
 test "the report keeps every rule on curves of many short segments" (seed: u64) {
   var rng = random.new(seed)
   expect_every_rule(sketches.curves(edit rng))
+}
+
+test "the report keeps every rule on small marks" (seed: u64) {
+  var rng = random.new(seed)
+  for _ in 0..9 { expect_every_rule(sketches.marks(edit rng)) }
 }
 
 test "the report keeps every rule on a crowded sheet" {

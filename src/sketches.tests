@@ -60,6 +60,22 @@ fn shapes_on_grid(edit rng: Rng, grid: Int, shapes: Int) -> Sketch {
   Sketch { drawing: text, gap: "{halves / 2}.{halves % 2 * 5}" }
 }
 
+// Returns an outline with a few short strokes across one spot on it, or out from that spot. Each
+// stroke is straight, and is drawn a step at a time.
+pub fn marks(edit rng: Rng) -> Sketch {
+  var text = "-30 0 30 0\n30 0 0 30\n0 30 -30 0\n"
+  x = if rng.below(2) == 0 { 0 } else { 30 }
+  for _ in 0..1 + rng.below(3) {
+    across = rng.below(5) - 2
+    up = rng.below(5) - 2
+    for step in -rng.below(3)..1 + rng.below(2) {
+      text.add("{x + step * across} {step * up} {x + (step + 1) * across} {(step + 1) * up}\n")
+    }
+  }
+
+  Sketch { drawing: text, gap: "{1 + rng.below(8)}" }
+}
+
 fn pick(edit rng: Rng, choices: [Text]) -> Text { choices[rng.below(choices.size)] }
 
 // Returns circles of many short segments, as a drawing program exports them. They may nest or
