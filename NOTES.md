@@ -29,7 +29,8 @@
   gap of both and turns neither line back. Otherwise they meet halfway. Only the stretch after a
   line's last junction moves.
 - Two lines that overshoot their corner are trimmed to it, if their ends are partners and are both
-  within the gap of it. A narrow V, a small fork or a small X is reported, and isn't collapsed.
+  within the gap of it. Each has to go straight on behind the corner, in a stretch that stays. So a
+  tick, a V, a fork, or an X whose ends pair up on both sides is reported, even on an outline.
 - Repairs are made once. Problems are those of the repaired drawing, so they include any crossing
   that a repair made.
 - A doubled line or a line with no length is fixed and reported, and doesn't affect the exit code.

@@ -12,11 +12,17 @@ func (d Drawing) MeetingPlaces(pairs []Pair) [][]*Point {
 	neighbors := d.neighbors()
 	anchorOf := func(end int) int { return neighbors[end][0] }
 
-	trimmedAt := map[int]int{}
+	// If a pair shares its anchor, any other place would fold one edge onto the other. Meeting there
+	// erases both, so each has to be the tip of a line that stays. A small tick, V or X isn't.
+	mayBeErased := make([]bool, len(d.Points))
 	for _, pair := range pairs {
-		if anchor := anchorOf(pair.First); anchor == anchorOf(pair.Second) {
-			trimmedAt[anchor] += 2
+		if anchorOf(pair.First) == anchorOf(pair.Second) {
+			mayBeErased[pair.First], mayBeErased[pair.Second] = true, true
 		}
+	}
+	overshoots := func(end int) bool {
+		next, goesOn := d.straightOn(end, anchorOf(end), neighbors)
+		return goesOn && !mayBeErased[next]
 	}
 
 	places := make([][]*Point, len(pairs))
@@ -25,13 +31,23 @@ func (d Drawing) MeetingPlaces(pairs []Pair) [][]*Point {
 		if firstAnchor != secondAnchor {
 			places[index] = placesAcrossGap(
 				d.Points[firstAnchor], d.Points[pair.First], d.Points[secondAnchor], d.Points[pair.Second])
-		} else if len(neighbors[firstAnchor])-trimmedAt[firstAnchor] >= 2 {
-			// Two lines overshoot their corner, and any other place would fold one onto the other.
-			// With fewer edges left, trimming would erase a small V or X, or leave a new loose end.
+		} else if overshoots(pair.First) && overshoots(pair.Second) {
 			places[index] = []*Point{d.Points[firstAnchor]}
 		}
 	}
 	return places
+}
+
+// straightOn takes the two ends of an edge, and returns the neighbor of via that's straight ahead.
+func (d Drawing) straightOn(from, via int, neighbors [][]int) (next int, goesOn bool) {
+	var tester sideTester
+	arriving := NewSegment(d.Points[from], d.Points[via], 0)
+	for _, neighbor := range neighbors[via] {
+		if neighbor != from && tester.side(arriving, d.Points[neighbor]) == 0 {
+			return neighbor, true
+		}
+	}
+	return 0, false
 }
 
 // placesAcrossGap prefers the corner that the edges point to, since both then stay straight.
