@@ -82,6 +82,12 @@ test "the ends of one short line aren't each other's partners" {
   ]
 }
 
+test "a short line isn't folded up because it's drawn in parts, or crosses others" {
+  drawing = each("0 0 0.3 0; 0.3 0 0.6 0; 0.6 0 0.9 0", "0 0 0.9 0; 0.3 -5 0.3 5; 0.6 -9 0.6 9")
+  expect fixes(drawing, gap: "1").is_empty()
+  expect cuts(drawing, gap: "1") == cuts(drawing)
+}
+
 test "a side that stops short is extended to its corner, and nothing is tilted" {
   drawing = "0 0 3.9 0; 4 0.05 4 3; 4 3 0 0"
   expect fixes(drawing, gap: "0.2") == ["joined loose ends 3.9,0 and 4,0.05 at 4,0"]
