@@ -125,6 +125,13 @@ pub fn stretches(lines: [Line]) -> List<Line> {
   found.keys()
 }
 
+// Whether the lines together cover all of this one.
+pub fn Line.is_drawn_by(self, lines: [Line]) -> Bool {
+  equation = @equation()
+  along = lines.filter(line => equation.at(line.from).is_zero() and equation.at(line.to).is_zero())
+  stretches(along + [self]).all(stretch => along.any(line => line.covers(stretch)))
+}
+
 pub fn ends_of(lines: [Line]) -> List<Spot> { lines.flat_map(line => [line.from, line.to]) }
 
 // Returns each loose end, with all of its possible partners.

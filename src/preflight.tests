@@ -60,6 +60,11 @@ fn Trial.expect_right_joins(self) {
     expect moves[partners[end][0]] == meeting
   }
 
+  // Each join closes a gap.
+  for join in @printed.joined {
+    expect not Line { from: join.first, to: join.second }.is_drawn_by(@drawn)
+  }
+
   // Only a pair whose edges already meet may be left.
   for end, near in partners {
     if near.size == 1 and partners[near[0]] == [end] and not moves.has(end) {
