@@ -23,7 +23,9 @@
 ## Other rules
 - A coordinate or a gap is a plain decimal of any length. Exponents and commas are refused.
 - The gap is a straight-line distance, and ends that are exactly that far apart are partners.
-- The two ends of one straight piece aren't each other's partners, however short it is.
+- The two ends of one straight line are never joined to each other, however short it is. If it's in
+  one piece they aren't partners. If it's drawn in parts or met by others, they count as partners
+  that can't be joined.
 - An end isn't joined if its one partner has others, even if it's much the nearest.
 - Ends meet at the corner that their lines point to, if it has decimal coordinates, is within the
   gap of both and turns neither line back. Otherwise they meet halfway. Only the stretch after a

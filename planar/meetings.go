@@ -27,6 +27,9 @@ func (d Drawing) MeetingPlaces(pairs []Pair) [][]*Point {
 
 	places := make([][]*Point, len(pairs))
 	for index, pair := range pairs {
+		if d.areEndsOfOneLine(pair, neighbors) {
+			continue // There's no gap between them, and a join would fold the line onto itself.
+		}
 		firstAnchor, secondAnchor := anchorOf(pair.First), anchorOf(pair.Second)
 		if firstAnchor != secondAnchor {
 			places[index] = placesAcrossGap(
@@ -36,6 +39,18 @@ func (d Drawing) MeetingPlaces(pairs []Pair) [][]*Point {
 		}
 	}
 	return places
+}
+
+// areEndsOfOneLine reports whether edges lead straight from one of the pair to the other.
+func (d Drawing) areEndsOfOneLine(pair Pair, neighbors [][]int) bool {
+	from, at := pair.First, neighbors[pair.First][0]
+	for {
+		next, goesOn := d.straightOn(from, at, neighbors)
+		if !goesOn {
+			return at == pair.Second
+		}
+		from, at = at, next
+	}
 }
 
 // straightOn takes the two ends of an edge, and returns the neighbor of via that's straight ahead.

@@ -65,11 +65,11 @@ fn Trial.expect_right_joins(self) {
     expect not Line { from: join.first, to: join.second }.is_drawn_by(@drawn)
   }
 
-  // Only a pair whose edges already meet may be left.
+  // Only a pair whose edges already meet, or that has no gap between its ends, may be left.
   for end, near in partners {
     if near.size == 1 and partners[near[0]] == [end] and not moves.has(end) {
       pair_ends = ends_of(unrepaired.filter(line => line.has(end) or line.has(near[0])))
-      expect Set.of(pair_ends).size == 3
+      expect Set.of(pair_ends).size == 3 or Line { from: end, to: near[0] }.is_drawn_by(@drawn)
     }
   }
 }
