@@ -8,6 +8,10 @@ test "comments, blank lines, tabs, CR LF and a byte-order mark are passed over" 
   expect summary(contents) == ["1: 0,0 1.5,0", "4: -1,2 3,4"]
 }
 
+test "a comment ends at a CR that has no LF" {
+  expect summary("# lid\r0 0 1 1\r") == ["2: 0,0 1,1"]
+}
+
 test "a comment may be in any encoding" {
   expect summary(concat(["0 0 1 1 # caf", [0xe9]])) == ["1: 0,0 1,1"]
 }
