@@ -12,6 +12,34 @@ test "a comment ends at a CR that has no LF" {
   expect summary("# lid\r0 0 1 1\r") == ["2: 0,0 1,1"]
 }
 
+table Ending | bytes: Str {
+  lf         | "\n"
+  cr_lf      | "\r\n"
+  cr         | "\r"
+}
+
+data Row { numbers: (Int, Int, Int, Int)?, comment: List<u8>?, ending: Ending }
+
+test "every segment is read, with its line, whatever is around it" (rows: List<Row>) {
+  var contents = List<u8>(), expected = List<Text>()
+  for index, row in rows {
+    contents.push(' ')  // Or a CR and then an empty line's LF would be a single ending.
+    if row.numbers is some((x1, y1, x2, y2)) {
+      contents.extend("{x1} {y1} {x2} {y2}")
+      expected.push("{index + 1}: {x1},{y1} {x2},{y2}")
+    }
+
+    if row.comment is some(comment) {
+      contents.push('#')
+      contents.extend(comment.filter(byte => byte != '\r' and byte != '\n'))
+    }
+
+    contents.extend(row.ending.bytes)
+  }
+
+  expect summary(contents) == expected
+}
+
 test "a comment may be in any encoding" {
   expect summary(concat(["0 0 1 1 # caf", [0xe9]])) == ["1: 0,0 1,1"]
 }
