@@ -22,6 +22,7 @@
 
 ## Other rules
 - A coordinate or a gap is a plain decimal of any length. Exponents and commas are refused.
+- A line of the input ends with LF, CR LF or CR.
 - The gap is a straight-line distance, and ends that are exactly that far apart are partners.
 - The two ends of one straight line are never joined to each other, however short it is. If it's in
   one piece they aren't partners. If it's drawn in parts or met by others, they count as partners

@@ -22,8 +22,10 @@ fn read_point(x: [u8], y: [u8], line: Size) -> Point {
 }
 
 pub fn read_segments(contents: [u8]) -> List<Segment> {
+  unmarked = contents.strip_prefix(byte_order_mark) else contents
+  with_lf_endings = unmarked.replace("\r\n", "\n").replace("\r", "\n")
   var segments = List<Segment>(), line = 0
-  for text in (contents.strip_prefix(byte_order_mark) else contents).split('\n') {
+  for text in with_lf_endings.split('\n') {
     line += 1
     (before_comment, _) = text.cut('#')
     match before_comment.words().list() {
