@@ -187,6 +187,10 @@ test "a hole comes first whether or not the gap in its outline is closed" {
   expect cuts(drawing) == ["1: outline: 1,1 2,1 2,2 1,2 1,1", "2: path: 0,0 9,0 0,9 0,0.1"]
 }
 
+test "a tie goes to the cut that was begun first in the input" {
+  expect cuts("5 5 6 6; 20 0 21 0; 4 5 5 5") == ["1: path: 4,5 5,5 6,6", "2: path: 20,0 21,0"]
+}
+
 test "the middle of a grid is cut before the lines that hold it" {
   drawing = "{rectangle(0, 0, 3, 3)}; 1 0 1 3; 2 0 2 3; 0 1 3 1; 0 2 3 2"
   order = cuts(drawing)
