@@ -202,6 +202,22 @@ test "the report keeps every rule on a crowded sheet" {
   expect_every_rule(if each(false, true) { sketches.distorted(sketch, edit rng) } else { sketch })
 }
 
+test "the outermost cuts go by their kind, and then by the input's order" (seed: u64) {
+  var rng = random.new(seed)
+  sketch = sketches.on_grid(edit rng).shuffled(edit rng).with_no_gap()
+  drawn = sketch.lines()
+  var keys = List<(Bool, Int)>()
+  for cut in Printed.of(sketch).cuts {
+    // Either of two doubled lines may be the one that's kept.
+    is_doubled = cut.moves.any(move => drawn.count(line => line.covers(move)) > 1)
+    if cut.inside is not none or is_doubled { continue }
+    first = drawn.find_where(line => cut.moves.any(move => line.covers(move)))
+    keys.push((not cut.is_outline, first else panic("a cut was drawn")))
+  }
+
+  expect keys.is_sorted()
+}
+
 // What a report says, apart from its order and its numbers for lines and cuts.
 data Findings {
   cuts: Set<(List<Line>, List<Line>?)> = Set(),  // Each with the outline that it's inside.

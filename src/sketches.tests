@@ -122,6 +122,12 @@ fn decimal(number: Number) -> Text {
   "{sign}{digits[..digits.size - places]}.{digits[digits.size - places..]}"
 }
 
+pub fn Sketch.shuffled(self, edit rng: Rng) -> Sketch {
+  var lines = @drawing.lines()
+  rng.shuffle(edit lines)
+  Sketch { ..self, drawing: lines.join("\n") }
+}
+
 pub fn Sketch.shifted(self, right: Int, up: Int) -> Sketch {
   var text = ""
   for line in @drawing.lines() {
