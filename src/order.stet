@@ -121,7 +121,8 @@ pub fn order_cuts(drawing: Drawing, faces: Faces) -> List<Cut> {
   // Open paths follow outlines, since one may be an outline with a gap that's still to be mended.
   cuts.sort_by(cut => {
     sides = faces.sides[cut.edges[0]]
-    (-sides.nesting, -edge_depth(sides, levels), not cut.is_closed, cut.edges[0])
+    first_drawn = cut.edges.min() else panic("a cut has an edge")
+    (-sides.nesting, -edge_depth(sides, levels), not cut.is_closed, first_drawn)
   })
 
   around = find_outlines_around(cuts, levels)
