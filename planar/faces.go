@@ -2,8 +2,6 @@ package planar
 
 import (
 	"cmp"
-	"math"
-	"math/big"
 	"slices"
 )
 
@@ -29,7 +27,6 @@ func (h half) isBack() bool { return h%2 == 1 }
 type faceFinder struct {
 	Drawing
 	segments []Segment // By edge.
-	tree     *boxTree  // Of the segments.
 	leaving  [][]half  // By point, counterclockwise from just past straight down.
 	next     []half    // By half, the one that follows it around the face on its left.
 	leftFace []int     // By half.
@@ -43,11 +40,14 @@ func (d Drawing) Faces() (int, []Sides) {
 
 	// Figures come in order of their least points, so whatever is around one is already known.
 	isSeen := make([]bool, len(d.Points))
-	for least := range d.Points {
+	for least, below := range f.edgesBelow() {
 		if isSeen[least] {
 			continue
 		}
-		around := f.faceAround(d.Points[least])
+		around := outside
+		if below != noEdge {
+			around = f.leftFace[along(below)]
+		}
 		f.label(f.leaving[least][len(f.leaving[least])-1], around)
 		halves := f.figure(least, isSeen)
 		for _, h := range halves {
@@ -78,7 +78,6 @@ func newFaceFinder(d Drawing) *faceFinder {
 		f.leaving[edge.From] = append(f.leaving[edge.From], along(index))
 		f.leaving[edge.To] = append(f.leaving[edge.To], along(index).back())
 	}
-	f.tree = newBoxTree(len(f.segments), func(edge int) box { return f.segments[edge].box() })
 
 	for _, halves := range f.leaving {
 		slices.SortFunc(halves, f.compareAngles)
@@ -94,8 +93,7 @@ func (f *faceFinder) compareAngles(g, h half) int {
 	if g.isBack() != h.isBack() {
 		return cmp.Compare(g%2, h%2)
 	}
-	first, second := f.segments[g.edge()].line, f.segments[h.edge()].line
-	return -determinant(first[0], first[1], second[0], second[1]).Sign()
+	return compareDirections(f.segments[g.edge()], f.segments[h.edge()])
 }
 
 // label goes once around the face on the left of start.
@@ -121,41 +119,25 @@ func (f *faceFinder) figure(start int, isSeen []bool) []half {
 	return halves
 }
 
-// faceAround looks left from a figure's least point, and returns the face on this side of the first
-// edge that it sees. It looks along a level that's infinitesimally higher, to miss every corner.
-func (f *faceFinder) faceAround(p *Point) int {
-	face := outside
-	var hit *Point
-	var hitLean *big.Rat
-	var tester sideTester
-	area := box{math.Inf(-1), p.nearY, p.nearX, p.nearY}
-	f.tree.search(&area, p, func(edge int) {
-		segment := f.segments[edge]
-		isFromAbove, isToAbove := compareY(segment.From, p) > 0, compareY(segment.To, p) > 0
-		if isFromAbove == isToAbove {
-			return
-		}
-		downward, eastward := along(edge), 1
-		if isToAbove {
-			downward, eastward = downward.back(), -1
-		}
-		passesLeftOf := func(q *Point) bool { return eastward*tester.side(segment, q) > 0 }
-		if !passesLeftOf(p) || hit != nil && passesLeftOf(hit) {
-			return
-		}
-		x, lean := segment.atLevel(p.Y)
-		if hit == nil || cmp.Or(x.Cmp(hit.X), lean.Cmp(hitLean)) > 0 {
-			face, hit, hitLean = f.leftFace[downward], NewPoint(x, p.Y), lean
-			area.left = hit.nearX
-		}
-	})
-	return face
-}
+const noEdge = -1
 
-// atLevel returns the x of a line that isn't level at some y, and how fast x grows with y.
-func (s Segment) atLevel(y *big.Rat) (x, lean *big.Rat) {
-	minusA := new(big.Int).Neg(s.line[0])
-	lean = new(big.Rat).SetFrac(s.line[1], minusA)
-	x = new(big.Rat).Mul(lean, y)
-	return x.Add(x, new(big.Rat).SetFrac(s.line[2], minusA)), lean
+// edgesBelow sweeps the drawing, and returns for each point the nearest edge that passes below it.
+func (f *faceFinder) edgesBelow() []int {
+	below := slices.Repeat([]int{noEdge}, len(f.Points))
+	sweep := front{segments: f.segments}
+	for point, p := range f.Points {
+		low, high := sweep.through(p)
+		if low > 0 {
+			below[point] = sweep.open[low-1]
+		}
+
+		var starting []int
+		for _, h := range f.leaving[point] {
+			if !h.isBack() {
+				starting = append(starting, h.edge())
+			}
+		}
+		sweep.pass(low, high, starting)
+	}
+	return below
 }

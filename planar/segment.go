@@ -30,6 +30,11 @@ func compareLines(s, t Segment) int {
 	return slices.CompareFunc(s.line[:], t.line[:], (*big.Int).Cmp)
 }
 
+// compareDirections orders segments counterclockwise, from just past straight down to straight up.
+func compareDirections(s, t Segment) int {
+	return -determinant(s.line[0], s.line[1], t.line[0], t.line[1]).Sign()
+}
+
 func (s Segment) box() box { return boxAround(s.From, s.To) }
 
 // A sideTester reuses its integers, since allocating them would take most of each test's time.
