@@ -38,8 +38,7 @@ or a crossing where more do. The exit code is 0 if no problem remains, 1 if some
 option or drawing, 3 if output was lost, and 101 if one of the checks below fails. NOTES.md has the
 finer rules.
 
-200,000 short segments take about ten seconds. Long slanted lines are compared in pairs, so 10,000
-side by side take about forty.
+200,000 short segments take about ten seconds, and as many long lines side by side about forty.
 
 ## How sure it is
 The geometry is in planar/, in Go with math/big. Nothing is proved about that code, so Stet checks

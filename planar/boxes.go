@@ -9,12 +9,7 @@ import (
 // so boxes can rule a pair out, but only an exact test can rule one in.
 type box struct{ left, bottom, right, top float64 }
 
-func boxAround(p, q *Point) box {
-	return box{
-		min(p.nearX, q.nearX), min(p.nearY, q.nearY),
-		max(p.nearX, q.nearX), max(p.nearY, q.nearY),
-	}
-}
+func (p *Point) box() box { return box{p.nearX, p.nearY, p.nearX, p.nearY} }
 
 func (b box) meets(c box) bool {
 	return b.left <= c.right && c.left <= b.right && b.bottom <= c.top && c.bottom <= b.top
@@ -85,7 +80,7 @@ func (t *boxTree) search(area *box, start *Point, visit func(item int)) {
 		visit(t.item)
 		return
 	}
-	nearer, farther := t.high, t.low // In a tie, this suits a search that looks left.
+	nearer, farther := t.high, t.low
 	if farther.distanceTo(start) < nearer.distanceTo(start) {
 		nearer, farther = farther, nearer
 	}

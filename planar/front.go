@@ -31,3 +31,12 @@ func (f *front) side(at int, p *Point) int { return f.tester.side(f.segments[f.o
 func (f *front) pass(low, high int, leaving []int) {
 	f.open = slices.Replace(f.open, low, high, leaving...)
 }
+
+// crossingBefore returns the point where the segment at this position crosses the one before it.
+// It's nil if they don't cross, or if either is missing.
+func (f *front) crossingBefore(at int) *Point {
+	if at == 0 || at == len(f.open) {
+		return nil
+	}
+	return crossing(f.segments[f.open[at-1]], f.segments[f.open[at]], &f.tester)
+}

@@ -18,9 +18,7 @@ func (d Drawing) Partners(gap *big.Rat) [][]int {
 		}
 	}
 
-	tree := newBoxTree(len(ends), func(item int) box {
-		return boxAround(d.Points[ends[item]], d.Points[ends[item]])
-	})
+	tree := newBoxTree(len(ends), func(item int) box { return d.Points[ends[item]].box() })
 	gapSquared := square(gap)
 	partners := make([][]int, len(d.Points))
 	for _, end := range ends {

@@ -35,8 +35,6 @@ func compareDirections(s, t Segment) int {
 	return -determinant(s.line[0], s.line[1], t.line[0], t.line[1]).Sign()
 }
 
-func (s Segment) box() box { return boxAround(s.From, s.To) }
-
 // A sideTester reuses its integers, since allocating them would take most of each test's time.
 type sideTester struct{ sum, term big.Int }
 
@@ -58,25 +56,12 @@ func corner(s, t Segment) *Point {
 	return NewPoint(new(big.Rat).SetFrac(at[0], at[2]), new(big.Rat).SetFrac(at[1], at[2]))
 }
 
-// intersection returns the point that two segments have in common. It's nil if there's none, or
-// if they're on the same line.
-func intersection(s, t Segment, tester *sideTester) *Point {
-	tFrom, tTo := tester.side(s, t.From), tester.side(s, t.To)
-	if tFrom == tTo {
+// crossing returns the point where each segment passes from one side of the other to its other
+// side, or nil if there's none.
+func crossing(s, t Segment, tester *sideTester) *Point {
+	if tester.side(s, t.From)*tester.side(s, t.To) >= 0 ||
+		tester.side(t, s.From)*tester.side(t, s.To) >= 0 {
 		return nil
-	}
-	sFrom, sTo := tester.side(t, s.From), tester.side(t, s.To)
-	switch {
-	case sFrom == sTo:
-		return nil
-	case sFrom == 0:
-		return s.From
-	case sTo == 0:
-		return s.To
-	case tFrom == 0:
-		return t.From
-	case tTo == 0:
-		return t.To
 	}
 	return corner(s, t)
 }

@@ -24,7 +24,7 @@ pub fn on_grid(edit rng: Rng) -> Sketch {
   shapes_on_grid(edit rng, grid, shapes)
 }
 
-// The same with about 130 segments, so that Go's tree of boxes has eight levels or so.
+// The same with about 130 segments, so that Go's sweeps pass over many at once.
 pub fn crowded(edit rng: Rng) -> Sketch { shapes_on_grid(edit rng, grid: 30, shapes: 40) }
 
 fn shapes_on_grid(edit rng: Rng, grid: Int, shapes: Int) -> Sketch {
