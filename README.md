@@ -59,7 +59,8 @@ piece of a line, once Go has merged doubled lines and split them where they meet
 - Connected lines are all cut before any separate outline around them is begun, and no edge is cut
   in a piece that has already come loose.
 
-The last two take Go's word for what lies beside and around each edge.
+The last two take Go's word for what lies beside and around each edge. Go itself checks on every run
+that the edges to be cut meet only at their ends, but that check isn't proved.
 
 **Proved** of every run that passes those checks, whatever Go answered:
 - No end is moved farther than the gap.

@@ -2,6 +2,7 @@ package planar
 
 import (
 	"cmp"
+	"errors"
 	"slices"
 )
 
@@ -33,14 +34,19 @@ type faceFinder struct {
 	nesting  []int     // By face, the nesting of a figure that lies in it.
 }
 
-// Faces returns the number of faces, and the sides of each edge.
-func (d Drawing) Faces() (int, []Sides) {
+// Faces returns the number of faces, and the sides of each edge. It fails if two edges meet other
+// than at their ends.
+func (d Drawing) Faces() (int, []Sides, error) {
 	f := newFaceFinder(d)
+	edgesBelow, err := f.edgesBelow()
+	if err != nil {
+		return 0, nil, err
+	}
 	sides := make([]Sides, len(d.Edges))
 
 	// Figures come in order of their least points, so whatever is around one is already known.
 	isSeen := make([]bool, len(d.Points))
-	for least, below := range f.edgesBelow() {
+	for least, below := range edgesBelow {
 		if isSeen[least] {
 			continue
 		}
@@ -62,7 +68,7 @@ func (d Drawing) Faces() (int, []Sides) {
 			}
 		}
 	}
-	return len(f.nesting), sides
+	return len(f.nesting), sides, nil
 }
 
 func newFaceFinder(d Drawing) *faceFinder {
@@ -122,7 +128,10 @@ func (f *faceFinder) figure(start int, isSeen []bool) []half {
 const noEdge = -1
 
 // edgesBelow sweeps the drawing, and returns for each point the nearest edge that passes below it.
-func (f *faceFinder) edgesBelow() []int {
+//
+// It also checks that edges meet only at their ends. Two edges are seen to be in order both where
+// they become neighbors in the front and where they cease to be, so they can't cross in between.
+func (f *faceFinder) edgesBelow() ([]int, error) {
 	below := slices.Repeat([]int{noEdge}, len(f.Points))
 	sweep := front{segments: f.segments}
 	for point, p := range f.Points {
@@ -131,13 +140,20 @@ func (f *faceFinder) edgesBelow() []int {
 			below[point] = sweep.open[low-1]
 		}
 
-		var starting []int
+		var starting, ending []int
 		for _, h := range f.leaving[point] {
-			if !h.isBack() {
+			if h.isBack() {
+				ending = append(ending, h.edge())
+			} else {
 				starting = append(starting, h.edge())
 			}
 		}
+		slices.Reverse(ending)
+		isOutOfOrder := high < len(sweep.open) && sweep.side(high, p) > 0
+		if isOutOfOrder || !slices.Equal(sweep.open[low:high], ending) {
+			return nil, errors.New("two edges meet where they weren't split")
+		}
 		sweep.pass(low, high, starting)
 	}
-	return below
+	return below, nil
 }

@@ -1,10 +1,13 @@
 // These tests have Go give a wrong answer, which has to stop the job before it has any cuts.
+import random
 import sim
 import tasks
+import ./drawing { Drawing, Edge }
 import ./exact { Rational }
 import ./geometry { Geometry, Trimmed }
 import ./input { Segment }
 import ./preflight
+import ./sketches
 
 fn segments(drawing: Str) -> List<Segment> {
   input.read_segments(drawing.replace(";", "\n")) catch _ { panic("not a drawing") }
@@ -33,4 +36,27 @@ test "the job stops if Go misses one of a loose end's partners" {
   expect not stops(drawing, gap: "1")
   Geometry.partners.answer_next([[1], [0], [], [], [], []])
   expect stops(drawing, gap: "1")
+}
+
+// Each segment is one edge, whatever it meets on the way.
+fn left_whole(trimmed: [Segment]) -> Drawing {
+  var points = Set.of(trimmed.flat_map(segment => [segment.from, segment.to])).keys()
+  points.sort_with((a, b) => a.compare(b) < 0)
+  edges = trimmed.map(segment => Edge {
+    from: points.find(segment.from) else panic("each end is a point"),
+    to: points.find(segment.to) else panic("each end is a point"),
+    line: segment.line,
+  })
+
+  Drawing { points, edges }
+}
+
+test "the job stops if Go misses a point where lines meet" {
+  var rng = random.new(each(0..100))
+  sketch = sketches.on_grid(edit rng)
+  drawn = segments(sketch.drawing).filter(segment => segment.from != segment.to)
+  trimmed = Geometry.trim_overlaps(drawn).segments
+  needs_splitting = Geometry.split(trimmed).edges.size > trimmed.size
+  Geometry.split.answer_next(left_whole(trimmed))
+  expect stops(sketch.drawing, gap: "0") == needs_splitting
 }

@@ -27,9 +27,9 @@ func MeetingPlaces(drawing Drawing, pairs []Pair) [][]Point {
 	return convert(places, func(points []*planar.Point) []Point { return convert(points, fromPoint) })
 }
 
-func FindFaces(drawing Drawing) Faces {
-	count, sides := toDrawing(drawing).Faces()
-	return Faces{Count: count, Sides: convert(sides, fromSides)}
+func FindFaces(drawing Drawing) (Faces, error) {
+	count, sides, err := toDrawing(drawing).Faces()
+	return Faces{Count: count, Sides: convert(sides, fromSides)}, err
 }
 
 func convert[From, To any](items []From, one func(From) To) []To {

@@ -1,4 +1,5 @@
 // Exact geometry, which Go works out with math/big. geometry.go answers the port.
+import glue
 import ./drawing { Drawing, Faces }
 import ./exact { Point, Rational }
 import ./input { Segment }
@@ -28,6 +29,6 @@ pub port Geometry {
   // They may be any distance away.
   meeting_places(drawing: Drawing, pairs: [Pair]) readonly -> List<List<Point>>
 
-  // Finds what lies inside what.
-  find_faces(drawing: Drawing) readonly -> Faces
+  // Finds what lies inside what. It fails if two edges meet other than at their ends.
+  find_faces(drawing: Drawing) readonly -> Faces fails glue.LibraryError
 }

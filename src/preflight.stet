@@ -123,7 +123,8 @@ pub fn run(segments: [Segment], gap: Gap) -> Outcome {
 
   arranged = arrange(segments, edit fixes)
   Cleaned { drawing: cleaned, repairs } = join_loose_ends(arranged, gap, edit fixes)
-  cuts = order.order_cuts(cleaned, Geometry.find_faces(cleaned))
+  faces = Geometry.find_faces(cleaned) catch e { panic("the edges are wrong: {e.message}") }
+  cuts = order.order_cuts(cleaned, faces)
   proof laser.moves_are_the_edges(cleaned, cuts)
   remaining = problems.find(cleaned, gap)
   Outcome { repairs, cleaned, cuts, fixes, problems: remaining }
