@@ -40,6 +40,17 @@ fn main() -> u8 {
     any preflight.run(_, _) returned ran { ran == reported }
   }
 
+  // The job is given the drawing and the gap that were read.
+  claim before preflight.run(drawn, largest) {
+    (any read_drawing(_) returned found { found == drawn })
+      and any read_gap(_) returned given { given == largest }
+  }
+
+  // Once the job has run, the exit code is 0 just if its report was written and has no problems.
+  claim every preflight.run(_, _) returned ran {
+    (result == 0) == (ran.problems.is_empty() and io.write_stdout returned _)
+  }
+
   options = cli.read<Options>("preflight") catch e { return cli.report(e) }
   gap = read_gap(options.gap) catch e { return cli.report(e) }
   segments = read_drawing(options.file) catch e {
