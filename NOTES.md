@@ -1,6 +1,16 @@
 # Notes
 
 ## Open questions
+- **Is a shape whose gap wasn't repaired still an outline?** It's a path, and nothing is inside a
+  path. So if a plate and its hole both keep a gap, the plate may be cut first, and a gap narrower
+  than the beam wouldn't hold it. The gaps are reported. The alternative is to guess how each path
+  would close, or to print no cuts while problems remain.
+- **May a repair move a side past a hole?** Meeting halfway tilts a side, so a hole that lies wholly
+  within half the gap of it can end up outside, and be cut after it. Only the join is reported. The
+  alternative is to refuse such a join.
+- **May a repair reshape something that's narrower than the gap?** Two lines side by side become
+  one, and a tiny arc of three or more segments becomes a closed outline. Each join is reported. The
+  alternative is to leave them as loose ends.
 - **Can a loose end be joined to the middle of a line, or to a finished corner?** The spec only
   speaks of joining loose ends, so a partner is always another loose end. A line that stops just
   short of another's middle is reported, and isn't repaired.
@@ -38,6 +48,7 @@
   that a repair made.
 - A doubled line or a line with no length is fixed and reported, and doesn't affect the exit code.
 - An end with several partners is reported with two of them.
+- Where a line was doubled, a problem names just the copy that was kept.
 - Outlines that touch count as a crossing.
 - Lines that have problems are still in the cutting order. Where lines cross or parts share a side,
   the inner lines are paths, and the outline around them all comes last.

@@ -70,18 +70,23 @@ that the edges to be cut meet only at their ends, but that check isn't proved.
 - Two such ends are always joined, if Go proposes a place that's within the gap of both.
 - Each point where one, three or more edges end is reported as a loose end, a branch or a crossing,
   and no other point is. A loose end gets the right kind of reason.
+- The exit code is 0 just if the report was written and lists no problem.
 
 **Only tested:**
-- That Go splits lines at every point where they meet, and nowhere else. Loose ends, partners and
-  problems are counted from the edges, so the rules about them rest on this.
+- That Go splits lines at every point where they meet, and nowhere else. Its own check only sees the
+  edges after any repairs. Loose ends, partners and problems are counted from the edges, so the
+  rules about them rest on this.
 - What lies beside and around each edge. So that holes are cut first is checked only as far as Go
   found them.
-- That Go proposes a meeting place for each real gap, and the best one first.
+- That a closed shape is cut as one outline and not as several paths, and the order of ties.
+- That Go proposes a meeting place for each real gap, the best one first, and none that would erase
+  a small mark or fold up a straight line.
 - The reports of doubled lines and lines with no length, the line numbers, and which two partners
   are named.
-- Reading the drawing, turning the result into text, and the exit code.
+- Reading the drawing and the gap, turning the result into text, and the other exit codes.
 
 The tests read the printed report back, and compare it with a separate plain model on generated
-drawings: shapes on a small grid, curves of many short segments, and a crowded sheet. They also
-turn, scale and move drawings to where floats can't tell their points apart, with gaps exactly at
-the limit or a hair off. test/large.sh runs the built program on up to 70,000 segments.
+drawings: shapes on a small grid, curves of many short segments, small marks on an outline, and a
+crowded sheet. They also turn, scale and move drawings to where floats can't tell their points
+apart, with gaps exactly at the limit or a hair off. test/large.sh runs the built program on up to
+70,000 segments, and test/rows.sh times it on long rows of one shape.
