@@ -8,18 +8,6 @@
 - **May a repair move a side past a hole?** Meeting halfway tilts a side, so a hole that lies wholly
   within half the gap of it can end up outside, and be cut after it. Only the join is reported. The
   alternative is to refuse such a join.
-- **May a repair reshape something that's narrower than the gap?** Two lines side by side become
-  one, and a tiny arc of three or more segments becomes a closed outline. Each join is reported. The
-  alternative is to leave them as loose ends.
-- **Can a loose end be joined to the middle of a line, or to a finished corner?** The spec only
-  speaks of joining loose ends, so a partner is always another loose end. A line that stops just
-  short of another's middle is reported, and isn't repaired.
-- **Are two lines that lie very close together "doubled"?** Geometry is exact, so only lines that
-  share a stretch are. Two closed outlines 0.001 apart are both cut, the inner one first.
-- **Is a T a problem?** Parts that share a side have them on purpose, but so does a stray line.
-  Each is reported, and the order is safe either way.
-- **What if lines cross at a point that no decimal can give?** It's printed as a fraction, such as
-  10/3, since rounding could break the rules below.
 
 ## Rules that must always hold
 1. No stretch of line is cut twice.
@@ -33,6 +21,12 @@
 ## Other rules
 - A coordinate or a gap is a plain decimal of any length. Exponents and commas are refused.
 - A line of the input ends with LF, CR LF or CR.
+- A point that no decimal can give is printed exactly, as a fraction such as 10/3.
+- Only lines that share a stretch are doubled. Two closed outlines 0.001 apart are both cut, the
+  inner one first.
+- A T is a problem, even where two parts share a side on purpose.
+- A partner is always another loose end. A line that stops just short of another's middle, or of a
+  finished corner, is reported and isn't repaired.
 - The gap is a straight-line distance, and ends that are exactly that far apart are partners.
 - The two ends of one straight line are never joined to each other, however short it is. If it's in
   one piece they aren't partners. If it's drawn in parts or met by others, they count as partners
@@ -44,6 +38,8 @@
 - Two lines that overshoot their corner are trimmed to it, if their ends are partners and are both
   within the gap of it. Each has to go straight on behind the corner, in a stretch that stays. So a
   tick, a V, a fork, or an X whose ends pair up on both sides is reported, even on an outline.
+- A join may reshape something that's narrower than the gap. Two lines side by side become one, and
+  a tiny arc of three or more segments becomes a closed outline.
 - Repairs are made once. Problems are those of the repaired drawing, so they include any crossing
   that a repair made.
 - A doubled line or a line with no length is fixed and reported, and doesn't affect the exit code.

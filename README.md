@@ -9,6 +9,7 @@ needs Go 1.23 or later and a C compiler.
 
 A drawing has a segment on each line, as `x1 y1 x2 y2` in decimals, and `#` begins a comment. It's
 read from a file, or else from standard input. `--gap` is the largest gap that may be repaired.
+Choose a gap smaller than your finest detail, since a join may reshape anything that's narrower.
 
     tmp/main --gap 0.1 <<END
     0 0 40 0        # a plate whose last side stops short
