@@ -149,6 +149,60 @@ test "lines that a repair lays on each other are cut once" {
     == "merged a doubled line from 0,0.05 to 9,0.05 (lines 1, 2)"
 }
 
+// A plate whose bottom side has a step of 0.8 in it.
+const stepped_plate = "0 0 20 0; 20 0.8 40 0.8; 40 0.8 40 20; 40 20 0 20; 0 20 0 0"
+
+test "a join that would swing a side over a hole is refused" {
+  drawing = "{stepped_plate}; 17 0.1 19 0.1; 19 0.1 19 0.3; 19 0.3 17 0.1"
+  expect reported("", drawing, gap: "1") == [
+    "cut 1: outline: 17,0.1 19,0.1 19,0.3 17,0.1",
+    "cut 2: path: 20,0 0,0 0,20 40,20 40,0.8 20,0.8",
+    "problem: loose end at 20,0 (line 1): it can't be joined safely to 20,0.8",
+    "problem: loose end at 20,0.8 (line 2): it can't be joined safely to 20,0",
+  ]
+}
+
+test "a join is refused if a side would just touch a hole" {
+  expect reported("", "{stepped_plate}; 17 0.34 19 2; 19 2 17 2; 17 2 17 0.34", gap: "1") == [
+    "cut 1: outline: 17,0.34 19,2 17,2 17,0.34",
+    "cut 2: path: 20,0 0,0 0,20 40,20 40,0.8 20,0.8",
+    "problem: loose end at 20,0 (line 1): it can't be joined safely to 20,0.8",
+    "problem: loose end at 20,0.8 (line 2): it can't be joined safely to 20,0",
+  ]
+}
+
+test "a join is made if a side would just miss a hole" {
+  expect reported("", "{stepped_plate}; 17 0.341 19 2; 19 2 17 2; 17 2 17 0.341", gap: "1") == [
+    "cut 1: outline inside cut 2: 17,0.341 19,2 17,2 17,0.341",
+    "cut 2: outline: 0,0 20,0.4 40,0.8 40,20 0,20 0,0",
+    "fixed: joined loose ends 20,0 and 20,0.8 at 20,0.4",
+  ]
+}
+
+test "two joins that together would carry a side over a hole are both refused" {
+  plate = "0 0.8 10 0.8; 10 0 30 0; 30 0.8 40 0.8; 40 0.8 40 20; 40 20 0.5 20; 0 20 0 0.8"
+  drawing = "{plate}; 19 0.25 21 0.25; 21 0.25 20 0.35; 20 0.35 19 0.25"
+  expect reported("", drawing, gap: "1") == [
+    "cut 1: outline: 19,0.25 21,0.25 20,0.35 19,0.25",
+    "cut 2: path: 10,0 30,0",
+    "cut 3: path: 10,0.8 0,0.8 0,20 40,20 40,0.8 30,0.8",
+    "fixed: joined loose ends 0,20 and 0.5,20 at 0,20",
+    "problem: loose end at 10,0 (line 2): it can't be joined safely to 10,0.8",
+    "problem: loose end at 10,0.8 (line 1): it can't be joined safely to 10,0",
+    "problem: loose end at 30,0 (line 2): it can't be joined safely to 30,0.8",
+    "problem: loose end at 30,0.8 (line 3): it can't be joined safely to 30,0",
+  ]
+}
+
+test "a trim at a side's other end doesn't stop a join" {
+  drawing = "-0.1 0 20 0; 20 0.8 40 0.8; 40 0.8 40 20; 40 20 0 20; 0 20 0 -0.1"
+  expect reported("", drawing, gap: "1") == [
+    "cut 1: outline: 0,0 20,0.4 40,0.8 40,20 0,20 0,0",
+    "fixed: joined loose ends -0.1,0 and 0,-0.1 at 0,0",
+    "fixed: joined loose ends 20,0 and 20,0.8 at 20,0.4",
+  ]
+}
+
 fn rectangle(left: Int, bottom: Int, right: Int, top: Int) -> Text {
   across = "{left} {bottom} {right} {bottom}; {left} {top} {right} {top}"
   "{across}; {left} {bottom} {left} {top}; {right} {bottom} {right} {top}"
