@@ -145,6 +145,46 @@ pub fn loose_ends(lines: [Line], gap: Number) -> Map<Spot, List<Spot>> {
   })
 }
 
+// Whether the spot is on the endless line through this one.
+pub fn Line.points_at(self, spot: Spot) -> Bool { @equation().at(spot).is_zero() }
+
+fn Spot.is_decimal(self) -> Bool {
+  power = Integer.from_int(10).pow(@scale.magnitude.bit_length())
+  quotient(power, @scale).mul(@scale) == power
+}
+
+// Where two stretches that don't meet would be joined. Each runs to its loose end.
+pub fn meeting_place(one: Line, other: Line, gap: Number) -> Spot {
+  halfway = Line { from: one.to, to: other.to }.middle()
+  k = one.equation()
+  l = other.equation()
+  scale = cross(k.a, k.b, l.a, l.b)
+  if scale.is_zero() { return halfway }
+
+  corner = Spot.reduced(cross(k.b, k.c, l.b, l.c), cross(k.c, k.a, l.c, l.a), scale)
+  suits_both = [one, other].all(line => {
+    corner.is_within(gap, line.to) and corner.order(line.from) == line.to.order(line.from)
+  })
+
+  if corner.is_decimal() and suits_both { corner } else { halfway }
+}
+
+// Whether the spot is in the smallest convex area that holds the corners, which aren't all in line.
+// That area is made of the triangles between them.
+pub fn is_among(corners: [Spot], spot: Spot) -> Bool {
+  for index, a in corners {
+    for middle, b in corners[..index] {
+      for c in corners[..middle] {
+        sides = [(a, b), (b, c), (c, a)].map(((from, to)) => Line { from, to }.equation())
+        turn = sides[0].at(c).sign()
+        if turn != 0 and sides.all(side => side.at(spot).sign() != -turn) { return true }
+      }
+    }
+  }
+
+  false
+}
+
 fn Line.shares_end_with(self, other: Line) -> Bool {
   @from == other.from or @from == other.to or @to == other.from or @to == other.to
 }

@@ -64,12 +64,70 @@ fn Trial.expect_right_joins(self) {
   for join in @printed.joined {
     expect not Line { from: join.first, to: join.second }.is_drawn_by(@drawn)
   }
+}
 
-  // Only a pair whose edges already meet, or that has no gap between its ends, may be left.
+// Where an end would go, and the partner that it would meet there.
+data Plan { partner: Spot, meeting: Spot }
+
+// Plans a join for each pair that has only each other, unless their stretches already meet or
+// there's no gap between their ends.
+fn Trial.planned_joins(self) -> Map<Spot, Plan> {
+  unrepaired = @unrepaired.moves()
+  both_ways = unrepaired + unrepaired.map(line => Line { from: line.to, to: line.from })
+  partners = loose_ends(unrepaired, @gap)
+  var plans = Map<Spot, Plan>()
   for end, near in partners {
-    if near.size == 1 and partners[near[0]] == [end] and not moves.has(end) {
-      pair_ends = ends_of(unrepaired.filter(line => line.has(end) or line.has(near[0])))
-      expect Set.of(pair_ends).size == 3 or Line { from: end, to: near[0] }.is_drawn_by(@drawn)
+    [partner] = near else continue
+    if partners[partner] != [end] { continue }
+    [own, other] = [end, partner].flat_map(tip => both_ways.filter(line => line.to == tip))
+      else panic("a loose end has one stretch")
+    if own.from == other.from or Line { from: end, to: partner }.is_drawn_by(@drawn) { continue }
+    plans[end] = Plan { partner, meeting: model.meeting_place(own, other, @gap) }
+  }
+
+  plans
+}
+
+// A planned join is made unless it tilts a stretch whose swing holds another point.
+fn Trial.expect_right_refusals(self) {
+  plans = @planned_joins()
+  unrepaired = @unrepaired.moves()
+  points = Set.of(ends_of(unrepaired) + plans.values().map(plan => plan.meeting))
+  var refused = Set<Spot>()
+  for line in unrepaired {
+    moving = [line.from, line.to].filter(end => plans.has(end) and plans[end].meeting != end)
+    corners = [line.from, line.to] + moving.map(end => plans[end].meeting)
+    own = corners + moving.map(end => plans[end].partner)
+    for end in moving {
+      if line.points_at(plans[end].meeting) { continue }
+      if points.any(point => not own.has(point) and model.is_among(corners, point)) {
+        refused.extend([end, plans[end].partner])
+      }
+    }
+  }
+
+  moves = reported_moves(@printed)
+  for end, plan in plans {
+    expect moves.get(end) == if refused.has(end) { none } else { some(plan.meeting) }
+  }
+}
+
+// No corner, as drawn or as joined, lies between where a stretch was drawn and where it's cut.
+fn Trial.expect_no_corner_swept(self) {
+  moves = reported_moves(@printed)
+  unrepaired = @unrepaired.moves()
+  ends = ends_of(unrepaired)
+  corners = ends.filter(end => ends.count(other => other == end) > 1) + moves.values()
+  for line in unrepaired.filter(line => moves.has(line.from) or moves.has(line.to)) {
+    around = [
+      line.from,
+      line.to,
+      moves.get(line.to) else line.to,
+      moves.get(line.from) else line.from,
+    ]
+    border = List.filled_by(4, at => Line { from: around[at], to: around[(at + 1) % 4] })
+    for corner in corners {
+      expect border.any(side => side.has(corner)) or not encloses(border, corner)
     }
   }
 }
@@ -168,6 +226,8 @@ fn expect_every_rule(sketch: Sketch) {
   trial = Trial.of(sketch)
   trial.expect_each_stretch_once()
   trial.expect_right_joins()
+  trial.expect_no_corner_swept()
+  trial.expect_right_refusals()
   trial.expect_no_mark_erased()
   trial.expect_right_fixes()
   trial.expect_right_problems()
@@ -193,6 +253,21 @@ test "the report keeps every rule on curves of many short segments" (seed: u64) 
 test "the report keeps every rule on small marks" (seed: u64) {
   var rng = random.new(seed)
   for _ in 0..9 { expect_every_rule(sketches.marks(edit rng)) }
+}
+
+test "the report keeps every rule where joins tilt a side near its holes" (seed: u64) {
+  var rng = random.new(seed)
+  for _ in 0..3 { expect_every_rule(sketches.stepped(edit rng)) }
+}
+
+test "the report keeps every rule where both ends of a line move" (seed: u64) {
+  var rng = random.new(seed)
+  for _ in 0..30 { expect_every_rule(sketches.scribble(edit rng)) }
+}
+
+test "the report keeps every rule where floats would misjudge a swing" (seed: u64) {
+  var rng = random.new(seed)
+  expect_every_rule(sketches.distorted(sketches.stepped(edit rng), edit rng))
 }
 
 test "the report keeps every rule on a crowded sheet" {

@@ -76,6 +76,46 @@ pub fn marks(edit rng: Rng) -> Sketch {
   Sketch { drawing: text, gap: "{1 + rng.below(8)}" }
 }
 
+// Returns a plate whose bottom side is in pieces that don't line up, with tiny holes and marks
+// along it. Some holes have a gap of their own.
+pub fn stepped(edit rng: Rng) -> Sketch {
+  pieces = 2 + rng.below(3)
+  width = 24 * pieces
+  var text = "{width} 3 {width} 40\n{width} 40 0 40\n0 40 0 3\n"
+  for piece in 0..pieces {
+    start = rng.below(7)
+    end = if rng.below(2) == 0 { start } else { rng.below(7) }
+    text.add("{24 * piece + rng.below(3)} {start} {24 * piece + 24 - rng.below(3)} {end}\n")
+  }
+
+  for _ in 0..rng.below(4) {
+    x = rng.below(width)
+    y = rng.below(7)
+    text.add("{x} {y} {x + 1} {y}\n")
+    if rng.below(6) == 0 { continue }
+    last = if rng.below(4) == 0 { "{y}.25" } else { "{y}" }
+    text.add("{x + 1} {y} {x} {y}.5\n{x} {y}.5 {x - 1} {y}.5\n{x - 1} {y}.5 {x} {last}\n")
+  }
+
+  Sketch { drawing: text, gap: "{4 + rng.below(3)}" }
+}
+
+// Returns a few lines that each begin near where the last one ended, and may be shorter than the
+// gap. So both ends of a line often move, and in any direction.
+pub fn scribble(edit rng: Rng) -> Sketch {
+  var text = "", x = 0, y = 0
+  for _ in 0..2 + rng.below(4) {
+    text.add("{x} {y} ")
+    x += rng.below(13) - 6
+    y += rng.below(7) - 3
+    text.add("{x} {y}\n")
+    x += rng.below(5) - 2
+    y += rng.below(5) - 2
+  }
+
+  Sketch { drawing: text, gap: pick(edit rng, ["1.5", "2", "3"]) }
+}
+
 fn pick(edit rng: Rng, choices: [Text]) -> Text { choices[rng.below(choices.size)] }
 
 // Returns circles of many short segments, as a drawing program exports them. They may nest or
