@@ -5,9 +5,6 @@
   path. So if a plate and its hole both keep a gap, the plate may be cut first, and a gap narrower
   than the beam wouldn't hold it. The gaps are reported. The alternative is to guess how each path
   would close, or to print no cuts while problems remain.
-- **May a repair move a side past a hole?** Meeting halfway tilts a side, so a hole that lies wholly
-  within half the gap of it can end up outside, and be cut after it. Only the join is reported. The
-  alternative is to refuse such a join.
 
 ## Rules that must always hold
 1. No stretch of line is cut twice.
@@ -17,6 +14,7 @@
 4. A repair never closes a gap wider than I allowed, and never moves a point farther than that.
 5. A loose end with several possible partners is left where it is, for me to resolve.
 6. I'm told where every remaining loose end and crossing is.
+7. A repair never swings a side over my hole.
 
 ## Other rules
 - A coordinate or a gap is a plain decimal of any length. Exponents and commas are refused.
@@ -38,6 +36,13 @@
 - Two lines that overshoot their corner are trimmed to it, if their ends are partners and are both
   within the gap of it. Each has to go straight on behind the corner, in a stretch that stays. So a
   tick, a V, a fork, or an X whose ends pair up on both sides is reported, even on an outline.
+- A join *tilts* a stretch if it moves the stretch's end off its straight line. The stretch's *swing*
+  is the smallest convex area, border included, that holds both its ends, as drawn and as all the
+  joins would move them. A join is refused if it tilts a stretch whose swing holds an end, a crossing
+  or a join's meeting place. The stretch's own ends don't count, drawn or moved, and nor does the
+  partner of one of them that would change place.
+- Refusals are all decided at once, as if every join were made. A refused pair stays where it is, and
+  "can't be joined safely".
 - A join may reshape something that's narrower than the gap. Two lines side by side become one, and
   a tiny arc of three or more segments becomes a closed outline.
 - Repairs are made once. Problems are those of the repaired drawing, so they include any crossing

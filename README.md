@@ -68,7 +68,8 @@ that the edges to be cut meet only at their ends, but that check isn't proved.
 - A loose end with several partners stays where it is.
 - An end moves only by a join that's reported. The two ends of a reported join were within the gap,
   had no partner but each other, and both arrive at its meeting place.
-- Two such ends are always joined, if Go proposes a place that's within the gap of both.
+- Two such ends are joined just if Go proposes a place that's within the gap of both, and doesn't
+  find that the join would swing a line over a point.
 - Each point where one, three or more edges end is reported as a loose end, a branch or a crossing,
   and no other point is. A loose end gets the right kind of reason.
 - The exit code is 0 just if the report was written and lists no problem.
@@ -82,12 +83,14 @@ that the edges to be cut meet only at their ends, but that check isn't proved.
 - That a closed shape is cut as one outline and not as several paths, and the order of ties.
 - That Go proposes a meeting place for each real gap, the best one first, and none that would erase
   a small mark or fold up a straight line.
+- That Go finds just the joins that would swing a line over a point. So that no repair swings a side
+  over a hole rests on tests.
 - The reports of doubled lines and lines with no length, the line numbers, and which two partners
   are named.
 - Reading the drawing and the gap, turning the result into text, and the other exit codes.
 
 The tests read the printed report back, and compare it with a separate plain model on generated
-drawings: shapes on a small grid, curves of many short segments, small marks on an outline, and a
-crowded sheet. They also turn, scale and move drawings to where floats can't tell their points
+drawings: shapes on a small grid, curves of many short segments, small marks on an outline, holes
+beside a tilted side, and a crowded sheet. They also turn, scale and move drawings to where floats can't tell their points
 apart, with gaps exactly at the limit or a hair off. test/large.sh runs the built program on up to
 70,000 segments, and test/rows.sh times it on long rows of one shape.

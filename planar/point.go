@@ -3,6 +3,7 @@ package planar
 
 import (
 	"cmp"
+	"math"
 	"math/big"
 )
 
@@ -31,7 +32,7 @@ type Point struct {
 	homogeneous triple // Its w is positive.
 
 	// The nearest floats. Rounding never reverses the order of two numbers, so where these differ
-	// they give the exact order. Nothing may be calculated from them.
+	// they give the exact order. Only turn calculates from them, and it allows for the rounding.
 	nearX, nearY float64
 }
 
@@ -83,3 +84,26 @@ func comparePoints(p, q *Point) int {
 }
 
 func isSamePoint(p, q *Point) bool { return comparePoints(p, q) == 0 }
+
+// turn is 1 if r is on the left of the line from p to q, -1 if it's on the right, and else 0.
+func turn(p, q, r *Point) int {
+	if r == p || r == q {
+		return 0
+	}
+
+	// Rounding changes the area by less than 2^-51 of size squared, or by a few of the tiniest floats.
+	// If the area could overflow, so does the margin, and floats settle nothing.
+	area := (q.nearX-p.nearX)*(r.nearY-p.nearY) - (q.nearY-p.nearY)*(r.nearX-p.nearX)
+	size := 4 * max(p.size(), q.size(), r.size())
+	if margin := size*size*0x1p-49 + 0x1p-1000; math.Abs(area) > margin {
+		return cmp.Compare(area, 0)
+	}
+
+	var sum, term big.Int
+	for index, coefficient := range p.homogeneous.cross(q.homogeneous) {
+		sum.Add(&sum, term.Mul(coefficient, r.homogeneous[index]))
+	}
+	return sum.Sign()
+}
+
+func (p *Point) size() float64 { return max(math.Abs(p.nearX), math.Abs(p.nearY)) }

@@ -27,6 +27,10 @@ func MeetingPlaces(drawing Drawing, pairs []Pair) [][]Point {
 	return convert(places, func(points []*planar.Point) []Point { return convert(points, fromPoint) })
 }
 
+func UnsafeJoins(drawing Drawing, joins []Join) []bool {
+	return toDrawing(drawing).UnsafeJoins(convert(joins, toJoin))
+}
+
 func FindFaces(drawing Drawing) (Faces, error) {
 	count, sides, err := toDrawing(drawing).Faces()
 	return Faces{Count: count, Sides: convert(sides, fromSides)}, err
@@ -89,5 +93,9 @@ func fromEdge(edge planar.Edge) Edge {
 }
 
 func toPair(pair Pair) planar.Pair { return planar.Pair(pair) }
+
+func toJoin(join Join) planar.Join {
+	return planar.Join{Pair: toPair(join.Pair), Meeting: toPoint(join.Meeting)}
+}
 
 func fromSides(sides planar.Sides) Sides { return Sides(sides) }

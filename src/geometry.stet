@@ -13,6 +13,9 @@ pub data Trimmed { segments: List<Segment>, overlaps: List<Overlap> }
 // Two loose ends, by the indexes of their points.
 pub data Pair { first: Size, second: Size }
 
+// Moves both loose ends of `pair` to `meeting`.
+pub data Join { pair: Pair, meeting: Point }
+
 pub port Geometry {
   // Shortens or drops each segment that goes over a stretch that another has.
   trim_overlaps(segments: [Segment]) readonly -> Trimmed
@@ -28,6 +31,10 @@ pub port Geometry {
   // For each pair, the places where joining it would keep the drawing's shape, with the best first.
   // They may be any distance away.
   meeting_places(drawing: Drawing, pairs: [Pair]) readonly -> List<List<Point>>
+
+  // For each join, whether it tilts an edge whose swing holds another point, as NOTES.md defines
+  // those. Each is judged as if all of the joins were made.
+  unsafe_joins(drawing: Drawing, joins: [Join]) readonly -> List<Bool>
 
   // Finds what lies inside what. It fails if two edges meet other than at their ends.
   find_faces(drawing: Drawing) readonly -> Faces fails glue.LibraryError

@@ -9,7 +9,7 @@ import ./order
 import ./partners { find_partners }
 import ./problems { Problem }
 import ./repair
-import ./repair_rules { Repairs, joins_all_it_can }
+import ./repair_rules { Repairs, plans_every_join, reports_safe_joins }
 import ./safety { Around }
 
 // Something that was wrong with the drawing, and is right in the cuts.
@@ -57,7 +57,12 @@ fn join_loose_ends(take drawn: Drawing, gap: Gap, edit fixes: List<Fix>) -> Clea
   claim result.repairs.stay_within(gap) and result.repairs.leave_choices(gap)
   claim result.repairs.make_every_join(fixes, gap) and result.repairs.are_all_reported(fixes)
   claim any Geometry.meeting_places(asked, pairs) returned places {
-    asked == old drawn and joins_all_it_can(asked, fixes, pairs, places, gap)
+    any Geometry.unsafe_joins(judged, planned) returned is_unsafe {
+      asked == old drawn
+        and judged == asked
+        and plans_every_join(asked, pairs, places, planned, gap)
+        and reports_safe_joins(asked, fixes, planned, is_unsafe)
+    }
   }
 
   found = find_partners(drawn, gap)
@@ -101,9 +106,15 @@ pub fn run(segments: [Segment], gap: Gap) -> Outcome {
   claim result.repairs.stay_within(gap)
   claim result.repairs.leave_choices(gap)
 
-  // Unambiguous loose ends are joined.
+  // Unambiguous loose ends are joined, but never if Go finds that it would swing a line over a
+  // point.
   claim any Geometry.meeting_places(asked, pairs) returned places {
-    asked == drawn and joins_all_it_can(drawn, result.fixes, pairs, places, gap)
+    any Geometry.unsafe_joins(judged, planned) returned is_unsafe {
+      asked == drawn
+        and judged == drawn
+        and plans_every_join(drawn, pairs, places, planned, gap)
+        and reports_safe_joins(drawn, result.fixes, planned, is_unsafe)
+    }
   }
 
   // The order is safe for the faces that Go found.

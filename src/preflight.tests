@@ -270,6 +270,15 @@ test "the report keeps every rule where floats would misjudge a swing" (seed: u6
   expect_every_rule(sketches.distorted(sketches.stepped(edit rng), edit rng))
 }
 
+// These have enough swings for Go's search to divide them.
+test "the right joins are refused among many long lines side by side" {
+  set_time_limit(120s)
+  var rng = random.new(each(0..12))
+  sketch = sketches.slats(edit rng)
+  trial = Trial.of(if each(false, true) { sketches.distorted(sketch, edit rng) } else { sketch })
+  trial.expect_right_refusals()
+}
+
 test "the report keeps every rule on a crowded sheet" {
   set_time_limit(120s)
   var rng = random.new(1)

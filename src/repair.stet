@@ -1,10 +1,8 @@
-// Closes gaps. Go finds the partners and proposes where a pair could meet, and this module decides.
+// Closes gaps. Go finds the partners, proposes where a pair could meet and says which joins would
+// swing a line over a point, and this module decides.
 import ./drawing { Drawing }
 import ./exact { Gap, Point, is_near }
-import ./geometry { Geometry, Pair }
-
-// The two loose ends of `pair` were both moved to `meeting`.
-pub data Join { pair: Pair, meeting: Point }
+import ./geometry { Geometry, Join, Pair }
 
 // `points` has the new place of each of the drawing's points.
 pub data Repaired { points: List<Point>, joins: List<Join> }
@@ -18,12 +16,15 @@ pub spec fn is_unambiguous(pair: Pair, partners: [List<Size>]) -> Bool {
     and partners[pair.second][0] == pair.first
 }
 
+spec fn has_every_pair(pairs: [Pair], partners: [List<Size>]) -> Bool {
+  every pair: Pair {
+    if is_unambiguous(pair, partners) { pairs.has(pair) }
+  }
+}
+
 fn unambiguous_pairs(partners: [List<Size>]) -> List<Pair> {
   claim every pair in result { is_unambiguous(pair, partners) }
-  claim every pair: Pair {
-    if is_unambiguous(pair, partners) { result.has(pair) }
-  }
-
+  claim has_every_pair(result, partners)
   claim every later in 0..result.size {
     every earlier in 0..later { result[earlier].first < result[later].first }
   }
@@ -59,6 +60,71 @@ fn choose_meeting(first: Point, second: Point, places: [Point], gap: Gap) -> Poi
 pub spec fn has_no_place(drawing: Drawing, pair: Pair, places: [Point], gap: Gap) -> Bool {
   pair.first < pair.second < drawing.points.size
     and not can_meet(drawing.points[pair.first], drawing.points[pair.second], places, gap)
+}
+
+// Each of the pairs has a planned join, unless it has no place.
+pub spec fn plans_all_it_can(
+  drawing: Drawing,
+  pairs: [Pair],
+  places: [List<Point>],
+  planned: [Join],
+  gap: Gap,
+) -> Bool {
+  every index, pair in pairs {
+    (any join in planned { join.pair == pair })
+      or (index < places.size and has_no_place(drawing, pair, places[index], gap))
+  }
+}
+
+// The pair is unambiguous, and its ends are within the gap of each other and of the meeting place.
+spec fn is_allowed(join: Join, drawing: Drawing, partners: [List<Size>], gap: Gap) -> Bool {
+  is_unambiguous(join.pair, partners)
+    and join.pair.second < drawing.points.size
+    and is_near(drawing.points[join.pair.first], drawing.points[join.pair.second], gap)
+    and is_near(drawing.points[join.pair.first], join.meeting, gap)
+    and is_near(drawing.points[join.pair.second], join.meeting, gap)
+}
+
+// Works out every join, before any is refused for its swing.
+fn plan_joins(drawing: Drawing, partners: [List<Size>], gap: Gap) -> List<Join> {
+  claim every join in result { is_allowed(join, drawing, partners, gap) }
+  claim every later in 0..result.size {
+    every earlier in 0..later { result[earlier].pair.first < result[later].pair.first }
+  }
+
+  claim any Geometry.meeting_places(asked, pairs) returned places {
+    asked == drawing
+      and has_every_pair(pairs, partners)
+      and plans_all_it_can(drawing, pairs, places, result, gap)
+  }
+
+  pairs = unambiguous_pairs(partners)
+  places = Geometry.meeting_places(drawing, pairs)
+  var planned = List<Join>()
+  for index, pair in pairs {
+    invariant every join in planned {
+      pairs[..index].has(join.pair) and is_allowed(join, drawing, partners, gap)
+    }
+
+    invariant plans_all_it_can(drawing, pairs[..index], places, planned, gap)
+
+    meeting = choose_meeting(
+      drawing.points[pair.first],
+      drawing.points[pair.second],
+      places[index],
+      gap,
+    ) else continue
+    planned.push(Join { pair, meeting })
+  }
+
+  planned
+}
+
+// The joins are just those of the planned ones that Go didn't find unsafe.
+spec fn are_the_safe_ones(joins: [Join], planned: [Join], is_unsafe: [Bool]) -> Bool {
+  (every join in joins {
+    any index, each in planned { each == join and is_unsafe.get(index) == false }
+  }) and every index, join in planned { joins.has(join) or is_unsafe.get(index) == true }
 }
 
 pub fn close_gaps(drawing: Drawing, partners: [List<Size>], gap: Gap) -> Repaired {
@@ -98,45 +164,34 @@ pub fn close_gaps(drawing: Drawing, partners: [List<Size>], gap: Gap) -> Repaire
       and is_near(drawing.points[join.pair.second], join.meeting, gap)
   }
 
-  // Every unambiguous pair is joined, unless Go proposed no place for it that's near enough.
-  claim any Geometry.meeting_places(asked, asked_pairs) returned proposed {
-    asked == drawing
-      and (every pair: Pair {
-        if is_unambiguous(pair, partners) { asked_pairs.has(pair) }
-      })
-      and every index, pair in asked_pairs {
-        (any join in result.joins { join.pair == pair })
-          or (index < proposed.size and has_no_place(drawing, pair, proposed[index], gap))
-      }
+  // Every unambiguous pair is joined, unless Go proposed no place for it that's near enough, or
+  // found its join unsafe. No join that Go found unsafe is made.
+  claim any Geometry.meeting_places(asked, pairs) returned places {
+    any Geometry.unsafe_joins(judged, planned) returned verdicts {
+      asked == drawing
+        and judged == drawing
+        and has_every_pair(pairs, partners)
+        and plans_all_it_can(drawing, pairs, places, planned, gap)
+        and are_the_safe_ones(result.joins, planned, verdicts)
+    }
   }
 
-  pairs = unambiguous_pairs(partners)
-  places = Geometry.meeting_places(drawing, pairs)
+  planned = plan_joins(drawing, partners, gap)
+  is_unsafe = Geometry.unsafe_joins(drawing, planned)
   var points = drawing.points, joins = List<Join>()
-  for index, pair in pairs {
-    invariant every join in joins {
-      pairs[..index].has(join.pair)
-        and join.pair.first < join.pair.second < points.size
-        and points[join.pair.first] == join.meeting
-        and points[join.pair.second] == join.meeting
-        and is_near(drawing.points[join.pair.first], join.meeting, gap)
-        and is_near(drawing.points[join.pair.second], join.meeting, gap)
+  for index, join in planned {
+    invariant every made in joins {
+      planned[..index].has(made)
+        and points[made.pair.first] == made.meeting
+        and points[made.pair.second] == made.meeting
     }
 
-    invariant every done in 0..index {
-      (any join in joins { join.pair == pairs[done] })
-        or (done < places.size and has_no_place(drawing, pairs[done], places[done], gap))
-    }
+    invariant are_the_safe_ones(joins, planned[..index], is_unsafe)
 
-    meeting = choose_meeting(
-      drawing.points[pair.first],
-      drawing.points[pair.second],
-      places[index],
-      gap,
-    ) else continue
-    points[pair.first] = meeting
-    points[pair.second] = meeting
-    joins.push(Join { pair, meeting })
+    if is_unsafe[index] { continue }
+    points[join.pair.first] = join.meeting
+    points[join.pair.second] = join.meeting
+    joins.push(join)
   }
 
   Repaired { points, joins }

@@ -2,7 +2,7 @@
 // reported.
 import ./drawing { Drawing }
 import ./exact { Gap, Point, is_near }
-import ./geometry { Pair }
+import ./geometry { Join, Pair }
 import ./partners { are_only_partners, has_several_partners }
 import ./preflight { Fix }
 import ./repair
@@ -50,30 +50,41 @@ pub spec fn Repairs.are_all_reported(self, fixes: [Fix]) -> Bool {
   }
 }
 
-spec fn reports_join(fixes: [Fix], drawn: Drawing, pair: Pair) -> Bool {
-  any fix in fixes {
-    fix is :joined(one, other, _)
-      and drawn.points.get(pair.first) == one
-      and drawn.points.get(pair.second) == other
-  }
+pub spec fn reports(fix: Fix, drawn: Drawing, join: Join) -> Bool {
+  fix is :joined(first, second, meeting)
+    and drawn.points.get(join.pair.first) == first
+    and drawn.points.get(join.pair.second) == second
+    and join.meeting == meeting
 }
 
-// Each two ends that have only each other are among the pairs that Go was asked about. They're
-// joined, unless none of the places that it proposed is within the gap of both.
-pub spec fn joins_all_it_can(
+// Each two ends that have only each other are among the pairs that Go was asked about. A join is
+// planned for them, unless none of the places that it proposed is within the gap of both.
+pub spec fn plans_every_join(
   drawn: Drawing,
-  fixes: [Fix],
   pairs: [Pair],
   places: [List<Point>],
+  planned: [Join],
   gap: Gap,
 ) -> Bool {
   (every pair: Pair {
     if pair.first < pair.second and are_only_partners(drawn, pair.first, pair.second, gap) {
       pairs.has(pair)
     }
+  }) and repair.plans_all_it_can(drawn, pairs, places, planned, gap)
+}
+
+// The joins that are reported are just the planned ones that Go didn't find unsafe.
+pub spec fn reports_safe_joins(
+  drawn: Drawing,
+  fixes: [Fix],
+  planned: [Join],
+  is_unsafe: [Bool],
+) -> Bool {
+  (every fix in fixes {
+    fix is not :joined(..)
+      or any index, join in planned { reports(fix, drawn, join) and is_unsafe.get(index) == false }
   })
-    and every index, pair in pairs {
-      reports_join(fixes, drawn, pair)
-        or (index < places.size and repair.has_no_place(drawn, pair, places[index], gap))
+    and every index, join in planned {
+      (any fix in fixes { reports(fix, drawn, join) }) or is_unsafe.get(index) == true
     }
 }

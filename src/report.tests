@@ -203,6 +203,32 @@ test "a trim at a side's other end doesn't stop a join" {
   ]
 }
 
+test "a join is refused if another join's meeting place is in its way" {
+  drawing = "{stepped_plate}; 15 3.3 17.8 0.5; 18.2 0.5 21 3.3; 21 3.3 15 3.3"
+  expect fixes(drawing, gap: "1") == ["joined loose ends 17.8,0.5 and 18.2,0.5 at 18,0.3"]
+}
+
+test "a join that only lengthens a side is made, though the one at its other end is refused" {
+  drawing = "0 0 20 0; 20 0.8 39.5 0.8; 40 0.8 40 20; 22 0.6 23 0.6; 23 0.6 22 0.7; 22 0.7 22 0.6"
+  expect fixes(drawing, gap: "1") == ["joined loose ends 39.5,0.8 and 40,0.8 at 40,0.8"]
+}
+
+test "an end's partner is in the way of a swing only if that end wouldn't move" {
+  lines = "-9 0.8 0 0.8; 0 0 10 0"
+  expect fixes("{lines}; 9.5 0.01 20 0.01", gap: "1").size == 2
+  expect fixes("{lines}; 9.5 0.01 -20 0.6", gap: "1")
+    == ["joined loose ends 9.5,0.01 and 10,0 at 10,0"]
+}
+
+test "each of many joins is refused for the one point that's in its way" {
+  var drawing = ""
+  for x in 0..4000 by 20 {
+    drawing.add("{x} 0 {x + 8} 0; {x + 8} 0.8 {x + 16} 0.8; {x + 4} 0.2 {x + 4} 9;")
+  }
+
+  expect fixes(drawing, gap: "1").is_empty()
+}
+
 fn rectangle(left: Int, bottom: Int, right: Int, top: Int) -> Text {
   across = "{left} {bottom} {right} {bottom}; {left} {top} {right} {top}"
   "{across}; {left} {bottom} {left} {top}; {right} {bottom} {right} {top}"

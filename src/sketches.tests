@@ -100,6 +100,24 @@ pub fn stepped(edit rng: Rng) -> Sketch {
   Sketch { drawing: text, gap: "{4 + rng.below(3)}" }
 }
 
+// Returns many long slanted lines side by side, each with a step in it, and short marks beside
+// some.
+pub fn slats(edit rng: Rng) -> Sketch {
+  var text = ""
+  for slat in 0..24 {
+    y = 12 * slat
+    step = 240 * (1 + rng.below(4))
+    rise = rng.below(9) - 4
+    text.add("0 {y} {step} {y + step}\n{step} {y + step + rise} 1200 {y + 1200 + rise}\n")
+    if rng.below(2) == 0 { continue }
+    x = 120 * (1 + rng.below(9))
+    height = y + x + rng.below(7) - 3
+    text.add("{x} {height} {x + 1} {height + 1}\n")
+  }
+
+  Sketch { drawing: text, gap: "4" }
+}
+
 // Returns a few lines that each begin near where the last one ended, and may be shorter than the
 // gap. So both ends of a line often move, and in any direction.
 pub fn scribble(edit rng: Rng) -> Sketch {

@@ -1,0 +1,102 @@
+package planar
+
+import "slices"
+
+// A Join would move both ends of a pair to one place.
+type Join struct {
+	Pair
+	Meeting *Point
+}
+
+// A move is what a join does to one of its ends.
+type move struct {
+	join        int
+	to, partner *Point
+}
+
+// A swing is the smallest convex area that holds an edge's ends, as drawn and as moved.
+type swing struct {
+	corners    []*Point // The first two are the ends as drawn.
+	partners   []*Point // Those of the ends that move.
+	tiltedBy   []int    // The joins that move an end off the edge's line.
+	holdsPoint bool     // Whether a search has found another point in it.
+}
+
+// UnsafeJoins reports, for each join, whether it tilts an edge whose swing holds another point.
+// Each is judged as if all of the joins were made.
+func (d Drawing) UnsafeJoins(joins []Join) []bool {
+	points := slices.Clone(d.Points)
+	for _, join := range joins {
+		points = append(points, join.Meeting)
+	}
+	swings := d.tiltedSwings(joins)
+	group{points, slices.Clone(swings)}.search()
+
+	isUnsafe := make([]bool, len(joins))
+	for _, s := range swings {
+		for _, join := range s.tiltedBy {
+			isUnsafe[join] = isUnsafe[join] || s.holdsPoint
+		}
+	}
+	return isUnsafe
+}
+
+// tiltedSwings returns the swing of each edge that a join tilts.
+func (d Drawing) tiltedSwings(joins []Join) []*swing {
+	moves := map[int]move{} // By point, for those that change place.
+	for index, join := range joins {
+		for _, pair := range []Pair{join.Pair, {join.Second, join.First}} {
+			if !isSamePoint(d.Points[pair.First], join.Meeting) {
+				moves[pair.First] = move{index, join.Meeting, d.Points[pair.Second]}
+			}
+		}
+	}
+
+	var swings []*swing
+	for _, edge := range d.Edges {
+		from, to := d.Points[edge.From], d.Points[edge.To]
+		s := swing{corners: []*Point{from, to}}
+		for _, end := range []int{edge.From, edge.To} {
+			if m, doesMove := moves[end]; doesMove {
+				s.corners, s.partners = append(s.corners, m.to), append(s.partners, m.partner)
+				if turn(from, to, m.to) != 0 {
+					s.tiltedBy = append(s.tiltedBy, m.join)
+				}
+			}
+		}
+		if len(s.tiltedBy) > 0 {
+			swings = append(swings, &s)
+		}
+	}
+	return swings
+}
+
+// holdsOther reports whether a point is in the swing or on its border, and isn't one of its own.
+func (s *swing) holdsOther(p *Point) bool {
+	isHere := func(own *Point) bool { return isSamePoint(own, p) }
+	if slices.ContainsFunc(s.corners, isHere) || slices.ContainsFunc(s.partners, isHere) {
+		return false
+	}
+
+	// The corners aren't all in line, so a line through two of them parts the swing from any point
+	// that's outside it.
+	for index, from := range s.corners {
+		for _, to := range s.corners[:index] {
+			least, greatest := s.reach(func(corner *Point) int { return turn(from, to, corner) })
+			if side := turn(from, to, p); side < least || side > greatest {
+				return false
+			}
+		}
+	}
+	return true
+}
+
+// reach returns the least and the greatest of the sides of a line that the swing has points on.
+func (s *swing) reach(sideOf func(*Point) int) (least, greatest int) {
+	least, greatest = 1, -1
+	for _, corner := range s.corners {
+		side := sideOf(corner)
+		least, greatest = min(least, side), max(greatest, side)
+	}
+	return least, greatest
+}
