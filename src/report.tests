@@ -267,6 +267,32 @@ test "a hole comes first whether or not the gap in its outline is closed" {
   expect cuts(drawing) == ["1: outline: 1,1 2,1 2,2 1,2 1,1", "2: path: 0,0 9,0 0,9 0,0.1"]
 }
 
+test "a hole with a gap is cut before its plate with a gap" {
+  plate = "0 0 40 0; 40 0 40 20; 40 20 0 20; 0 20 0 0.15"
+  expect reported("", "{plate}; 5 5 15 5; 15 5 10 12.5; 10 12.5 5 5.15", gap: "0.1") == [
+    "cut 1: path: 5,5 15,5 10,12.5 5,5.15",
+    "cut 2: path: 0,0 40,0 40,20 0,20 0,0.15",
+    "problem: loose end at 0,0 (line 1): no other loose end is within the gap",
+    "problem: loose end at 0,0.15 (line 4): no other loose end is within the gap",
+    "problem: loose end at 5,5 (line 5): no other loose end is within the gap",
+    "problem: loose end at 5,5.15 (line 7): no other loose end is within the gap",
+  ]
+}
+
+test "paths at one level go by their width plus their height, and then by the input's order" {
+  plate = "0 0 40 0; 40 0 40 20; 40 20 0 20; 0 20 0 0"
+  drawing = "{plate}; 30 5 36 5; 20 5 22 8; 10 5 10 10; 5 15 7 15; 50 0 51 0"
+  expect cuts(drawing, gap: "0.1") == [
+    "1: path inside cut 5: 5,15 7,15",
+    "2: path inside cut 5: 20,5 22,8",
+    "3: path inside cut 5: 10,5 10,10",
+    "4: path inside cut 5: 30,5 36,5",
+    "5: outline: 0,0 40,0 40,20 0,20 0,0",
+    "6: path: 50,0 51,0",
+  ]
+  expect problems_in(drawing, gap: "0.1").size == 10
+}
+
 test "a tie goes to the cut that was begun first in the input" {
   expect cuts("5 5 6 6; 20 0 21 0; 4 5 5 5") == ["1: path: 4,5 5,5 6,6", "2: path: 20,0 21,0"]
 }
