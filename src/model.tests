@@ -56,6 +56,22 @@ pub fn Spot.is_within(self, gap: Number, other: Spot) -> Bool {
   across.mul(across).add(up.mul(up)).compare(reach.mul(reach)) <= 0
 }
 
+fn Number.minus(self, other: Number) -> Number {
+  Number { top: cross(@top, @bottom, other.top, other.bottom), bottom: @bottom.mul(other.bottom) }
+}
+
+pub fn Number.order(self, other: Number) -> Int { @minus(other).top.sign() }
+
+// The width plus the height of the box around the spots.
+pub fn box_size(spots: [Spot]) -> Number {
+  var xs = spots.map(spot => Number { top: spot.x, bottom: spot.scale })
+  var ys = spots.map(spot => Number { top: spot.y, bottom: spot.scale })
+  xs.sort_with((a, b) => a.order(b) < 0)
+  ys.sort_with((a, b) => a.order(b) < 0)
+  last = spots.size - 1
+  xs[last].minus(xs[0]).minus(ys[0].minus(ys[last]))
+}
+
 // The line ax + by + c = 0.
 data Equation { a: Integer, b: Integer, c: Integer }
 

@@ -286,20 +286,43 @@ test "the report keeps every rule on a crowded sheet" {
   expect_every_rule(if each(false, true) { sketches.distorted(sketch, edit rng) } else { sketch })
 }
 
-test "the outermost cuts go by their kind, and then by the input's order" (seed: u64) {
+test "the outermost cuts go by their kind, a path's size, and then the input's order" (seed: u64) {
   var rng = random.new(seed)
-  sketch = sketches.on_grid(edit rng).shuffled(edit rng).with_no_gap()
+  on_grid = sketches.on_grid(edit rng).shuffled(edit rng).with_no_gap()
+  sketch = if rng.below(3) == 0 { sketches.distorted(on_grid, edit rng) } else { on_grid }
   drawn = sketch.lines()
-  var keys = List<(Bool, Int)>()
-  for cut in Printed.of(sketch).cuts {
-    // Either of two doubled lines may be the one that's kept.
-    is_doubled = cut.moves.any(move => drawn.count(line => line.covers(move)) > 1)
-    if cut.inside is not none or is_doubled { continue }
-    first = drawn.find_where(line => cut.moves.any(move => line.covers(move)))
-    keys.push((not cut.is_outline, first else panic("a cut was drawn")))
+  outermost = Printed.of(sketch).cuts.filter(cut => cut.inside is none)
+  for index, later in outermost {
+    for earlier in outermost[..index] {
+      if earlier.is_outline != later.is_outline {
+        expect earlier.is_outline
+      } else if not earlier.is_outline and size_of(earlier).order(size_of(later)) != 0 {
+        expect size_of(earlier).order(size_of(later)) < 0
+      } else if first_line(earlier, drawn) is some(one)
+          and first_line(later, drawn) is some(other) {
+        expect one <= other
+      }
+    }
   }
+}
 
-  expect keys.is_sorted()
+fn size_of(cut: printed.Cut) -> Number { model.box_size(ends_of(cut.moves)) }
+
+// It's none if the cut was doubled, since either of two lines may be the one that's kept.
+fn first_line(cut: printed.Cut, drawn: [Line]) -> Int? {
+  if cut.moves.any(move => drawn.count(line => line.covers(move)) > 1) { return none }
+  drawn.find_where(line => cut.moves.any(move => line.covers(move))) else panic("a cut was drawn")
+}
+
+test "a hole is cut before its plate, whichever of them has a gap" (seed: u64) {
+  var rng = random.new(seed)
+  cuts = Printed.of(sketches.nested_with_gaps(edit rng)).cuts
+  for index, cut in cuts {
+    bridge = Line { from: cut.moves[cut.moves.size - 1].to, to: cut.moves[0].from }
+    for later in cuts[index + 1..] {
+      expect not encloses(cut.moves + [bridge], later.moves[0].from)
+    }
+  }
 }
 
 // What a report says, apart from its order and its numbers for lines and cuts.

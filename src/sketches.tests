@@ -118,6 +118,23 @@ pub fn slats(edit rng: Rng) -> Sketch {
   Sketch { drawing: text, gap: "4" }
 }
 
+// Returns rectangles that are each inside the one before, and may each have a gap at a corner that's
+// too wide to repair. Their lines are in any order.
+pub fn nested_with_gaps(edit rng: Rng) -> Sketch {
+  var text = "", left = 0, bottom = 0, right = 30 + rng.below(90), top = 30 + rng.below(90)
+  for _ in 0..2 + rng.below(3) {
+    slip = if rng.below(4) == 0 { "" } else { ".5" }
+    text.add("{left} {bottom} {right} {bottom}\n{right} {bottom} {right} {top}\n")
+    text.add("{right} {top} {left} {top}\n{left} {top} {left} {bottom}{slip}\n")
+    left += 1 + rng.below(3)
+    bottom += 1 + rng.below(3)
+    right -= 1 + rng.below(3)
+    top -= 1 + rng.below(3)
+  }
+
+  Sketch { drawing: text, gap: "0.1" }.shuffled(edit rng)
+}
+
 // Returns a few lines that each begin near where the last one ended, and may be shorter than the
 // gap. So both ends of a line often move, and in any direction.
 pub fn scribble(edit rng: Rng) -> Sketch {
