@@ -1,10 +1,7 @@
 # Notes
 
 ## Open questions
-- **Is a shape whose gap wasn't repaired still an outline?** It's a path, and nothing is inside a
-  path. So if a plate and its hole both keep a gap, the plate may be cut first, and a gap narrower
-  than the beam wouldn't hold it. The gaps are reported. The alternative is to guess how each path
-  would close, or to print no cuts while problems remain.
+None.
 
 ## Rules that must always hold
 1. No stretch of line is cut twice.
@@ -54,5 +51,8 @@
 - Lines that have problems are still in the cutting order. Where lines cross or parts share a side,
   the inner lines are paths, and the outline around them all comes last.
 - Outlines are cut counterclockwise, with y pointing up. At one level they come before paths, and
-  ties go by the order of the input. The laser's travel between cuts isn't minimized.
+  go by the order of the input. The laser's travel between cuts isn't minimized.
+- Paths at one level go smallest first, and equal sizes by the order of the input. A path's size is
+  the exact width plus height of the smallest upright box around it, after repairs.
+- A shape whose gap wasn't repaired is a path, and nothing is inside a path.
 - An empty drawing prints nothing, and exits with 0.

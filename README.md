@@ -39,6 +39,9 @@ or a crossing where more do. The exit code is 0 if no problem remains, 1 if some
 option or drawing, 3 if output was lost, and 101 if one of the checks below fails. NOTES.md has the
 finer rules.
 
+A shape that keeps a gap is a path. Paths at one level are cut smallest first, so a plate with one
+gap still follows its holes. But a plate that's broken into several paths may be cut before its hole.
+
 200,000 short segments take about ten seconds, and as many long lines side by side about forty.
 
 ## How sure it is
@@ -80,7 +83,8 @@ that the edges to be cut meet only at their ends, but that check isn't proved.
   rules about them rest on this.
 - What lies beside and around each edge. So that holes are cut first is checked only as far as Go
   found them.
-- That a closed shape is cut as one outline and not as several paths, and the order of ties.
+- That a closed shape is cut as one outline and not as several paths, that paths go smallest first,
+  and the order of ties.
 - That Go proposes a meeting place for each real gap, the best one first, and none that would erase
   a small mark or fold up a straight line.
 - That Go finds just the joins that would swing a line over a point. So that no repair swings a side

@@ -116,6 +116,40 @@ pub proof fn points_are_ordered(a: Point, b: Point, c: Point) {
 
 pub proof fn point_order_reverses(a: Point, b: Point) { claim a.order(b) == -b.order(a) }
 
+// The width plus the height of an upright box. It isn't in lowest terms, so it's only compared.
+pub type BoxSize { sum: Rational }
+
+// Measures the smallest box around the points.
+pub fn BoxSize.around(points: [Point]) -> BoxSize {
+  width = spread(points.map(point => point.x))
+  height = spread(points.map(point => point.y))
+  BoxSize {
+    sum: Rational {
+      numerator: width.numerator.mul(height.denominator)
+        .add(height.numerator.mul(width.denominator)),
+      denominator: width.denominator.mul(height.denominator),
+    },
+  }
+}
+
+pub fn BoxSize.is_less_than(self, other: BoxSize) -> Bool { @sum.compare(other.sum) < 0 }
+
+// Returns the greatest number minus the least, which may not be in lowest terms.
+fn spread(numbers: [Rational]) -> Rational {
+  require not numbers.is_empty()
+
+  var least = 0, greatest = 0
+  for index, number in numbers {
+    if number.compare(numbers[least]) < 0 { least = index }
+    if number.compare(numbers[greatest]) > 0 { greatest = index }
+  }
+
+  Rational {
+    numerator: difference(numbers[greatest], numbers[least]),
+    denominator: numbers[greatest].denominator.mul(numbers[least].denominator),
+  }
+}
+
 // Returns the float that's nearest to a / b, or 0 if that's too large. It's only for a rough sort.
 pub fn rough_ratio(a: Integer, b: Integer) -> F64 { a.divide_to_float(b) else 0.0 }
 

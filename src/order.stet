@@ -4,6 +4,7 @@
 // of its shallower side, which is held in the sheet by edges that are shallower still. So if deeper
 // edges are cut first, nothing comes loose while it has an edge left to cut.
 import ./drawing { Cut, Drawing, Faces, Sides, outside }
+import ./exact { BoxSize }
 import ./safety { Around }
 
 // `entry` is the edge that's crossed last on the way in, so it's on the outline around the face.
@@ -96,6 +97,17 @@ fn trace_paths(drawing: Drawing, faces: Faces, levels: [Level]) -> List<Cut> {
   paths
 }
 
+fn in_input_order(cuts: [Cut]) -> List<Cut> {
+  cuts.sorted_by(cut => cut.edges.min() else panic("a cut has an edge"))
+}
+
+// Paths of one size stay in their order.
+fn smallest_first(paths: [Cut], drawing: Drawing) -> List<Cut> {
+  var sized = paths.map(path => (BoxSize.around(drawing.route(path)), path))
+  sized.sort_with((a, b) => a.0.is_less_than(b.0))
+  sized.map(((_, path)) => path)
+}
+
 // The cuts have to be in their final order.
 fn find_outlines_around(cuts: [Cut], levels: [Level]) -> Around {
   var cut_by_edge = Map<Size, Size>(), around = Map<Size, Size>()
@@ -115,14 +127,17 @@ pub fn order_cuts(drawing: Drawing, faces: Faces) -> List<Cut> {
   claim any around: Around { safety.is_safe(result, drawing.edges, faces.sides, around) }
 
   levels = find_levels(faces)
-  var cuts = trace_outlines(drawing, faces, levels) + trace_paths(drawing, faces, levels)
+  outlines = in_input_order(trace_outlines(drawing, faces, levels))
+  paths = in_input_order(trace_paths(drawing, faces, levels))
+
+  // A path may be a plate with a gap that's still to be mended, so at its level it follows the
+  // outlines and the smaller paths, which may be its holes.
+  var cuts = outlines + smallest_first(paths, drawing)
 
   // Nesting comes before depth, so that a figure isn't begun until all that it encloses is done.
-  // Open paths follow outlines, since one may be an outline with a gap that's still to be mended.
   cuts.sort_by(cut => {
     sides = faces.sides[cut.edges[0]]
-    first_drawn = cut.edges.min() else panic("a cut has an edge")
-    (-sides.nesting, -edge_depth(sides, levels), not cut.is_closed, first_drawn)
+    (-sides.nesting, -edge_depth(sides, levels))
   })
 
   around = find_outlines_around(cuts, levels)

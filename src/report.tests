@@ -293,8 +293,13 @@ test "paths at one level go by their width plus their height, and then by the in
   expect problems_in(drawing, gap: "0.1").size == 10
 }
 
+test "a path's size is exact, and is measured after repairs" {
+  expect cuts("0 0 1.00000000000000000001 0; 5 0 5 1")[0] == "1: path: 5,0 5,1"
+  expect cuts("0 0 3 0; 3.5 0 6 0; 0 9 5 9", gap: "0.5")[0] == "1: path: 0,9 5,9"
+}
+
 test "a tie goes to the cut that was begun first in the input" {
-  expect cuts("5 5 6 6; 20 0 21 0; 4 5 5 5") == ["1: path: 4,5 5,5 6,6", "2: path: 20,0 21,0"]
+  expect cuts("5 5 6 6; 20 0 23 0; 4 5 5 5") == ["1: path: 4,5 5,5 6,6", "2: path: 20,0 23,0"]
 }
 
 test "the middle of a grid is cut before the lines that hold it" {

@@ -118,8 +118,8 @@ pub fn slats(edit rng: Rng) -> Sketch {
   Sketch { drawing: text, gap: "4" }
 }
 
-// Returns rectangles that are each inside the one before, and may each have a gap at a corner that's
-// too wide to repair. Their lines are in any order.
+// Returns rectangles that are each inside the one before, and may each have a gap at a corner
+// that's too wide to repair. Their lines are in any order.
 pub fn nested_with_gaps(edit rng: Rng) -> Sketch {
   var text = "", left = 0, bottom = 0, right = 30 + rng.below(90), top = 30 + rng.below(90)
   for _ in 0..2 + rng.below(3) {
