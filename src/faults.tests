@@ -2,7 +2,7 @@
 import random
 import sim
 import tasks
-import ./drawing { Drawing, Edge }
+import ./drawing { Drawing, Edge, outside }
 import ./exact { Rational }
 import ./geometry { Geometry, Trimmed }
 import ./input { Segment }
@@ -59,4 +59,26 @@ test "the job stops if Go misses a point where lines meet" {
   needs_splitting = Geometry.split(trimmed).edges.size > trimmed.size
   Geometry.split.answer_next(left_whole(trimmed))
   expect stops(sketch.drawing, gap: "0") == needs_splitting
+}
+
+// The edges that the job asks Go about, if no gap is repaired.
+fn edges_of(drawing: Str) -> Drawing {
+  drawn = segments(drawing).filter(segment => segment.from != segment.to)
+  Geometry.split(Geometry.trim_overlaps(drawn).segments)
+}
+
+test "the job stops if Go says that a hole is outside its plate" {
+  drawing = "0 0 9 0; 9 0 9 9; 9 9 0 9; 0 9 0 0; 3 3 6 3; 6 3 6 6; 6 6 3 6; 3 6 3 3"
+  expect not stops(drawing, gap: "0")
+
+  var faces = Geometry.find_faces(edges_of(drawing))
+  plate = faces.sides[0].left
+  for edit sides in faces.sides[4..] {
+    if sides.left == plate { sides.left = outside }
+    if sides.right == plate { sides.right = outside }
+    sides.nesting = 0
+  }
+
+  Geometry.find_faces.answer_next(faces)
+  expect stops(drawing, gap: "0")
 }

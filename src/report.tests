@@ -234,6 +234,12 @@ fn rectangle(left: Int, bottom: Int, right: Int, top: Int) -> Text {
   "{across}; {left} {bottom} {left} {top}; {right} {bottom} {right} {top}"
 }
 
+test "a square hole is cut before its square plate" {
+  drawing = "0 0 9 0; 9 0 9 9; 9 9 0 9; 0 9 0 0; 3 3 6 3; 6 3 6 6; 6 6 3 6; 3 6 3 3"
+  expect reported("", drawing, gap: "0")
+    == ["cut 1: outline inside cut 2: 3,3 6,3 6,6 3,6 3,3", "cut 2: outline: 0,0 9,0 9,9 0,9 0,0"]
+}
+
 test "an island is cut before its hole, and the hole before its outline" {
   expect cuts("{rectangle(0, 0, 9, 9)}; {rectangle(2, 2, 3, 3)}; {rectangle(1, 1, 8, 8)}") == [
     "1: outline inside cut 2: 2,2 3,2 3,3 2,3 2,2",
