@@ -1,6 +1,7 @@
 // A drawing whose lines have been split wherever they meet, so that it's a graph.
 import ./exact { Point }
 import ./input { Segment }
+import ./line { turn }
 
 // `from` and `to` are indexes of points, and `line` is the line of the input that drew the edge.
 pub data Edge { from: Size, to: Size, line: Size } where from < to
@@ -27,6 +28,22 @@ pub proof fn Drawing.points_rise(self, first: Int, second: Int) {
     @points_rise(first, second - 1)
     exact.points_are_ordered(@points[first], @points[second - 1], @points[second])
   }
+}
+
+// Is 1 if the point is above the edge's line, -1 if it's below, and 0 if it's on it. The order of
+// points makes an upright edge lean a hair to the right, so what's on its left is above it.
+pub spec fn Drawing.side(self, edge: Edge, point: Int) -> Int {
+  turn(@place(edge.from), @place(edge.to), @place(point))
+}
+
+pub spec fn Drawing.place(self, point: Int) -> Point { @points.get(point) else exact.origin }
+
+// A ray that goes down from the upper edge, just after its start, crosses the lower one.
+pub spec fn Drawing.passes_under(self, lower: Int, upper: Int) -> Bool {
+  @edges.get(lower) is some(low)
+    and @edges.get(upper) is some(high)
+    and low.from <= high.from < low.to
+    and @side(low, if low.from == high.from { high.to } else { high.from }) > 0
 }
 
 // A face is a part of the sheet that would come loose once every edge is cut. This one is the rest

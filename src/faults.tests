@@ -1,8 +1,9 @@
 // These tests have Go give a wrong answer, which has to stop the job before it has any cuts.
+import graph
 import random
 import sim
 import tasks
-import ./drawing { Drawing, Edge, outside }
+import ./drawing { Drawing, Edge, Faces, Sides, outside }
 import ./exact { Rational }
 import ./geometry { Geometry, Trimmed }
 import ./input { Segment }
@@ -81,4 +82,55 @@ test "the job stops if Go says that a hole is outside its plate" {
 
   Geometry.find_faces.answer_next(faces)
   expect stops(drawing, gap: "0")
+}
+
+// Each slip changes a face's place or number in the sides of some edges, or their nesting.
+type Slip = move_figure | move_edge | merge_faces | split_face | mirror | nest_deeper | nest_less
+
+fn slipped(take faces: Faces, drawing: Drawing, slip: Slip, edit rng: random.Rng) -> Faces {
+  var figures = graph.UnionFind.new()
+  for edge in drawing.edges { _ = figures.union(edge.from, edge.to) }
+
+  picked = rng.below(drawing.edges.size)
+  face = if rng.below(2) == 0 { faces.sides[picked].left } else { faces.sides[picked].right }
+  other = if slip is :split_face { faces.count } else { rng.below(faces.count) }
+  if slip is :split_face { faces.count += 1 }
+  for index, edit sides in faces.sides {
+    is_in_figure =
+      figures.find(drawing.edges[index].from) == figures.find(drawing.edges[picked].from)
+    match slip {
+      :merge_faces => sides.replace(face, other)
+      :move_figure | :split_face if is_in_figure => sides.replace(face, other)
+      :move_edge if index == picked => sides.replace(face, other)
+      :mirror if is_in_figure => swap(edit sides.left, edit sides.right)
+      :nest_deeper if is_in_figure => sides.nesting += 1
+      :nest_less if is_in_figure => sides.nesting = max(sides.nesting - 1, 0)
+      else => {}
+    }
+  }
+
+  // The last face takes the number that a merge left unused.
+  if slip is :merge_faces and face != other and face != outside {
+    faces.count -= 1
+    for edit sides in faces.sides { sides.replace(faces.count, face) }
+  }
+
+  faces
+}
+
+fn Sides.replace(edit self, face: Size, other: Size) {
+  if @left == face { @left = other }
+  if @right == face { @right = other }
+}
+
+test "the job stops if Go is wrong in any way about what's around an edge" {
+  var rng = random.new(each(0..150))
+  sketch = sketches.on_grid(edit rng)
+  drawing = edges_of(sketch.drawing)
+  if drawing.edges.is_empty() { return }
+
+  right = Geometry.find_faces(drawing)
+  answer = slipped(right, drawing, each(Slip.all), edit rng)
+  Geometry.find_faces.answer_next(answer)
+  expect stops(sketch.drawing, gap: "0") == (answer != right)
 }

@@ -30,6 +30,14 @@ pub spec fn are_collinear(p: Point, q: Point, r: Point) -> Bool {
   determinant(scaled(p), scaled(q), scaled(r)) == 0
 }
 
+// Is 1 if r is on the left of the line from p to q, -1 if it's on the right, and 0 if it's on it.
+pub spec fn turn(p: Point, q: Point, r: Point) -> Int {
+  opaque
+
+  area = determinant(scaled(p), scaled(q), scaled(r))
+  if area > 0 { 1 } else if area < 0 { -1 } else { 0 }
+}
+
 // The points where by = ax + c. The line is upright if b is 0.
 pub type Line { a: Integer, b: Integer, c: Integer }
   claim @b.value() > 0 or (@b.value() == 0 and @a.value() > 0)

@@ -1,6 +1,7 @@
 // The whole job, from the segments that were drawn to the cuts that should be made.
 import ./coverage { cover_the_same, has_no_stretch_twice }
 import ./drawing { Cut, Drawing }
+import ./enclosure { holes_come_first }
 import ./exact { Gap, Point }
 import ./geometry { Geometry, Overlap }
 import ./input { Segment }
@@ -116,6 +117,9 @@ pub fn run(segments: [Segment], gap: Gap) -> Outcome {
         and reports_safe_joins(drawn, result.fixes, planned, is_unsafe)
     }
   }
+
+  // No outline is cut before a hole in it, whatever Go said of the faces.
+  claim holes_come_first(result.cleaned, result.cuts)
 
   // The order is safe for the faces that Go found.
   claim any Geometry.find_faces(asked) returned faces {
