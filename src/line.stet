@@ -54,6 +54,12 @@ pub spec fn Line.has(self, point: Point) -> Bool {
   @equation().at(scaled(point)) == 0
 }
 
+// Is 1 if the point is above the line, or on the left of an upright one, and -1 on the other side.
+pub fn Line.side(self, point: Point) -> Int {
+  level = @a.mul(point.x.numerator).add(@c.mul(point.x.denominator)).mul(point.y.denominator)
+  @b.mul(point.y.numerator).mul(point.x.denominator).compare(level)
+}
+
 pub fn Line.through(from: Point, to: Point) -> Line {
   proved require from.order(to) < 0
   claim every point: Point { result.has(point) == are_collinear(from, to, point) }

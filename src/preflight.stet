@@ -3,6 +3,7 @@ import ./coverage { cover_the_same, has_no_stretch_twice }
 import ./drawing { Cut, Drawing }
 import ./enclosure { holes_come_first }
 import ./exact { Gap, Point }
+import ./face_check
 import ./geometry { Geometry, Overlap }
 import ./input { Segment }
 import ./laser
@@ -139,6 +140,7 @@ pub fn run(segments: [Segment], gap: Gap) -> Outcome {
   arranged = arrange(segments, edit fixes)
   Cleaned { drawing: cleaned, repairs } = join_loose_ends(arranged, gap, edit fixes)
   faces = Geometry.find_faces(cleaned) catch e { panic("the edges are wrong: {e.message}") }
+  if not face_check.check(cleaned, faces) { panic("what's around an edge is wrong") }
   cuts = order.order_cuts(cleaned, faces)
   proof laser.moves_are_the_edges(cleaned, cuts)
   remaining = problems.find(cleaned, gap)
