@@ -6,8 +6,8 @@ None.
 ## Rules that must always hold
 1. No stretch of line is cut twice.
 2. Every stretch that I drew is cut, and nothing else, apart from the repairs that I'm told of.
-3. A hole is cut before the outline around it, and no piece falls out while it has a line left to
-   cut.
+3. An order that cuts an outline before a hole in it is never printed, and no piece falls out while
+   it has a line left to cut.
 4. A repair never closes a gap wider than I allowed, and never moves a point farther than that.
 5. A loose end with several possible partners is left where it is, for me to resolve.
 6. I'm told where every remaining loose end and crossing is.

@@ -58,13 +58,16 @@ piece of a line, once Go has merged doubled lines and split them where they meet
 - Every stretch that was drawn is cut, and nothing else, once the reported joins are made.
 - No partner of a loose end is missed or made up, up to the two that show that it has a choice.
 - Each cut is an unbroken run of edges. An outline ends where it began, and a path doesn't.
-- Each cut names the nearest outline around it, if there is one, and comes before it. Outlines go
-  counterclockwise.
-- Connected lines are all cut before any separate outline around them is begun, and no edge is cut
-  in a piece that has already come loose.
+- No outline is begun while a line inside it is uncut. Each cut names the first outline in the order
+  that's around it, if there is one. "Inside" goes by the coordinates, and not by Go's word: a ray
+  from just after an edge's start crosses the outline an odd number of times.
+- No edge is cut in a piece that has already come loose, and outlines go counterclockwise, by the
+  faces that Go found. A *face* is a piece of the sheet between edges.
 
-The last two take Go's word for what lies beside and around each edge. Go itself checks on every run
-that the edges to be cut meet only at their ends, but that check isn't proved.
+**Checked on every run,** by checks that are tested and not proved:
+- Go's faces are the drawing's own, with none merged or split, and it's right about how deep each
+  set of connected lines is nested.
+- The edges to be cut meet only at their ends, so an edge is inside whatever its start is.
 
 **Proved** of every run that passes those checks, whatever Go answered:
 - No end is moved farther than the gap.
@@ -81,8 +84,6 @@ that the edges to be cut meet only at their ends, but that check isn't proved.
 - That Go splits lines at every point where they meet, and nowhere else. Its own check only sees the
   edges after any repairs. Loose ends, partners and problems are counted from the edges, so the
   rules about them rest on this.
-- What lies beside and around each edge. So that holes are cut first is checked only as far as Go
-  found them.
 - That a closed shape is cut as one outline and not as several paths, that paths go smallest first,
   and the order of ties.
 - That Go proposes a meeting place for each real gap, the best one first, and none that would erase

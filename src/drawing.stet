@@ -30,20 +30,22 @@ pub proof fn Drawing.points_rise(self, first: Int, second: Int) {
   }
 }
 
+// These give an edge's points by their indexes, and a point's place. An edge that isn't in the
+// drawing is before every point.
+pub spec fn Drawing.start(self, edge: Int) -> Int { @edges.get(edge)?.from else -1 }
+pub spec fn Drawing.end(self, edge: Int) -> Int { @edges.get(edge)?.to else -1 }
+pub spec fn Drawing.place(self, point: Int) -> Point { @points.get(point) else exact.origin }
+
 // Is 1 if the point is above the edge's line, -1 if it's below, and 0 if it's on it. The order of
 // points makes an upright edge lean a hair to the right, so what's on its left is above it.
-pub spec fn Drawing.side(self, edge: Edge, point: Int) -> Int {
-  turn(@place(edge.from), @place(edge.to), @place(point))
+pub spec fn Drawing.side(self, edge: Int, point: Int) -> Int {
+  turn(@place(@start(edge)), @place(@end(edge)), @place(point))
 }
-
-pub spec fn Drawing.place(self, point: Int) -> Point { @points.get(point) else exact.origin }
 
 // A ray that goes down from the upper edge, just after its start, crosses the lower one.
 pub spec fn Drawing.passes_under(self, lower: Int, upper: Int) -> Bool {
-  @edges.get(lower) is some(low)
-    and @edges.get(upper) is some(high)
-    and low.from <= high.from < low.to
-    and @side(low, if low.from == high.from { high.to } else { high.from }) > 0
+  @start(lower) <= @start(upper) < @end(lower)
+    and @side(lower, if @start(lower) == @start(upper) { @end(upper) } else { @start(upper) }) > 0
 }
 
 // A face is a part of the sheet that would come loose once every edge is cut. This one is the rest

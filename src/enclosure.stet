@@ -1,5 +1,9 @@
 // Which outlines are around which cuts, by their coordinates alone.
-import ./drawing { Cut, Drawing }
+part proofs/enclosure
+
+import ./drawing { Cut, Drawing, Edge, Sides }
+import ./face_check { face_after, face_under, has_column, leads_up_to, times_in }
+import ./safety { Around, is_safe }
 
 // Each cut names the first outline in the order that's around it, if there is one, and comes before
 // that. So no outline is begun while a line inside it is uncut.

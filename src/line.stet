@@ -34,8 +34,11 @@ pub spec fn are_collinear(p: Point, q: Point, r: Point) -> Bool {
 pub spec fn turn(p: Point, q: Point, r: Point) -> Int {
   opaque
 
-  area = determinant(scaled(p), scaled(q), scaled(r))
-  if area > 0 { 1 } else if area < 0 { -1 } else { 0 }
+  sign_of(determinant(scaled(p), scaled(q), scaled(r)))
+}
+
+spec fn sign_of(n: Int) -> Int {
+  if n > 0 { 1 } else if n < 0 { -1 } else { 0 }
 }
 
 // The points where by = ax + c. The line is upright if b is 0.
@@ -55,7 +58,15 @@ pub spec fn Line.has(self, point: Point) -> Bool {
 }
 
 // Is 1 if the point is above the line, or on the left of an upright one, and -1 on the other side.
+pub spec fn Line.side_of(self, point: Point) -> Int {
+  opaque
+
+  sign_of(-@equation().at(scaled(point)))
+}
+
 pub fn Line.side(self, point: Point) -> Int {
+  claim result == @side_of(point)
+
   level = @a.mul(point.x.numerator).add(@c.mul(point.x.denominator)).mul(point.y.denominator)
   @b.mul(point.y.numerator).mul(point.x.denominator).compare(level)
 }
@@ -63,16 +74,20 @@ pub fn Line.side(self, point: Point) -> Int {
 pub fn Line.through(from: Point, to: Point) -> Line {
   proved require from.order(to) < 0
   claim every point: Point { result.has(point) == are_collinear(from, to, point) }
+  claim every point: Point { result.side_of(point) == turn(from, to, point) }
 
   from_x = from.x.numerator.mul(from.y.denominator)
   from_y = from.y.numerator.mul(from.x.denominator)
   to_x = to.x.numerator.mul(to.y.denominator)
   to_y = to.y.numerator.mul(to.x.denominator)
-  Line {
+  line = Line {
     a: difference(to.y, from.y).mul(from.x.denominator).mul(to.x.denominator),
     b: difference(to.x, from.x).mul(from.y.denominator).mul(to.y.denominator),
     c: to_x.mul(from_y).sub(from_x.mul(to_y)),
   }
+
+  prove every point: Point { line.equation().at(scaled(point)) == -area(from, to, point) }
+  line
 }
 
 spec fn Equation.order(self, other: Equation) -> Int {

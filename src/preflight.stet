@@ -143,6 +143,7 @@ pub fn run(segments: [Segment], gap: Gap) -> Outcome {
   if not face_check.check(cleaned, faces) { panic("what's around an edge is wrong") }
   cuts = order.order_cuts(cleaned, faces)
   proof laser.moves_are_the_edges(cleaned, cuts)
+  proof enclosure.safe_order_has_holes_first(cleaned, cuts, faces.sides)
   remaining = problems.find(cleaned, gap)
   Outcome { repairs, cleaned, cuts, fixes, problems: remaining }
 }

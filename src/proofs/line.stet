@@ -88,3 +88,80 @@ pub proof fn two_places_fix_a_line(first: Line, second: Line, from: Point, to: P
   one_direction_is_one_slope(k, l, q.x * p.scale - p.x * q.scale, q.y * p.scale - p.y * q.scale)
   parallels_that_meet_are_one(k, l, p)
 }
+
+// The way from one point to another, times both their scales.
+spec data Step { across: Int, up: Int }
+
+spec fn step(from: Scaled, to: Scaled) -> Step {
+  Step { across: to.x * from.scale - from.x * to.scale, up: to.y * from.scale - from.y * to.scale }
+}
+
+// Is 1 for a step forward in the order of points, and -1 for one back.
+spec fn Step.sign(self) -> Int {
+  if @across != 0 { sign_of(@across) } else { sign_of(@up) }
+}
+
+spec fn Step.times(self, factor: Int) -> Step {
+  Step { across: @across * factor, up: @up * factor }
+}
+
+spec fn Step.plus(self, other: Step) -> Step {
+  Step { across: @across + other.across, up: @up + other.up }
+}
+
+proof fn scaling_keeps_sign(n: Int, factor: Int) {
+  require factor > 0
+  claim sign_of(n * factor) == sign_of(n)
+}
+
+proof fn steps_follow_order(from: Point, to: Point) {
+  claim step(scaled(from), scaled(to)).sign() == -from.order(to)
+
+  across = exact.scaled_difference(to.x, from.x)
+  up = exact.scaled_difference(to.y, from.y)
+  x_scale = from.x.denominator.value() * to.x.denominator.value()
+  y_scale = from.y.denominator.value() * to.y.denominator.value()
+  prove step(scaled(from), scaled(to)).across == across * y_scale
+  prove step(scaled(from), scaled(to)).up == up * x_scale
+  scaling_keeps_sign(across, y_scale)
+  scaling_keeps_sign(up, x_scale)
+}
+
+proof fn multiple_has_sign(way: Step, factor: Int) {
+  require way.sign() >= 0 or factor == 0
+  claim way.times(factor).sign() == if way.sign() > 0 { sign_of(factor) } else { 0 }
+}
+
+// Areas and steps among any five points are related like this.
+proof fn areas_weigh_steps(a: Scaled, b: Scaled, c: Scaled, d: Scaled, p: Scaled) {
+  claim step(c, d).times(determinant(a, b, p))
+    == step(a, b)
+      .times(determinant(c, d, p))
+      .plus(step(p, d).times(determinant(a, b, c)))
+      .plus(step(c, p).times(determinant(a, b, d)))
+}
+
+pub proof fn ends_are_on_their_line(from: Point, to: Point) {
+  claim turn(from, to, from) == 0 and turn(from, to, to) == 0
+}
+
+// If the segment from c to d is nowhere below the line from a to b, a point beside the segment is
+// at least as far above that line as above its own. The same goes the other way up. If c is on the
+// line, the point may be beyond d.
+pub proof fn sides_carry_over(a: Point, b: Point, c: Point, d: Point, p: Point) {
+  require a.order(b) < 0, c.order(d) < 0, c.order(p) <= 0, p.order(d) <= 0 or turn(a, b, c) == 0
+  claim if turn(a, b, c) >= 0 and turn(a, b, d) >= 0 { turn(a, b, p) >= turn(c, d, p) }
+  claim if turn(a, b, c) <= 0 and turn(a, b, d) <= 0 { turn(a, b, p) <= turn(c, d, p) }
+
+  steps_follow_order(a, b)
+  steps_follow_order(c, d)
+  steps_follow_order(c, p)
+  steps_follow_order(p, d)
+  areas_weigh_steps(scaled(a), scaled(b), scaled(c), scaled(d), scaled(p))
+  multiple_has_sign(step(scaled(c), scaled(d)), area(a, b, p))
+  multiple_has_sign(step(scaled(a), scaled(b)), area(c, d, p))
+  multiple_has_sign(step(scaled(p), scaled(d)), area(a, b, c))
+  multiple_has_sign(step(scaled(c), scaled(p)), area(a, b, d))
+}
+
+spec fn area(p: Point, q: Point, r: Point) -> Int { determinant(scaled(p), scaled(q), scaled(r)) }
