@@ -76,14 +76,7 @@ fn Sheet.of(drawing: Drawing) -> Sheet {
   claim result.drawing == drawing
 
   var lines = List<Line>()
-  for index, edge in drawing.edges {
-    invariant lines.size == index and every done, each in drawing.edges[..index] {
-      every point: Point {
-        lines[done].side_of(point)
-          == turn(drawing.points[each.from], drawing.points[each.to], point)
-      }
-    }
-
+  for edge in drawing.edges {
     proof drawing.points_rise(edge.from, edge.to)
     lines.push(Line.through(drawing.points[edge.from], drawing.points[edge.to]))
   }
@@ -147,18 +140,13 @@ fn Sheet.pass(self, edit front: List<Size>, point: Size, fan: [Size], sides: [Si
 
   low = front.partition_point(edge => @side(edge, point) > 0)
   var high = low
-  while high < front.size and @drawing.edges[front[high]].to == point {
-    invariant every at in low..high { @drawing.end(front[at]) == point }
-
-    high += 1
-  }
+  while high < front.size and @drawing.edges[front[high]].to == point { high += 1 }
 
   if high < front.size and @side(front[high], point) >= 0 { return false }
   proof point_parts_front(front, low, high, point, @drawing, sides)
 
   spec before = front
   front.replace_range(low, high, fan)
-  prove front == before[..low] + fan + before[high..]
   for height in low..low + fan.size + 1 {
     invariant every done in low..height { fits_at(front, done, @drawing, sides) }
 
@@ -180,17 +168,13 @@ fn Sheet.check_sides(self, fans: [List<Size>], sides: [Sides]) -> Bool {
 
   var front = List<Size>()
   for point, fan in fans {
+    // The front is right when the sweep comes to a point, and every edge that has started is done.
     invariant is_front(front, point, @drawing, sides)
     invariant every edge in 0..@drawing.edges.size {
       if @drawing.start(edge) < point { has_column(edge, @drawing, sides) }
     }
 
     if not @pass(edit front, point, fan, sides) { return false }
-    prove every edge in 0..@drawing.edges.size {
-      if @drawing.start(edge) == point { fan.has(edge) }
-    } by {
-      prove times_in(fan, edge) > 0
-    }
   }
 
   true

@@ -31,11 +31,7 @@ proof fn some_cut_has_edge(cuts: [Cut], edge: Int) {
     }
   }
 
-  if cuts.last() is some(last) {
-    some_cut_has_edge(cuts[..cuts.size - 1], edge)
-    prove times_cut(cuts, edge)
-      == times_cut(cuts[..cuts.size - 1], edge) + times_in(last.edges, edge)
-  }
+  if cuts.last() is some(last) { some_cut_has_edge(cuts[..cuts.size - 1], edge) }
 }
 
 // An edge of an outline has it on one side and the next one out on the other. An edge of a path has
@@ -109,11 +105,6 @@ proof fn column_counts_crossings(
   if height > 0 {
     last = column[height - 1]
     column_counts_crossings(drawing, cuts, sides, around, outline, edge, column, height - 1)
-    prove column == column[..height - 1] + [last] + column[height..]
-    prove times_in(column, last)
-      == times_in(column[..height - 1], last) + 1 + times_in(column[height..], last)
-    prove drawing.passes_under(last, edge) and times_in(column[..height - 1], last) == 0
-    prove column[..height] == column[..height - 1] + [last]
     one_more_is_crossed(cuts[outline].edges, column[..height - 1], last)
     crossing_changes_sides(cuts, drawing.edges, sides, around, outline, last)
   }
@@ -139,15 +130,7 @@ proof fn faces_tell_enclosure(
     }
   } by {
     column_counts_crossings(drawing, cuts, sides, around, outline, edge, column, column.size)
-    prove column[..column.size] == column
-    prove every each in cuts[outline].edges {
-      column.has(each) == drawing.passes_under(each, edge)
-    } by {
-      prove column.has(each) == (times_in(column, each) > 0)
-    }
-
-    prove times_crossed(cuts[outline].edges, column)
-      == cuts[outline].edges.count(each => drawing.passes_under(each, edge))
+    prove every each in cuts[outline].edges { column.has(each) == drawing.passes_under(each, edge) }
   }
 }
 
@@ -182,7 +165,6 @@ proof fn edge_precedes_all_around(
   require has_column(edge, drawing, sides)
   claim precedes_all_around(drawing, cuts, index, edge)
 
-  edge_is_between(cuts, drawing.edges, sides, around, index, edge)
   prove every position, other in cuts {
     position == index
       or encloses(drawing, other, edge)

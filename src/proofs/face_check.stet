@@ -19,13 +19,10 @@ proof fn places_rise(drawing: Drawing, first: Int, second: Int) {
   claim drawing.place(first).order(drawing.place(second)) == if first < second { -1 } else { 0 }
 
   if first < second { drawing.points_rise(first, second) }
-  exact.point_order_reverses(drawing.place(first), drawing.place(second))
 }
 
 proof fn ends_are_on_their_edge(drawing: Drawing, edge: Int) {
   claim drawing.side(edge, drawing.start(edge)) == 0 and drawing.side(edge, drawing.end(edge)) == 0
-
-  line.ends_are_on_their_line(drawing.place(drawing.start(edge)), drawing.place(drawing.end(edge)))
 }
 
 proof fn lower_edge_has_higher_side(drawing: Drawing, lower: Size, upper: Size, point: Size) {
@@ -47,7 +44,6 @@ proof fn lower_edge_has_higher_side(drawing: Drawing, lower: Size, upper: Size, 
   if point <= b { places_rise(drawing, point, b) }
   if point <= d { places_rise(drawing, point, d) }
   ends_are_on_their_edge(drawing, lower)
-  ends_are_on_their_edge(drawing, upper)
   p = drawing.place(point)
   line.sides_carry_over(drawing.place(a), drawing.place(b), drawing.place(c), drawing.place(d), p)
   line.sides_carry_over(drawing.place(c), drawing.place(d), drawing.place(a), drawing.place(b), p)
@@ -101,20 +97,12 @@ proof fn point_parts_front(
   require high == front.size or drawing.side(front[high], point) < 0
   claim is_parted(front, low, high, point, drawing)
 
-  prove every edge in front { drawing.start(edge) < point <= drawing.end(edge) } by {
-    prove times_in(front, edge) > 0
-  }
+  prove every edge in front { drawing.start(edge) < point <= drawing.end(edge) }
 
-  prove every at in 1..front.size { stays_under(front[at - 1], front[at], drawing) } by {
-    prove fits_at(front, at, drawing, sides)
-  }
-
-  prove are_stacked(front, drawing) and all_face(front, point, drawing)
   prove every at, edge in front {
     (drawing.end(edge) == point) == (low <= at < high)
       and (drawing.side(edge, point) > 0) == (at < low)
   } by {
-    ends_are_on_their_edge(drawing, edge)
     if at < low { sides_fall_between(front, point, drawing, at, low - 1) }
     if at >= high { sides_fall_between(front, point, drawing, high, at) }
   }
@@ -136,36 +124,13 @@ proof fn open_edges_move_on(
   prove every edge: Size {
     times_in(next, edge) == Int(drawing.start(edge) <= point < drawing.end(edge))
   } by {
-    prove front == front[..low] + front[low..high] + front[high..]
     prove times_in(front, edge)
       == times_in(front[..low], edge)
         + times_in(front[low..high], edge)
         + times_in(front[high..], edge)
     prove times_in(next, edge)
       == times_in(front[..low], edge) + times_in(fan, edge) + times_in(front[high..], edge)
-    prove if drawing.end(edge) != point { times_in(front[low..high], edge) == 0 }
-    prove if drawing.end(edge) == point {
-      times_in(front[..low], edge) == 0 and times_in(front[high..], edge) == 0
-    }
   }
-}
-
-proof fn other_heights_still_fit(
-  front: [Size],
-  low: Int,
-  high: Int,
-  fan: [Size],
-  height: Int,
-  drawing: Drawing,
-  sides: [Sides],
-) {
-  require 0 <= low <= high <= front.size, height < low or height > low + fan.size
-  claim fits_at(front[..low] + fan + front[high..], height, drawing, sides) == fits_at(
-    front,
-    if height < low { height } else { height - fan.size + high - low },
-    drawing,
-    sides,
-  )
 }
 
 // In a fan, an edge's end is above just the edges that come before it.
@@ -175,7 +140,6 @@ proof fn fan_is_in_order(fan: [Size], point: Size, drawing: Drawing, lower: Int,
   claim drawing.passes_under(fan[lower], fan[upper]) == (lower < upper)
 
   end = drawing.end(fan[upper])
-  ends_are_on_their_edge(drawing, fan[upper])
   if lower < upper {
     sides_fall_between(fan, end, drawing, lower, upper - 1)
   } else {
@@ -199,19 +163,9 @@ proof fn front_begins_with_column(
   column = front[..height]
   prove every other: Size {
     times_in(column, other) == Int(drawing.passes_under(other, edge))
-  } by {
-    prove front == column + front[height..]
-    prove times_in(front, other) == times_in(column, other) + times_in(front[height..], other)
-    prove if drawing.passes_under(other, edge) { times_in(front[height..], other) == 0 }
-    prove if not drawing.passes_under(other, edge) { times_in(column, other) == 0 }
   }
 
-  prove every at, each in column { face_after(column, at, sides) == face_under(each, sides) } by {
-    prove fits_at(front, at, drawing, sides)
-  }
-
-  prove fits_at(front, height, drawing, sides)
-  prove leads_up_to(column, edge, drawing, sides)
+  prove every at, each in column { face_after(column, at, sides) == face_under(each, sides) }
 }
 
 // One step of the sweep.
@@ -234,19 +188,10 @@ proof fn front_passes_point(
   claim every edge in fan { has_column(edge, drawing, sides) }
 
   open_edges_move_on(front, low, high, fan, point, drawing)
-  prove every height in 0..next.size + 1 { fits_at(next, height, drawing, sides) } by {
-    if height < low or height > low + fan.size {
-      other_heights_still_fit(front, low, high, fan, height, drawing, sides)
-    }
-  }
+  prove every height in 0..next.size + 1 { fits_at(next, height, drawing, sides) }
 
-  prove is_front(next, point + 1, drawing, sides)
   prove every edge in fan { drawing.start(edge) == point } by { prove times_in(fan, edge) > 0 }
-  prove every at in 1..fan.size { stays_under(fan[at - 1], fan[at], drawing) } by {
-    prove fits_at(next, low + at, drawing, sides)
-  }
 
-  prove every edge in next { point < drawing.end(edge) } by { prove times_in(next, edge) > 0 }
   prove every upper, edge in fan {
     every at, other in next { drawing.passes_under(other, edge) == (at < low + upper) }
   } by {
@@ -254,8 +199,6 @@ proof fn front_passes_point(
   }
 
   prove every upper, edge in fan { has_column(edge, drawing, sides) } by {
-    prove next[low + upper] == edge and drawing.start(edge) == point
-    prove low + upper < next.size
     front_begins_with_column(next, low + upper, edge, point, drawing, sides)
   }
 }

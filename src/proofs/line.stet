@@ -141,10 +141,6 @@ proof fn areas_weigh_steps(a: Scaled, b: Scaled, c: Scaled, d: Scaled, p: Scaled
       .plus(step(c, p).times(determinant(a, b, d)))
 }
 
-pub proof fn ends_are_on_their_line(from: Point, to: Point) {
-  claim turn(from, to, from) == 0 and turn(from, to, to) == 0
-}
-
 // If the segment from c to d is nowhere below the line from a to b, a point beside the segment is
 // at least as far above that line as above its own. The same goes the other way up. If c is on the
 // line, the point may be beyond d.
