@@ -91,17 +91,22 @@ func turn(p, q, r *Point) int {
 		return 0
 	}
 
-	// Rounding changes the area by less than 2^-51 of size squared, or by a few of the tiniest floats.
-	// If the area could overflow, so does the margin, and floats settle nothing.
-	area := (q.nearX-p.nearX)*(r.nearY-p.nearY) - (q.nearY-p.nearY)*(r.nearX-p.nearX)
-	size := 4 * max(p.size(), q.size(), r.size())
-	if margin := size*size*0x1p-49 + 0x1p-1000; math.Abs(area) > margin {
+	// Rounding moves each difference by at most 2^-51 of size, and the margin is over twice what that
+	// and the products' rounding can add up to. If the area overflows, so does the margin.
+	qx, qy, rx, ry := q.nearX-p.nearX, q.nearY-p.nearY, r.nearX-p.nearX, r.nearY-p.nearY
+	size := max(p.size(), q.size(), r.size())
+	lengths := math.Abs(qx) + math.Abs(qy) + math.Abs(rx) + math.Abs(ry) + size*0x1p-50
+	if area := qx*ry - qy*rx; math.Abs(area) > 4*size*lengths*0x1p-51+0x1p-1000 {
 		return cmp.Compare(area, 0)
 	}
 
-	var sum, term big.Int
-	for index, coefficient := range p.homogeneous.cross(q.homogeneous) {
-		sum.Add(&sum, term.Mul(coefficient, r.homogeneous[index]))
+	// This is p.cross(q) times r, with far fewer integers to allocate.
+	var sum, minor, term big.Int
+	a, b, c := p.homogeneous, q.homogeneous, r.homogeneous
+	for i := range c {
+		j, k := (i+1)%3, (i+2)%3
+		minor.Sub(minor.Mul(a[j], b[k]), term.Mul(a[k], b[j]))
+		sum.Add(&sum, term.Mul(&minor, c[i]))
 	}
 	return sum.Sign()
 }

@@ -79,11 +79,19 @@ func (s *swing) holdsOther(p *Point) bool {
 	}
 
 	// The corners aren't all in line, so a line through two of them parts the swing from any point
-	// that's outside it.
+	// that's outside it. An upright or a level line often does too, and is quicker to try.
+	isPartedBy := func(sideOf func(*Point) int) bool {
+		least, greatest := s.reach(sideOf)
+		side := sideOf(p)
+		return side < least || side > greatest
+	}
+	if isPartedBy(func(q *Point) int { return compareX(q, p) }) ||
+		isPartedBy(func(q *Point) int { return compareY(q, p) }) {
+		return false
+	}
 	for index, from := range s.corners {
 		for _, to := range s.corners[:index] {
-			least, greatest := s.reach(func(corner *Point) int { return turn(from, to, corner) })
-			if side := turn(from, to, p); side < least || side > greatest {
+			if isPartedBy(func(q *Point) int { return turn(from, to, q) }) {
 				return false
 			}
 		}

@@ -28,6 +28,9 @@ func MeetingPlaces(drawing Drawing, pairs []Pair) [][]Point {
 }
 
 func UnsafeJoins(drawing Drawing, joins []Join) []bool {
+	if len(joins) == 0 {
+		return nil // Most drawings have none, and converting a large one takes time.
+	}
 	return toDrawing(drawing).UnsafeJoins(convert(joins, toJoin))
 }
 
