@@ -42,7 +42,7 @@ finer rules.
 A shape that keeps a gap is a path. Paths at one level are cut smallest first, so a plate with one
 gap still follows its holes. But a plate that's broken into several paths may be cut before its hole.
 
-200,000 short segments take about ten seconds, and as many long lines side by side about forty.
+200,000 short segments take about ten seconds, and as many long lines side by side about forty-five.
 
 ## How sure it is
 The geometry is in planar/, in Go with math/big. Nothing is proved about that code, so Stet checks
@@ -98,4 +98,4 @@ The tests read the printed report back, and compare it with a separate plain mod
 drawings: shapes on a small grid, curves of many short segments, small marks on an outline, holes
 beside a tilted side, and a crowded sheet. They also turn, scale and move drawings to where floats can't tell their points
 apart, with gaps exactly at the limit or a hair off. test/large.sh runs the built program on up to
-70,000 segments, and test/rows.sh times it on long rows of one shape.
+70,000 segments, and test/rows.sh and test/steps.sh time it on long rows of one shape.

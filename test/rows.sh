@@ -10,15 +10,10 @@ row() {
       print c * x1 - s * y1, s * x1 + c * y1, c * x2 - s * y2, s * x2 + c * y2
     }
     BEGIN {
-      OFMT = "%.4f"
       for (x = 0; x < 120000; x += 2) {
         if (shape == "dashes") line(x, 0, x + 1, 0)
         if (shape == "hatching") line(x, 0, x, 200000)
         if (shape == "spokes") line(-x, -200000, x, 200000)
-        if (shape == "steps" && x % 4 == 0) {
-          y = (x * 7919 % 100003 + 1) * 1000
-          line(x, 0, x, y); line(x + 0.0625, y, x + 0.0625, 200000000)
-        }
         if (shape == "bunting" && x % 6 == 0) {
           line(x, 0, x + 2, 0); line(x + 2, 0, x + 1, -1); line(x + 1, -1, x, 0)
         }
@@ -44,6 +39,5 @@ failed=0
 check dashes 1 60000
 check hatching 1 60000
 check spokes 1 120000
-check steps 1 30000
 check bunting 0 20000
 exit $failed
