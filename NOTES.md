@@ -1,7 +1,9 @@
 # Notes
 
 ## Open questions
-None.
+- **Whose partner doesn't count against a swing?** The ticket excepts "the partner of an end that
+  would move". That's taken to mean an end of the same stretch, and only if it would change place.
+  The other readings would refuse fewer joins.
 
 ## Rules that must always hold
 1. No stretch of line is cut twice.
@@ -33,13 +35,14 @@ None.
 - Two lines that overshoot their corner are trimmed to it, if their ends are partners and are both
   within the gap of it. Each has to go straight on behind the corner, in a stretch that stays. So a
   tick, a V, a fork, or an X whose ends pair up on both sides is reported, even on an outline.
-- A join *tilts* a stretch if it moves the stretch's end off its straight line. The stretch's *swing*
-  is the smallest convex area, border included, that holds both its ends, as drawn and as all the
-  joins would move them. A join is refused if it tilts a stretch whose swing holds an end, a crossing
-  or a join's meeting place. The stretch's own ends don't count, drawn or moved, and nor does the
-  partner of one of them that would change place.
-- Refusals are all decided at once, as if every join were made. A refused pair stays where it is, and
-  "can't be joined safely".
+- A join *tilts* a stretch if it moves the stretch's end off its straight line. The stretch's
+  *swing* is the smallest convex area, border included, that holds both its ends, as drawn and as
+  all the joins would move them. A join is refused if it tilts a stretch whose swing holds an end, a
+  crossing or a join's meeting place. The stretch's own ends don't count, drawn or moved, and nor
+  does the partner of one of them that would change place.
+- Refusals are all decided at once, as if every join were made. A refused pair stays where it is,
+  and "can't be joined safely". In the rare case that another repair touches one of its ends, or
+  gives it a new partner, that's reported instead, since problems are those of the repaired drawing.
 - A join may reshape something that's narrower than the gap. Two lines side by side become one, and
   a tiny arc of three or more segments becomes a closed outline.
 - Repairs are made once. Problems are those of the repaired drawing, so they include any crossing

@@ -40,7 +40,8 @@ option or drawing, 3 if output was lost, and 101 if one of the checks below fail
 finer rules.
 
 A shape that keeps a gap is a path. Paths at one level are cut smallest first, so a plate with one
-gap still follows its holes. But a plate that's broken into several paths may be cut before its hole.
+gap still follows its holes. But a plate that's broken into several paths may be cut before its
+hole.
 
 200,000 short segments take about ten seconds, and as many long lines side by side about forty-five.
 
@@ -74,8 +75,8 @@ piece of a line, once Go has merged doubled lines and split them where they meet
 - A loose end with several partners stays where it is.
 - An end moves only by a join that's reported. The two ends of a reported join were within the gap,
   had no partner but each other, and both arrive at its meeting place.
-- Two such ends are joined just if Go proposes a place that's within the gap of both, and doesn't
-  find that the join would swing a line over a point.
+- Two such ends are always joined if Go proposes a place that's within the gap of both, unless it
+  finds that the join would swing a line over a point. Then they never are.
 - Each point where one, three or more edges end is reported as a loose end, a branch or a crossing,
   and no other point is. A loose end gets the right kind of reason.
 - The exit code is 0 just if the report was written and lists no problem.
@@ -88,14 +89,15 @@ piece of a line, once Go has merged doubled lines and split them where they meet
   and the order of ties.
 - That Go proposes a meeting place for each real gap, the best one first, and none that would erase
   a small mark or fold up a straight line.
-- That Go finds just the joins that would swing a line over a point. So that no repair swings a side
-  over a hole rests on tests.
+- That Go finds just the joins that would swing a line over a point. So the rule that a repair
+  never swings a side over a hole isn't checked on a run.
 - The reports of doubled lines and lines with no length, the line numbers, and which two partners
   are named.
 - Reading the drawing and the gap, turning the result into text, and the other exit codes.
 
 The tests read the printed report back, and compare it with a separate plain model on generated
 drawings: shapes on a small grid, curves of many short segments, small marks on an outline, holes
-beside a tilted side, and a crowded sheet. They also turn, scale and move drawings to where floats can't tell their points
-apart, with gaps exactly at the limit or a hair off. test/large.sh runs the built program on up to
-70,000 segments, and test/rows.sh and test/steps.sh time it on long rows of one shape.
+beside a tilted side, and a crowded sheet. They also turn, scale and move drawings to where floats
+can't tell their points apart, with gaps exactly at the limit or a hair off. test/large.sh runs the
+built program on up to 70,000 segments, and test/rows.sh and test/steps.sh time it on long rows of
+one shape.
