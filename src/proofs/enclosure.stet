@@ -165,6 +165,9 @@ proof fn edge_precedes_all_around(
   require has_column(edge, drawing, sides)
   claim precedes_all_around(drawing, cuts, index, edge)
 
+  // The face under the edge is just inside its own cut or just outside, which is the same to any
+  // other outline.
+  edge_is_between(cuts, drawing.edges, sides, around, index, edge)
   prove every position, other in cuts {
     position == index
       or encloses(drawing, other, edge)
