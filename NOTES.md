@@ -1,9 +1,13 @@
 # Notes
 
 ## Open questions
-- **Whose partner doesn't count against a swing?** The ticket excepts "the partner of an end that
-  would move". That's taken to mean an end of the same stretch, and only if it would change place.
-  The other readings would refuse fewer joins.
+- **Is geometry in an element's own `style` just "other styling"?** It's taken not to be, since
+  ignoring it would cut a shape in the wrong place, or leave it out. So a CSS transform, a
+  transform's origin, a rect's place, size or radius, or a path's `d` there is refused.
+- **Is a shape with `display="none"` and `style="display:inline"` hidden?** The ticket's words could
+  skip it, but SVG shows it, and no visible shape may be left out. So it's cut.
+- **Should a `clipPath` outside `defs` be skipped?** Clipping is ignored, but that element isn't in
+  the ticket's list of what's skipped. So it's refused.
 
 ## Rules that must always hold
 1. No stretch of line is cut twice.
@@ -14,9 +18,12 @@
 5. A loose end with several possible partners is left where it is, for me to resolve.
 6. I'm told where every remaining loose end and crossing is.
 7. A repair never swings a side over my hole.
+8. No visible shape of my SVG is silently left out: it's cut, or the file is refused.
+9. The SVG that I get has just the report's cuts, in their order, never resized or mirrored.
 
 ## Other rules
-- A coordinate or a gap is a plain decimal of any length. Exponents and commas are refused.
+- A gap, or a coordinate in a text drawing, is a plain decimal of any length. Exponents and commas
+  are refused.
 - A line of the input ends with LF, CR LF or CR.
 - A point that no decimal can give is printed exactly, as a fraction such as 10/3.
 - Only lines that share a stretch are doubled. Two closed outlines 0.001 apart are both cut, the
@@ -59,3 +66,23 @@
   the exact width plus height of the smallest upright box around it, after repairs.
 - A shape whose gap wasn't repaired is a path, and nothing is inside a path.
 - An empty drawing prints nothing, and exits with 0.
+
+### SVG
+- An SVG gets the report that its segments would give as text, in the same order, however they're
+  spread over its lines. A segment's line is where its element's tag begins, and a message names
+  each of an SVG's lines once.
+- A `rect` starts at its x,y and goes along its width first. Closing a shape adds no segment if it's
+  already at its start.
+- A coordinate or size that's missing is 0. A shape that's flat, by its size or its transform, is
+  still read, so its lines are reported. A negative size or radius is refused.
+- A rect's corners are square if either radius is 0.
+- `display` is read as CSS does: in any case, with `style` over the attribute, and the last or
+  `!important` declaration over the others.
+- What's skipped still has to be well-formed XML.
+- An element with no namespace is SVG's, and one whose prefix isn't declared is refused.
+- A doctype's entities aren't expanded, so one is refused wherever its value would matter.
+- A transform on the outer `svg`, a shape inside a shape, stray words between tags, and a processing
+  instruction other than `xml-stylesheet` are refused.
+- An SVG is read as UTF-16 if its byte order mark says so, and otherwise as UTF-8. Its comments and
+  labels may be in any encoding.
+- With `--svg`, losing the `fixed:` and `problem:` lines counts as lost output.
