@@ -116,21 +116,28 @@ pub fn Drawing.segments(self, moved: [Point]) -> List<Segment> {
 }
 
 // The points that a cut goes through, which end with its start again if it's closed.
-pub spec fn Drawing.stops(self, cut: Cut) -> [Point] {
-  range_list(0, cut.edges.size + 1)
-    .map(steps => @points.get(cut.stop(@edges, steps)) else exact.origin)
+pub spec fn Cut.stops(self, all_edges: [Edge], points: [Point]) -> [Point] {
+  range_list(0, @edges.size + 1).map(steps => points.get(@stop(all_edges, steps)) else exact.origin)
 }
+
+pub fn Cut.route(self, all_edges: [Edge], points: [Point]) -> List<Point> {
+  claim result == @stops(all_edges, points)
+
+  var at = @start, route: List<Point> = [points[@start]]
+  for step, edge in @edges {
+    invariant at == @stop(all_edges, step) and route == @stops(all_edges, points)[..step + 1]
+
+    at = all_edges[edge].far_end(at)
+    route.push(points[at])
+  }
+
+  route
+}
+
+pub spec fn Drawing.stops(self, cut: Cut) -> [Point] { cut.stops(@edges, @points) }
 
 pub fn Drawing.route(self, cut: Cut) -> List<Point> {
   claim result == @stops(cut)
 
-  var at = cut.start, route: List<Point> = [@points[cut.start]]
-  for step, edge in cut.edges {
-    invariant at == cut.stop(@edges, step) and route == @stops(cut)[..step + 1]
-
-    at = @edges[edge].far_end(at)
-    route.push(@points[at])
-  }
-
-  route
+  cut.route(@edges, @points)
 }

@@ -10,7 +10,12 @@ pub type Gap = Rational where not it.numerator.negative
 
 pub data Point { x: Rational, y: Rational }
 
-const zero = Rational { numerator: Integer.from_int(0), denominator: Integer.from_int(1) }
+pub fn Rational.from_int(whole: Int) -> Rational {
+  Rational { numerator: Integer.from_int(whole), denominator: Integer.from_int(1) }
+}
+
+pub const zero = Rational.from_int(0)
+pub const one = Rational.from_int(1)
 pub const origin = Point { x: zero, y: zero }
 
 // Says that (a.x - b.x)² + (a.y - b.y)² <= distance², with the denominators multiplied out.
@@ -134,8 +139,8 @@ pub fn BoxSize.around(points: [Point]) -> BoxSize {
 
 pub fn BoxSize.is_less_than(self, other: BoxSize) -> Bool { @sum.compare(other.sum) < 0 }
 
-// Returns the greatest number minus the least, which may not be in lowest terms.
-fn spread(numbers: [Rational]) -> Rational {
+// Returns the least number and the greatest.
+pub fn extremes(numbers: [Rational]) -> (Rational, Rational) {
   require not numbers.is_empty()
 
   var least = 0, greatest = 0
@@ -144,9 +149,15 @@ fn spread(numbers: [Rational]) -> Rational {
     if number.compare(numbers[greatest]) > 0 { greatest = index }
   }
 
+  (numbers[least], numbers[greatest])
+}
+
+// Returns the greatest number minus the least, which may not be in lowest terms.
+fn spread(numbers: [Rational]) -> Rational {
+  (least, greatest) = extremes(numbers)
   Rational {
-    numerator: difference(numbers[greatest], numbers[least]),
-    denominator: numbers[greatest].denominator.mul(numbers[least].denominator),
+    numerator: difference(greatest, least),
+    denominator: greatest.denominator.mul(least.denominator),
   }
 }
 
@@ -161,6 +172,22 @@ fn divide(dividend: Integer, divisor: Integer) -> big.Division {
   dividend.div_rem_truncated(divisor) else panic("a denominator and its factors aren't zero")
 }
 
+fn lowest_terms(numerator: Integer, denominator: Integer) -> Rational {
+  common = numerator.magnitude.gcd(denominator.magnitude).to_integer()
+  Rational {
+    numerator: divide(numerator, common).quotient,
+    denominator: divide(denominator, common).quotient,
+  }
+}
+
+pub fn Rational.negated(self) -> Rational { Rational { ..self, numerator: @numerator.neg() } }
+
+pub fn Rational.plus(self, other: Rational) -> Rational { @minus(other.negated()) }
+
+pub fn Rational.minus(self, other: Rational) -> Rational {
+  lowest_terms(difference(self, other), @denominator.mul(other.denominator))
+}
+
 // Reads a decimal of any length, such as 12, -0.25 or .5.
 pub fn Rational.from_decimal(text: Str) -> Rational? {
   (whole, after_point) = text.cut('.')
@@ -169,12 +196,7 @@ pub fn Rational.from_decimal(text: Str) -> Rational? {
 
   digits = "{whole}{places}"
   numerator = try Integer.parse_decimal(digits, max_digits: digits.size)
-  denominator = power_of_ten(places.size)
-  common = numerator.magnitude.gcd(denominator.magnitude).to_integer()
-  Rational {
-    numerator: divide(numerator, common).quotient,
-    denominator: divide(denominator, common).quotient,
-  }
+  lowest_terms(numerator, power_of_ten(places.size))
 }
 
 // Writes `units` / 10^`places`, with no trailing zeros.
@@ -189,10 +211,16 @@ fn decimal_text(units: Integer, places: Size) -> Text {
   "{sign}{digits[..point_at]}{fraction}"
 }
 
+// A decimal needs no more places than its denominator has prime factors.
+fn Rational.most_places(self) -> Size { @denominator.magnitude.bit_length() }
+
+pub fn Rational.is_decimal(self) -> Bool {
+  divide(power_of_ten(@most_places()), @denominator).remainder.is_zero()
+}
+
 // Returns a decimal if one is exact, and otherwise a fraction such as 10/3.
 pub fn Rational.exact_text(self) -> Text {
-  // A decimal needs no more places than its denominator has prime factors.
-  places = @denominator.magnitude.bit_length()
+  places = @most_places()
   scaled = divide(@numerator.mul(power_of_ten(places)), @denominator)
   if scaled.remainder.is_zero() {
     decimal_text(scaled.quotient, places)
@@ -201,13 +229,17 @@ pub fn Rational.exact_text(self) -> Text {
   }
 }
 
+// Returns the nearest decimal that has this many places.
+pub fn Rational.rounded(self, places: Size) -> Rational {
+  scale = power_of_ten(places)
+  units =
+    @numerator.mul(scale).div_rounded(@denominator, :half_up) else panic("a denominator isn't zero")
+  lowest_terms(units, scale)
+}
+
 const rounded_places = 4
 
-fn Rational.rounded_text(self) -> Text {
-  units = @numerator.mul(power_of_ten(rounded_places)).div_rounded(@denominator, :half_up)
-    else panic("a denominator isn't zero")
-  decimal_text(units, rounded_places)
-}
+fn Rational.rounded_text(self) -> Text { @rounded(rounded_places).exact_text() }
 
 pub fn Point.exact_text(self) -> Text { "{@x.exact_text()},{@y.exact_text()}" }
 pub fn Point.rounded_text(self) -> Text { "{@x.rounded_text()},{@y.rounded_text()}" }

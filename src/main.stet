@@ -1,4 +1,4 @@
-// preflight --gap DISTANCE [FILE]
+// preflight --gap DISTANCE [--svg] [FILE]
 //
 // Reads a laser cutting drawing, and prints the order in which to cut it.
 import cli
@@ -7,10 +7,12 @@ import ./exact { Gap, Rational }
 import ./input
 import ./preflight
 import ./report
+import ./svg/writer
 
 // Checks a laser cutting drawing, and orders its cuts.
 data Options {
   gap: Text,        // the largest gap that may be repaired, in the drawing's units
+  svg: Bool,        // print an SVG for the laser, with fixes and problems on standard error
   file: cli.File?,  // a segment on each line, as x1 y1 x2 y2 (default: standard input)
 }
 
@@ -30,14 +32,19 @@ fn read_drawing(file: cli.File?) -> List<input.Segment> {
 }
 
 fn main() -> u8 {
-  // What's printed is the report of an outcome that the job returned, so the claims on
+  // What's printed is the report or the SVG of an outcome that the job returned, so the claims on
   // `preflight.run` hold of it.
   claim before io.write_stdout(bytes) {
-    any report.text(_) returned text { text.bytes == bytes }
+    (any report.text(_) returned text { text.bytes == bytes })
+      or any writer.text(_) returned text { text.bytes == bytes }
   }
 
   claim before report.text(reported) {
     any preflight.run(_, _) returned ran { ran == reported }
+  }
+
+  claim before writer.text(written) {
+    any preflight.run(_, _) returned ran { ran == written }
   }
 
   // The job is given the drawing and the gap that were read.
@@ -46,9 +53,12 @@ fn main() -> u8 {
       and any read_gap(_) returned given { given == largest }
   }
 
-  // Once the job has run, the exit code is 0 just if its report was written and has no problems.
+  // Once the job has run, the exit code is 0 just if all was written and there are no problems.
   claim every preflight.run(_, _) returned ran {
-    (result == 0) == (ran.problems.is_empty() and io.write_stdout returned _)
+    (result == 0)
+      == (ran.problems.is_empty()
+        and io.write_stdout returned _
+        and not Stderr.write returned :failed(_))
   }
 
   options = cli.read<Options>("preflight") catch e { return cli.report(e) }
@@ -62,9 +72,12 @@ fn main() -> u8 {
   }
 
   outcome = preflight.run(segments, gap)
-  io.write_stdout(report.text(outcome)) catch e {
+  output = if options.svg { writer.text(outcome) } else { report.text(outcome) }
+  io.write_stdout(output) catch e {
     return io.report(output_lost, "preflight: output was lost: {e}")
   }
+
+  if options.svg and Stderr.write(report.findings(outcome)) is :failed(_) { return output_lost }
 
   if outcome.problems.is_empty() { 0 } else { problems_remain }
 }

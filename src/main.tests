@@ -63,8 +63,37 @@ test "the gap has to be given, as a decimal that isn't negative" with scenarios 
 
 test "output that's lost exits with 3" with scenarios {
   with_tool(() => {
-    process = start_command("--gap 0.1 triangle")
+    process = start_command(each("--gap 0.1 triangle", "--gap 0.1 --svg triangle"))
     process.close_output()
     expect process.wait_for_exit(1m) == 3
+  })
+}
+
+test "with --svg, the cuts are an SVG, and the rest of the report goes to standard error"
+    with scenarios {
+  drawing = "0 0 3.4 0\n3.3 -0.05 5.3 2.95\n5.3 2.95 0 2.95\n0 2.95 0 0\n1 1 2 1.0000000001\n"
+  with_tool(() => {
+    ended = run_command("--gap 0.2 --svg", input: drawing)
+    expect ended.exit_code == 1
+    expect ended.stdout == """
+      <svg xmlns="http://www.w3.org/2000/svg" width="7.3mm" height="4.95mm" viewBox="-1 -3.95 7.3 4.95">
+      <path d="M 1,-1 L 2,-1.0000000001" fill="none" stroke="red" stroke-width="0.01"/>
+      <path d="M 0,0 L 3.333333333,0 L 5.3,-2.95 L 0,-2.95 Z" fill="none" stroke="red" stroke-width="0.01"/>
+      </svg>
+
+      """
+    expect ended.stderr.lines() == run_command("--gap 0.2", input: drawing).stdout.lines()[2..]
+  })
+}
+
+test "an empty drawing makes an empty SVG" with scenarios {
+  with_tool(() => {
+    expect run_command("--gap 0 --svg", input: "") == CommandResult {
+      stdout: """
+        <svg xmlns="http://www.w3.org/2000/svg" width="2mm" height="2mm" viewBox="-1 -1 2 2">
+        </svg>
+
+        """,
+    }
   })
 }

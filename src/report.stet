@@ -52,13 +52,19 @@ fn describe_problem(problem: Problem) -> Text {
   }
 }
 
+// The lines of the report that follow its cuts.
+pub fn findings(outcome: Outcome) -> Text {
+  var lines = ""
+  for fix in outcome.fixes { lines.add("fixed: {describe_fix(fix)}\n") }
+  for problem in outcome.problems { lines.add("problem: {describe_problem(problem)}\n") }
+  lines
+}
+
 pub fn text(outcome: Outcome) -> Text {
   var report = ""
   for index, cut in outcome.cuts {
     report.add("cut {index + 1}: {describe_cut(cut, outcome.cleaned)}\n")
   }
 
-  for fix in outcome.fixes { report.add("fixed: {describe_fix(fix)}\n") }
-  for problem in outcome.problems { report.add("problem: {describe_problem(problem)}\n") }
-  report
+  report + findings(outcome)
 }

@@ -23,6 +23,12 @@ printf 'cut 1: outline: 0,0 1.5,0 0,1 0,0\n' > expected
 expect_exit 0 "$PROGRAM" --gap 0.1 in
 diff expected out
 
+# A fix that the member can't be told of is lost output.
+cat in in > doubled
+expect_exit 0 "$PROGRAM" --gap 0.1 --svg doubled
+expect_text err 'fixed: merged'
+expect_exit 3 sh -c '"$PROGRAM" --gap 0.1 --svg doubled 2> /dev/full'
+
 expect_exit 2 "$PROGRAM" --gap 0.1 missing
 expect_text err 'no such file or folder'
 
