@@ -188,15 +188,19 @@ pub fn Rational.minus(self, other: Rational) -> Rational {
   lowest_terms(difference(self, other), @denominator.mul(other.denominator))
 }
 
-// Reads a decimal of any length, such as 12, -0.25 or .5.
-pub fn Rational.from_decimal(text: Str) -> Rational? {
+// Reads a decimal of any length, such as 12, -0.25 or .5, and multiplies it by 10^`exponent`.
+pub fn Rational.from_decimal(text: Str, exponent: Int = 0) -> Rational? {
   (whole, after_point) = text.cut('.')
   places = after_point else ""
   if not places.bytes.all(byte => byte.is_digit()) { return none }
 
   digits = "{whole}{places}"
   numerator = try Integer.parse_decimal(digits, max_digits: digits.size)
-  lowest_terms(numerator, power_of_ten(places.size))
+  if exponent > places.size {
+    return Rational { ..one, numerator: numerator.mul(power_of_ten(exponent - places.size)) }
+  }
+
+  lowest_terms(numerator, power_of_ten(places.size - exponent))
 }
 
 // Writes `units` / 10^`places`, with no trailing zeros.
