@@ -188,6 +188,27 @@ pub fn Rational.minus(self, other: Rational) -> Rational {
   lowest_terms(difference(self, other), @denominator.mul(other.denominator))
 }
 
+// Returns this number plus ax + by. Reducing takes most of the time, so it's only done once.
+pub fn Rational.plus_products(
+  self,
+  a: Rational,
+  x: Rational,
+  b: Rational,
+  y: Rational,
+) -> Rational {
+  sum = @unreduced_plus_product(a, x).unreduced_plus_product(b, y)
+  lowest_terms(sum.numerator, sum.denominator)
+}
+
+fn Rational.unreduced_plus_product(self, a: Rational, x: Rational) -> Rational {
+  if a.numerator.is_zero() or x.numerator.is_zero() { return self }
+  scale = a.denominator.mul(x.denominator)
+  Rational {
+    numerator: @numerator.mul(scale).add(a.numerator.mul(x.numerator).mul(@denominator)),
+    denominator: @denominator.mul(scale),
+  }
+}
+
 // Reads a decimal of any length, such as 12, -0.25 or .5, and multiplies it by 10^`exponent`.
 pub fn Rational.from_decimal(text: Str, exponent: Int = 0) -> Rational? {
   (whole, after_point) = text.cut('.')
