@@ -26,7 +26,7 @@ fn read_along_axis(edit scanner: Scanner, command: Char, current: Rational) -> R
 }
 
 // Reads where one step of an M, L, H or V goes.
-fn read_target(edit scanner: Scanner, command: Char, at: Point) -> Point {
+fn read_target(edit scanner: Scanner, command: Char, take at: Point) -> Point {
   match command {
     'H' | 'h' => Point { ..at, x: read_along_axis(edit scanner, command, at.x) }
     'V' | 'v' => Point { ..at, y: read_along_axis(edit scanner, command, at.y) }
