@@ -1,0 +1,85 @@
+// Reads an SVG's shapes as segments. Whatever isn't read or known to be skipped is refused.
+import ../input { Segment }
+import ./element { Element, Kind }
+import ./transform { Transform, identity }
+import ./xml { Refusal, Tag }
+
+pub const namespace = "http://www.w3.org/2000/svg"
+
+// Segments have the lines that they'd have as text, since those settle their order. `tag_lines` has
+// each one's line in the SVG.
+pub data Svg { segments: List<Segment> = [], tag_lines: List<Size> = [] }
+
+// What an open element is. A group's transform includes those of the groups around it.
+type Scope = group(Transform) | shape | skipped
+
+fn is_svgs(tag: Tag) -> Bool { tag.namespace == namespace or tag.namespace == "" }
+
+fn is_skipped(tag: Tag) -> Bool {
+  if not is_svgs(tag) { return tag.namespace is not none }
+  tag.local_name() is "defs" | "metadata" | "title" | "desc" | "style" or element.is_hidden(tag)
+}
+
+fn refusal(line: Size, what: Str) -> Refusal { Refusal { line, reason: "can't read {what}" } }
+
+fn kind_of(tag: Tag) -> Kind {
+  if not is_svgs(tag) {
+    fail refusal(tag.line, "<{tag.name}>, whose namespace is unknown")
+  }
+
+  Kind.from_name(tag.local_name()) else fail refusal(tag.line, "<{tag.name}>")
+}
+
+fn enter_root(tag: Tag) -> Scope {
+  if kind_of(tag) is not :svg { fail refusal(tag.line, "<{tag.name}> outside an <svg>") }
+  if element.is_hidden(tag) { return :skipped }
+
+  // It would move the page itself, and not the user units on it.
+  if element.read_element(tag, :svg).transform != identity {
+    fail refusal(tag.line, "a transform on <{tag.name}>")
+  }
+
+  :group(identity)
+}
+
+fn Svg.add_shape(edit self, shape: Element, placing: Transform, tag_line: Size) {
+  for polyline in shape.polylines {
+    points = polyline.points.map(point => placing.apply(point))
+    for at in 1..points.size {
+      @segments.push(Segment { from: points[at - 1], to: points[at], line: @segments.size + 1 })
+      @tag_lines.push(tag_line)
+    }
+  }
+}
+
+fn Svg.enter(edit self, tag: Tag, parent: Scope) -> Scope {
+  if parent is :skipped or is_skipped(tag) { return :skipped }
+  kind = kind_of(tag)
+  if kind is :svg { fail refusal(tag.line, "a nested <{tag.name}>") }
+  :group(outer) = parent else fail refusal(tag.line, "<{tag.name}> inside a shape")
+
+  found = element.read_element(tag, kind)
+  placing = outer.after(found.transform)
+  if not kind.is_shape { return :group(placing) }
+  @add_shape(found, placing, tag.line)
+  :shape
+}
+
+// The lines of `text` end with LF.
+pub fn read_svg(text: Str) -> Svg {
+  var svg = Svg {}, scopes = List<Scope>()
+  xml.each_event(text, event => match event {
+    :start(tag) => {
+      scope = if scopes.last() is some(parent) { svg.enter(tag, parent) } else { enter_root(tag) }
+      scopes.push(scope)
+    }
+    :end => _ = scopes.pop()
+    _ if scopes.last() is some(:skipped) => {}
+    :instruction("xml-stylesheet", _) => {}
+    :instruction(target, line) => fail refusal(line, "<?{target}?>")
+    :entity(name, line) => fail refusal(line, "the doctype's entity &{name};")
+    :words(line) => fail refusal(line, "text between tags")
+  })
+
+  svg
+}
