@@ -57,3 +57,26 @@ test "a mistake is reported with its line" {
 }
 
 expect read_segments("").is_empty()
+
+test "a file is an SVG if it begins with <, and its lines end as text's do" {
+  ending = each(Ending.all).bytes
+  start = each(ending, "\u{feff} {ending}\t", "{ending}\u{feff}")
+  contents = concat(["{start}<svg><!-- caf", [0xe9], " -->{ending}<line/></svg>"])
+  expect read_document(contents).format == :svg([3], [])
+  expect read_document("# <svg/>{ending}0 0 1 1").format == :text
+}
+
+test "an SVG may be in UTF-16, and text still may not" {
+  is_big_endian = each(false, true)
+  text = each("<svg width='é'>\r\n<line/></svg>", "0 0 1 1")
+  var contents = List<u8>()
+  for unit in "\u{feff}{text}".to_utf16() {
+    if is_big_endian { contents.put_be16(unit) } else { contents.put_le16(unit) }
+  }
+
+  if text.starts_with("<") {
+    expect read_document(contents).format == :svg([2], [("width", "é")])
+  } else {
+    expect read_document(contents) fails InvalidLine { line: 1, .. }
+  }
+}

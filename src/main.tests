@@ -97,3 +97,132 @@ test "an empty drawing makes an empty SVG" with scenarios {
     }
   })
 }
+
+const plate = """
+  <?xml version="1.0" encoding="UTF-8" standalone="no"?>
+  <!-- A plate with two holes. <circle r="1"/> is only in this comment. -->
+  <svg viewBox="0 0 100 50" width="100mm" height="50mm" version="1.1"
+     xmlns="http://www.w3.org/2000/svg"
+     xmlns:inkscape="http://www.inkscape.org/namespaces/inkscape"
+     xmlns:sodipodi="http://sodipodi.sourceforge.net/DTD/sodipodi-0.dtd">
+    <sodipodi:namedview id="view"><inkscape:grid type="xygrid"/></sodipodi:namedview>
+    <defs><circle id="unused" r="3"/></defs>
+    <g inkscape:label="Cuts" style="display:inline" transform="translate(10,5)">
+      <path
+         style="fill:none;stroke:#000000"
+         d="m 0,0 h 40 v 20 H 0 V 0.05" />
+      <rect x="25" y="5" width="10" height="4" ry="0"/>
+      <polygon points="5,5 15,5 10,12.5 5,5"/>
+      <line x1="30" x2="10"/>
+    </g>
+    <g style="opacity:0.5; display: none"><text>Notes &amp; sizes</text><rect width="100" height="50"/></g>
+  </svg>
+
+  """
+
+test "an SVG from a drawing program gets a report, or an SVG on the same page" with scenarios {
+  fixes = """
+    fixed: merged a doubled line from 20,5 to 40,5 (lines 10, 15)
+    fixed: joined loose ends 10,5 and 10,5.05 at 10,5
+
+    """
+  scenarios.run(main, autostart: false, files: [("plate.svg", plate)], () => {
+    expect run_command("--gap 0.1 plate.svg") == CommandResult {
+      stdout: """
+        cut 1: outline inside cut 3: 35,10 45,10 45,14 35,14 35,10
+        cut 2: outline inside cut 3: 15,10 25,10 20,17.5 15,10
+        cut 3: outline: 10,5 50,5 50,25 10,25 10,5
+        {fixes}
+        """,
+    }
+
+    expect run_command("--gap 0.1 --svg plate.svg") == CommandResult {
+      stdout: """
+        <svg xmlns="http://www.w3.org/2000/svg" width="100mm" height="50mm" viewBox="0 0 100 50">
+        <path d="M 35,10 L 45,10 L 45,14 L 35,14 Z" fill="none" stroke="red" stroke-width="0.01"/>
+        <path d="M 15,10 L 25,10 L 20,17.5 Z" fill="none" stroke="red" stroke-width="0.01"/>
+        <path d="M 10,5 L 50,5 L 50,25 L 10,25 Z" fill="none" stroke="red" stroke-width="0.01"/>
+        </svg>
+
+        """,
+      stderr: fixes,
+    }
+  })
+}
+
+test "nested transforms and tightly written numbers are exact" with scenarios {
+  svg = """
+    <svg>
+    <g transform="translate(100) scale(2,-1)">
+    <path d='M0 0 1e1 0l0 10-10 0zm.1.1.2 0v.2L.1.1'/>
+    <g transform="matrix(1 0 1 1 20 0)"><rect width="4" height="2" transform="rotate(90 1 1)"/></g>
+    </g>
+    </svg>
+
+    """
+  with_tool(() => {
+    expect run_command("--gap 0", input: svg) == CommandResult {
+      stdout: """
+        cut 1: outline inside cut 2: 100.6,-0.1 100.2,-0.1 100.6,-0.3 100.6,-0.1
+        cut 2: outline: 120,0 100,0 100,-10 120,-10 120,0
+        cut 3: outline: 152,-4 144,0 140,0 148,-4 152,-4
+
+        """,
+    }
+  })
+}
+
+test "a message names each line of an SVG once" with scenarios {
+  svg = """
+    <svg xmlns="http://www.w3.org/2000/svg">
+    <path d="M 0,0 4,4 4,0 0,4 Z
+             M 4,1 V 2"/>
+    <polyline points="20,0 23,0"/><polyline points="10,0 11,0 11,2"/>
+    </svg>
+
+    """
+  with_tool(() => {
+    expect run_command("--gap 0", input: svg) == CommandResult {
+      exit_code: 1,
+      stdout: """
+        cut 1: outline: 0,0 2,2 0,4 0,0
+        cut 2: outline: 2,2 4,0 4,4 2,2
+        cut 3: path: 20,0 23,0
+        cut 4: path: 10,0 11,0 11,2
+        fixed: merged a doubled line from 4,1 to 4,2 (line 2)
+        problem: crossing at 2,2 (line 2)
+        problem: loose end at 10,0 (line 4): no other loose end is within the gap
+        problem: loose end at 11,2 (line 4): no other loose end is within the gap
+        problem: loose end at 20,0 (line 4): no other loose end is within the gap
+        problem: loose end at 23,0 (line 4): no other loose end is within the gap
+
+        """,
+    }
+  })
+}
+
+test "an SVG that's refused exits with 2, and prints only why" with scenarios {
+  with_circle = """
+    <svg xmlns="http://www.w3.org/2000/svg">
+    <rect width="40" height="20"/>
+    <circle cx="10" cy="10" r="2"/>
+    </svg>
+
+    """
+  tilted = """
+    <svg xmlns="http://www.w3.org/2000/svg">
+    <g transform="rotate(30)">
+    <rect width="40" height="20"/>
+    </g>
+    </svg>
+
+    """
+  with_tool(() => {
+    expect run_command("--gap 0.1 --svg", input: with_circle)
+      == CommandResult { exit_code: 2, stderr: "preflight: line 3: can't read <circle>\n" }
+    expect run_command("--gap 0.1", input: tilted) == CommandResult {
+      exit_code: 2,
+      stderr: "preflight: line 2: can't read <g>, whose transform has rotate(30)\n",
+    }
+  })
+}

@@ -120,5 +120,5 @@ pub fn Printed.read(text: Str) -> Printed {
 pub fn Printed.of(sketch: Sketch) -> Printed {
   segments = input.read_segments(sketch.drawing) catch _ { panic("a sketch is valid") }
   gap = Rational.from_decimal(sketch.gap) else panic("a sketch's gap is a decimal")
-  Printed.read(report.text(preflight.run(segments, gap)))
+  Printed.read(report.text(preflight.run(segments, gap), :text))
 }

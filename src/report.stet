@@ -1,6 +1,7 @@
 // What the member reads: the cuts in order, what was fixed, and the problems that remain.
 import ./drawing { Cut, Drawing }
 import ./exact { Point }
+import ./input { Format }
 import ./preflight { Fix, Outcome }
 import ./problems { Problem, Reason }
 
@@ -10,9 +11,13 @@ fn describe_place(at: Point) -> Text {
   if exact.has('/') { "{exact}, about {at.rounded_text()}" } else { exact }
 }
 
-fn describe_lines(lines: [Size]) -> Text {
-  noun = if lines.size == 1 { "line" } else { "lines" }
-  "({noun} {lines.map(line => "{line}").join(", ")})"
+fn describe_lines(lines: [Size], format: Format) -> Text {
+  var named = lines.map(line => format.line_in_file(line))
+
+  // A line of text is named twice if a repair has folded it onto itself.
+  if format is :svg(..) { named.dedup() }
+  noun = if named.size == 1 { "line" } else { "lines" }
+  "({noun} {named.map(line => "{line}").join(", ")})"
 }
 
 fn describe_cut(cut: Cut, drawing: Drawing) -> Text {
@@ -21,12 +26,14 @@ fn describe_cut(cut: Cut, drawing: Drawing) -> Text {
   "{kind}{inside}: {drawing.route(cut).map(point => point.exact_text()).join(" ")}"
 }
 
-fn describe_fix(fix: Fix) -> Text {
+fn describe_fix(fix: Fix, format: Format) -> Text {
   match fix {
-    :no_length(at, line) => "dropped line {line}, which has no length, at {at.exact_text()}"
+    :no_length(at, line) =>
+      "dropped line {format.line_in_file(line)}, which has no length, at {at.exact_text()}"
     :doubled(overlap) => {
       stretch = "from {overlap.from.exact_text()} to {overlap.to.exact_text()}"
-      "merged a doubled line {stretch} {describe_lines([overlap.first_line, overlap.second_line])}"
+      lines = describe_lines([overlap.first_line, overlap.second_line], format)
+      "merged a doubled line {stretch} {lines}"
     }
     :joined(first, second, meeting) =>
       "joined loose ends {first.exact_text()} and {second.exact_text()} at {meeting.exact_text()}"
@@ -43,8 +50,8 @@ fn describe_reason(reason: Reason) -> Text {
   }
 }
 
-fn describe_problem(problem: Problem) -> Text {
-  place = "at {describe_place(problem.at)} {describe_lines(problem.lines)}"
+fn describe_problem(problem: Problem, format: Format) -> Text {
+  place = "at {describe_place(problem.at)} {describe_lines(problem.lines, format)}"
   match problem.kind {
     :loose_end(reason) => "loose end {place}: {describe_reason(reason)}"
     :branch => "branch {place}"
@@ -53,18 +60,18 @@ fn describe_problem(problem: Problem) -> Text {
 }
 
 // The lines of the report that follow its cuts.
-pub fn findings(outcome: Outcome) -> Text {
+pub fn findings(outcome: Outcome, format: Format) -> Text {
   var lines = ""
-  for fix in outcome.fixes { lines.add("fixed: {describe_fix(fix)}\n") }
-  for problem in outcome.problems { lines.add("problem: {describe_problem(problem)}\n") }
+  for fix in outcome.fixes { lines.add("fixed: {describe_fix(fix, format)}\n") }
+  for problem in outcome.problems { lines.add("problem: {describe_problem(problem, format)}\n") }
   lines
 }
 
-pub fn text(outcome: Outcome) -> Text {
+pub fn text(outcome: Outcome, format: Format) -> Text {
   var report = ""
   for index, cut in outcome.cuts {
     report.add("cut {index + 1}: {describe_cut(cut, outcome.cleaned)}\n")
   }
 
-  report + findings(outcome)
+  report + findings(outcome, format)
 }

@@ -6,7 +6,8 @@ import ./input
 // `drawing`.
 fn reported(label: Str, drawing: Str, gap: Str) -> List<Text> {
   segments = input.read_segments(drawing.replace(";", "\n"))
-  report = text(preflight.run(segments, Rational.from_decimal(gap) else panic("not a decimal")))
+  report =
+    text(preflight.run(segments, Rational.from_decimal(gap) else panic("not a decimal")), :text)
   report.lines().filter_map(line => line.strip_prefix(label).map(rest => "{rest}"))
 }
 
@@ -140,6 +141,11 @@ test "a loose end with several partners isn't joined, even to one that's much ne
 test "a crossing that a repair makes is reported" {
   expect problems_in("-9 0 -0.1 0; 0.1 0 9 0; 0.05 -9 0.05 9", gap: "0.2")
     .has("crossing at 0.05,0 (lines 2, 3)")
+}
+
+test "a line of text that a repair folds onto itself is named twice" {
+  expect fixes("9.9 0 10.1 0; 10 -5 10 5; 9.9 0 9 9; 9.5 0 0 0", gap: "0.7").last()
+    == "merged a doubled line from 9.9,0 to 10,0 (lines 1, 1)"
 }
 
 test "lines that a repair lays on each other are cut once" {

@@ -6,9 +6,12 @@ import ./xml { Refusal, Tag }
 
 pub const namespace = "http://www.w3.org/2000/svg"
 
+// The attributes that give a page its size, by name, in the order that they're written back.
+pub type Page = List<(Text, Text)>
+
 // Segments have the lines that they'd have as text, since those settle their order. `tag_lines` has
 // each one's line in the SVG.
-pub data Svg { segments: List<Segment> = [], tag_lines: List<Size> = [] }
+pub data Svg { segments: List<Segment> = [], tag_lines: List<Size> = [], page: Page = [] }
 
 // What an open element is. A group's transform includes those of the groups around it.
 type Scope = group(Transform) | shape | skipped
@@ -30,8 +33,12 @@ fn kind_of(tag: Tag) -> Kind {
   Kind.from_name(tag.local_name()) else fail refusal(tag.line, "<{tag.name}>")
 }
 
-fn enter_root(tag: Tag) -> Scope {
+fn Svg.enter_root(edit self, tag: Tag) -> Scope {
   if kind_of(tag) is not :svg { fail refusal(tag.line, "<{tag.name}> outside an <svg>") }
+  for name in ["width", "height", "viewBox", "preserveAspectRatio"] {
+    if element.attribute(tag, name) is some(value) { @page.push((name, value)) }
+  }
+
   if element.is_hidden(tag) { return :skipped }
 
   // It would move the page itself, and not the user units on it.
@@ -70,7 +77,12 @@ pub fn read_svg(text: Str) -> Svg {
   var svg = Svg {}, scopes = List<Scope>()
   xml.each_event(text, event => match event {
     :start(tag) => {
-      scope = if scopes.last() is some(parent) { svg.enter(tag, parent) } else { enter_root(tag) }
+      scope = if scopes.last() is some(parent) {
+        svg.enter(tag, parent)
+      } else {
+        svg.enter_root(tag)
+      }
+
       scopes.push(scope)
     }
     :end => _ = scopes.pop()

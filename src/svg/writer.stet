@@ -1,6 +1,9 @@
 // Writes the cuts as an SVG. It has nothing else in it, since the laser would cut that too.
+import codec
 import ../exact { Point, Rational }
+import ../input { Format }
 import ../preflight { Outcome }
+import ./reader { Page }
 
 const places_step = 9
 
@@ -49,10 +52,21 @@ fn span_with_margins(coordinates: [Rational]) -> (Text, Text) {
   (start.exact_text(), greatest.plus(exact.one).minus(start).exact_text())
 }
 
-fn page_around(points: [Point]) -> Text {
+fn page_around(points: [Point]) -> Page {
   (left, width) = span_with_margins(points.map(point => point.x))
   (top, height) = span_with_margins(points.map(point => point.y))
-  " width=\"{width}mm\" height=\"{height}mm\" viewBox=\"{left} {top} {width} {height}\""
+  [("width", "{width}mm"), ("height", "{height}mm"), ("viewBox", "{left} {top} {width} {height}")]
+}
+
+const special_in_values = ascii_set("&<\"")
+
+fn start_tag(page: Page) -> Text {
+  var tag = "<svg xmlns=\"{reader.namespace}\""
+  for (name, value) in page {
+    tag.add(" {name}=\"{codec.escape_markup(value, special_in_values)}\"")
+  }
+
+  tag + ">"
 }
 
 fn path_element(route: [Point], is_closed: Bool) -> Text {
@@ -62,11 +76,16 @@ fn path_element(route: [Point], is_closed: Bool) -> Text {
   "<path d=\"M {moves}{ending}\" fill=\"none\" stroke=\"red\" stroke-width=\"0.01\"/>\n"
 }
 
-pub fn text(outcome: Outcome) -> Text {
-  // A text drawing's y points up, and an SVG's points down.
-  points =
-    rounded_apart(outcome.cleaned.points.map(point => Point { ..point, y: point.y.negated() }))
+// Returns where each point is written. A text drawing's y points up, and an SVG's points down.
+fn placed(points: [Point], format: Format) -> List<Point> {
+  if format is :svg(..) { return rounded_apart(points) }
+  rounded_apart(points.map(point => Point { ..point, y: point.y.negated() }))
+}
+
+pub fn text(outcome: Outcome, format: Format) -> Text {
+  points = placed(outcome.cleaned.points, format)
+  page = if format is :svg(_, given) { given } else { page_around(points) }
   paths =
     outcome.cuts.map(cut => path_element(cut.route(outcome.cleaned.edges, points), cut.is_closed))
-  "<svg xmlns=\"http://www.w3.org/2000/svg\"{page_around(points)}>\n{paths.join("")}</svg>\n"
+  "{start_tag(page)}\n{paths.join("")}</svg>\n"
 }

@@ -7,8 +7,9 @@ import ../sketches
 
 // A semicolon ends a line of `drawing`.
 fn written(drawing: Str, gap: Str = "0") -> Text {
-  segments = input.read_segments(drawing.replace(";", "\n"))
-  text(preflight.run(segments, Rational.from_decimal(gap) else panic("not a decimal")))
+  document = input.read_document(drawing.replace(";", "\n"))
+  largest = Rational.from_decimal(gap) else panic("not a decimal")
+  text(preflight.run(document.segments, largest), document.format)
 }
 
 const crossing_at_thirds = "0 0 2 2; 2 0 0 1"
@@ -42,6 +43,22 @@ test "points that only share a coordinate, or are only close, stay at nine place
 test "the page is measured from the points as they're written" {
   expect written("0 0 3.4 0; 3.35 -0.05 2.35 2.95; 2.35 2.95 0 0", gap: "0.2")
     .contains(`width="5.333333333mm" height="4.95mm" viewBox="-1 -3.95 5.333333333 4.95">`)
+}
+
+test "an SVG's page is kept as it was, and none is made up" {
+  start = `<svg xmlns="http://www.w3.org/2000/svg"`
+  expect written("<svg id='a'><line y2='1'/></svg>")
+    .starts_with("{start}>\n<path d=\"M 0,0 L 0,1\"")
+  expect written(
+    "<svg preserveAspectRatio='none' viewBox='0,0\r\n1e1 5.0' height='50%' width='2in'/>"
+  )
+    == start
+      + ` width="2in" height="50%" viewBox="0,0 1e1 5.0" preserveAspectRatio="none">`
+      + "\n</svg>\n"
+}
+
+test "a page's size can't add a shape to the SVG" {
+  expect start_tag([("width", `"><circle/>&`)]).ends_with(` width="&quot;>&lt;circle/>&amp;">`)
 }
 
 test "the SVG has just the report's cuts, in order, with every y negated" (seed: u64) {
