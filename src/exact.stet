@@ -172,15 +172,30 @@ fn divide(dividend: Integer, divisor: Integer) -> big.Division {
   dividend.div_rem_truncated(divisor) else panic("a denominator and its factors aren't zero")
 }
 
+fn divide_evenly(dividend: Integer, divisor: Integer) -> Integer {
+  claim result.value() * divisor.value() == dividend.value()
+
+  division = divide(dividend, divisor)
+  if not division.remainder.is_zero() { panic("a common divisor leaves no remainder") }
+  division.quotient
+}
+
 fn lowest_terms(numerator: Integer, denominator: Integer) -> Rational {
+  claim result.numerator.value() * denominator.value()
+    == numerator.value() * result.denominator.value()
+
   common = numerator.magnitude.gcd(denominator.magnitude).to_integer()
   Rational {
-    numerator: divide(numerator, common).quotient,
-    denominator: divide(denominator, common).quotient,
+    numerator: divide_evenly(numerator, common),
+    denominator: divide_evenly(denominator, common),
   }
 }
 
-pub fn Rational.negated(self) -> Rational { Rational { ..self, numerator: @numerator.neg() } }
+pub fn Rational.negated(self) -> Rational {
+  claim result.numerator.value() == -@numerator.value() and result.denominator == @denominator
+
+  Rational { ..self, numerator: @numerator.neg() }
+}
 
 pub fn Rational.plus(self, other: Rational) -> Rational { @minus(other.negated()) }
 
@@ -254,12 +269,40 @@ pub fn Rational.exact_text(self) -> Text {
   }
 }
 
+// Says that a and b are at most half of 1 / `scale` apart.
+pub spec fn is_within_half(a: Rational, b: Rational, scale: Int) -> Bool {
+  2 * scaled_difference(a, b).abs() * scale <= a.denominator.value() * b.denominator.value()
+}
+
+// If units / scale is nearest to a / b, then c / d is as near, as it's the same number.
+proof fn reducing_keeps_error(a: Int, b: Int, c: Int, d: Int, units: Int, scale: Int) {
+  require b > 0, d > 0, scale > 0, c * scale == units * d
+  require -b <= 2 * (units * b - a * scale) <= b
+  claim 2 * (a * d - c * b).abs() * scale <= b * d
+
+  prove (c * b - a * d) * scale == (units * b - a * scale) * d
+
+  scaling_keeps_order(2 * (units * b - a * scale), b, d)
+  scaling_keeps_order(-b, 2 * (units * b - a * scale), d)
+}
+
 // Returns the nearest decimal that has this many places.
 pub fn Rational.rounded(self, places: Size) -> Rational {
+  claim is_within_half(self, result, big.power(10, places))
+
   scale = power_of_ten(places)
   units =
     @numerator.mul(scale).div_rounded(@denominator, :half_up) else panic("a denominator isn't zero")
-  lowest_terms(units, scale)
+  nearest = lowest_terms(units, scale)
+  proof reducing_keeps_error(
+    @numerator.value(),
+    @denominator.value(),
+    nearest.numerator.value(),
+    nearest.denominator.value(),
+    units.value(),
+    scale.value(),
+  )
+  nearest
 }
 
 const rounded_places = 4

@@ -57,6 +57,9 @@ fn main() -> u8 {
       and any read_gap(_) returned given { given == largest }
   }
 
+  // A drawing that's refused gets no output.
+  claim if read_drawing failed _ { result == 2 and io.write_stdout never called }
+
   // Once the job has run, the exit code is 0 just if all was written and there are no problems.
   claim every preflight.run(_, _) returned ran {
     (result == 0)
