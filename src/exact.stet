@@ -279,11 +279,6 @@ proof fn reducing_keeps_error(a: Int, b: Int, c: Int, d: Int, units: Int, scale:
   require b > 0, d > 0, scale > 0, c * scale == units * d
   require -b <= 2 * (units * b - a * scale) <= b
   claim 2 * (a * d - c * b).abs() * scale <= b * d
-
-  prove (c * b - a * d) * scale == (units * b - a * scale) * d
-
-  scaling_keeps_order(2 * (units * b - a * scale), b, d)
-  scaling_keeps_order(-b, 2 * (units * b - a * scale), d)
 }
 
 // Returns the nearest decimal that has this many places.
