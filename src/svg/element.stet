@@ -36,7 +36,9 @@ pub fn attribute(tag: Tag, name: Str) -> Text? {
 fn own_style(tag: Tag) -> Map<Text, Text> {
   var values = Map<Text, Text>(), important = Set<Text>()
   written = attribute(tag, "style") else return values
-  style = css_syntax.strip_comments(written).lower_ascii()
+
+  // A comment separates words, so it has to leave a space.
+  style = css_syntax.strip_comments(written.replace("*/", "*/ ")).lower_ascii()
   for declaration in css_syntax.split_outside(style, ";") {
     (name, some(rest)) = declaration.cut(':') else continue
     (value, priority) = css_syntax.cut_outside(rest, "!")

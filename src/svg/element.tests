@@ -67,6 +67,7 @@ test "nothing else hides it" {
     "style='display:none;display:inline'",
     "style='display:inline!important;display:none'",
     "style='display:none!other'",
+    "style='display:no/**/ne'",
     "style='--display:none;/*;display:none;*/'",
     `style='font-family:";display:none;";fill:url(;display:none;)'`,
   )

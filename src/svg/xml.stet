@@ -56,6 +56,7 @@ fn Parser.read_through(edit self, ending: Str) -> Text {
   line = @line()
   before: Text = @scanner.eat_until_text(ending)
   if not @scanner.eat(ending) { fail broken(line, "{ending} is missing") }
+  if not before.chars.all(is_allowed) { fail broken(line, "there's a control character") }
   before
 }
 
@@ -190,7 +191,8 @@ fn Parser.read_markup(edit self, handle: fn(Event) fails Refusal) {
   } else if @scanner.eat("?") {
     target = @read_name()
     _ = @read_through("?>")
-    if target != "xml" or @has_root { handle(:instruction(target, line)) }
+    if target == "xml" and @has_root { fail broken(line, "the XML declaration isn't at the top") }
+    if target != "xml" { handle(:instruction(target, line)) }
   } else if @scanner.eat("/") {
     name = @read_name()
     _ = @skip_space()
@@ -222,7 +224,8 @@ pub fn each_event(text: Str, handle: fn(Event) fails Refusal) {
         else => handle(:words(line))
       }
       char if is_allowed(char) => {
-        _ = parser.scanner.eat_chars_while(next => next is not '<' | '&' and is_allowed(next))
+        rest = parser.scanner.eat_chars_while(next => next is not '<' | '&' and is_allowed(next))
+        if "{char}{rest}".contains("]]>") { fail broken(line, "]]> closes nothing") }
         handle(:words(line))
       }
       else => fail broken(line, "there's a control character")

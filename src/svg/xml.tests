@@ -67,6 +67,9 @@ test "broken XML is refused with its line" {
     "<a>\n<!DOCTYPE a></a>",
     "\n<?xml\n<a/>",
     "\n<!-- -->",
+    "<a>\n<!-- \u{1} --></a>",
+    "<a>\n]]></a>",
+    "<a>\n<?xml?></a>",
   )
 
   expect events(text) fails Refusal { line: 2, .. }
