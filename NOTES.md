@@ -8,6 +8,9 @@
   skip it, but SVG shows it, and no visible shape may be left out. So it's cut.
 - **Should a `clipPath` outside `defs` be skipped?** Clipping is ignored, but that element isn't in
   the ticket's list of what's skipped. So it's refused.
+- **Should rounding also keep lines apart?** It gets more places only if two points would become
+  one, as the ticket says. So lines that are less than a billionth of a unit apart could touch or
+  overlap in the SVG. Rules 1 to 7 are taken to be about the exact cuts.
 
 ## Rules that must always hold
 1. No stretch of line is cut twice.

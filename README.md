@@ -7,9 +7,10 @@ the cuts so that pieces don't fall out early.
 `stet build` writes tmp/main, and the folder tmp/main.foreign that has to stay beside it. Building
 needs Go 1.23 or later and a C compiler.
 
-A drawing has a segment on each line, as `x1 y1 x2 y2` in decimals, and `#` begins a comment. It's
-read from a file, or else from standard input. `--gap` is the largest gap that may be repaired.
-Choose a gap smaller than your finest detail, since a join may reshape anything that's narrower.
+A drawing is an SVG, or text with a segment on each line, as `x1 y1 x2 y2` in decimals, where `#`
+begins a comment. It's read from a file, or else from standard input. `--gap` is the largest gap
+that may be repaired. Choose a gap smaller than your finest detail, since a join may reshape
+anything that's narrower.
 
     tmp/main --gap 0.1 <<END
     0 0 40 0        # a plate whose last side stops short
@@ -44,6 +45,49 @@ gap still follows its holes. But a plate that's broken into several paths may be
 hole.
 
 200,000 short segments take about ten seconds, and as many long lines side by side about forty-five.
+Reading them from an SVG adds about a second.
+
+## From SVG to SVG
+Input that begins with `<` is an SVG. Say that plate.svg has a plate with a gap, and then its hole:
+
+    <svg xmlns="http://www.w3.org/2000/svg" width="100mm" height="50mm" viewBox="0 0 100 50">
+      <g transform="translate(10,5)">
+        <path d="m 0,0 h 40 v 20 H 0 V 0.05"/>
+        <polygon points="5,5 15,5 10,12.5"/>
+      </g>
+    </svg>
+
+`--svg` prints an SVG for the laser in place of the report. The `fixed:` and `problem:` lines go to
+standard error. The SVG is written even if problems remain, so look at those before you cut.
+
+    $ tmp/main --gap 0.1 --svg plate.svg > cuts.svg
+    fixed: joined loose ends 10,5 and 10,5.05 at 10,5
+    $ cat cuts.svg
+    <svg xmlns="http://www.w3.org/2000/svg" width="100mm" height="50mm" viewBox="0 0 100 50">
+    <path d="M 15,10 L 25,10 L 20,17.5 Z" fill="none" stroke="red" stroke-width="0.01"/>
+    <path d="M 10,5 L 50,5 L 50,25 L 10,25 Z" fill="none" stroke="red" stroke-width="0.01"/>
+    </svg>
+
+Coordinates and the gap are in the SVG's user units, and y isn't flipped. Its `width`, `height`,
+`viewBox` and `preserveAspectRatio` are kept. A text drawing is taken to be in millimeters with y
+up, so every y is negated, and its page is the box around it plus 1 mm on every side.
+
+- **Read:** `line`, `polyline`, `polygon`, `rect` and `path` (M, L, H, V and Z, absolute or
+  relative), at the top or in groups, with `translate`, `scale`, `matrix`, and `rotate` by multiples
+  of 90. Numbers are exact, with exponents up to ±400.
+- **Skipped,** with all their contents: `defs`, `metadata`, `title`, `desc`, `style`, elements of
+  other namespaces, and anything whose `display` is `none` by its attribute or its own `style`. So
+  are comments, the XML declaration and a doctype.
+- **Ignored:** other styling, including style sheets and clipping. Shapes of every color are cut,
+  even if they're transparent, clipped away or hidden by a style sheet.
+- **Refused:** everything else, such as curves, circles, rounded corners, text, `use`, a nested
+  `svg`, other transforms, a transform or a shape's geometry in its `style`, a unit on a coordinate,
+  and broken XML or path data. The first such thing is named with its line, nothing is printed on
+  standard output, and the exit code is 2. Have your drawing program turn curves and text into
+  straight segments first.
+- **Rounded:** just a coordinate that no decimal can give, such as 10/3, to the nearest at nine
+  places. If that would make two points one, all such coordinates get 18 places, then 27, and so on.
+  This isn't a repair, and isn't reported.
 
 ## How sure it is
 The geometry is in planar/, in Go with math/big. Nothing is proved about that code, so Stet checks
@@ -79,7 +123,12 @@ piece of a line, once Go has merged doubled lines and split them where they meet
   finds that the join would swing a line over a point. Then they never are.
 - Each point where one, three or more edges end is reported as a loose end, a branch or a crossing,
   and no other point is. A loose end gets the right kind of reason.
-- The exit code is 0 just if the report was written and lists no problem.
+- The SVG is drawn with just the report's cuts, in their order, open or closed as they are. Each
+  coordinate is within half a billionth of the report's, once a text drawing's y is negated, and no
+  two points become one. The page that was read from an SVG is kept. These claims are in
+  src/svg/writer.stet. The other rules are about the exact points, before that rounding.
+- A drawing that's refused gets exit code 2, and no cuts.
+- The exit code is 0 just if no output was lost and no problem remains.
 
 **Only tested:**
 - That Go splits lines at every point where they meet, and nowhere else. Its own check only sees the
@@ -93,7 +142,10 @@ piece of a line, once Go has merged doubled lines and split them where they meet
   never swings a side over a hole isn't checked on a run.
 - The reports of doubled lines and lines with no length, the line numbers, and which two partners
   are named.
-- Reading the drawing and the gap, turning the result into text, and the other exit codes.
+- Reading the drawing and the gap. So the rule that no visible shape of an SVG is silently left out
+  isn't proved.
+- That an SVG's decimals are exact, how many places the rest get, and a text drawing's page.
+- Turning the result into text, as a report or an SVG, and the other exit codes.
 
 The tests read the printed report back, and compare it with a separate plain model on generated
 drawings: shapes on a small grid, curves of many short segments, small marks on an outline, holes
@@ -101,3 +153,6 @@ beside a tilted side, and a crowded sheet. They also turn, scale and move drawin
 can't tell their points apart, with gaps exactly at the limit or a hair off. test/large.sh runs the
 built program on up to 70,000 segments, and test/rows.sh and test/steps.sh time it on long rows of
 one shape.
+
+Generated SVGs, with nested transforms, are compared with the same segments as text, and the SVGs
+that are written are read back. test/svg.sh times one path of 200,000 segments against its text.
