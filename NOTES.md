@@ -1,16 +1,12 @@
 # Notes
 
 ## Open questions
-- **Is geometry in an element's own `style` just "other styling"?** It's taken not to be, since
-  ignoring it would cut a shape in the wrong place, or leave it out. So a CSS transform, a
-  transform's origin, a rect's place, size or radius, or a path's `d` there is refused.
-- **Is a shape with `display="none"` and `style="display:inline"` hidden?** The ticket's words could
-  skip it, but SVG shows it, and no visible shape may be left out. So it's cut.
-- **Should a `clipPath` outside `defs` be skipped?** Clipping is ignored, but that element isn't in
-  the ticket's list of what's skipped. So it's refused.
-- **Should rounding also keep lines apart?** It gets more places only if two points would become
-  one, as the ticket says. So lines that are less than a billionth of a unit apart could touch or
-  overlap in the SVG. Rules 1 to 7 are taken to be about the exact cuts.
+- **With `--nearest`, may an outline go before its hole?** The ticket names no exception to the
+  nearest cut, but rule 3 outranks it. So an outline waits for all that's inside it.
+- **With `--nearest`, should a plate with a gap wait for its holes?** Nothing is inside a path, but
+  a sliver of plywood won't hold the plate, so rule 3 is taken to cover it. A path waits for what it
+  curls around, however wide its gap is. A plate in several paths may still go before its hole, even
+  a closed hole that comes first without the option, since the ticket lets a path precede an outline.
 
 ## Rules that must always hold
 1. No stretch of line is cut twice.
@@ -23,6 +19,7 @@
 7. A repair never swings a side over my hole.
 8. No visible shape of my SVG is silently left out: it's cut, or the file is refused.
 9. The SVG that I get has just the report's cuts, in their order, never resized or mirrored.
+10. `--nearest` changes only the order: I get the same cuts, each once.
 
 ## Other rules
 - A gap, or a coordinate in a text drawing, is a plain decimal of any length. Exponents and commas
@@ -63,12 +60,24 @@
 - Outlines that touch count as a crossing.
 - Lines that have problems are still in the cutting order. Where lines cross or parts share a side,
   the inner lines are paths, and the outline around them all comes last.
-- Outlines are cut counterclockwise, with y pointing up. At one level they come before paths, and
-  go by the order of the input. The laser's travel between cuts isn't minimized.
-- Paths at one level go smallest first, and equal sizes by the order of the input. A path's size is
-  the exact width plus height of the smallest upright box around it, after repairs.
+- Outlines are cut counterclockwise, with y pointing up.
+- In the *usual order*, without `--nearest`, the outlines at one level come before its paths, and go
+  by the order of the input.
+- In that order, paths at one level go smallest first, and equal sizes by the order of the input. A
+  path's size is the exact width plus height of the smallest upright box around it, after repairs.
 - A shape whose gap wasn't repaired is a path, and nothing is inside a path.
 - An empty drawing prints nothing, and exits with 0.
+
+### With `--nearest`
+- The laser begins at the report's 0,0, and after a cut it's at that cut's last point. Of the cuts
+  that aren't waiting, it takes the one whose first point is nearest, by exact straight-line
+  distance. Ties go by the usual order.
+- An outline waits for every cut inside it.
+- A path that's no part of a closed shape waits for each cut that it curls around, and that precedes
+  it in the usual order. It *curls around* a cut if, with a straight line between its ends, it would
+  wind around one of that cut's points. A point on that straight line doesn't count.
+- Nothing else waits. So a side that two parts share may be cut before their holes, while the
+  outline around both still holds them.
 
 ### SVG
 - An SVG gets the report that its segments would give as text, in the same order, however they're
@@ -80,7 +89,11 @@
   still read, so its lines are reported. A negative size or radius is refused.
 - A rect's corners are square if either radius is 0.
 - `display` is read as CSS does: in any case, with `style` over the attribute, and the last or
-  `!important` declaration over the others.
+  `!important` declaration over the others. So a shape with `display="none"` and
+  `style="display:inline"` is cut.
+- Geometry in an element's own `style` is refused: a CSS transform, a transform's origin, a rect's
+  place, size or radius, or a path's `d`.
+- A `clipPath` outside `defs` is refused.
 - What's skipped still has to be well-formed XML.
 - An element with no namespace is SVG's, and one whose prefix isn't declared is refused.
 - A doctype's entities aren't expanded, so one is refused wherever its value would matter.
@@ -88,4 +101,6 @@
   instruction other than `xml-stylesheet` are refused.
 - An SVG is read as UTF-16 if its byte order mark says so, and otherwise as UTF-8. Its comments and
   labels may be in any encoding.
+- Rounding gets more places only if two points would become one. So lines that are less than a
+  billionth of a unit apart may touch or overlap in the SVG. Rules 1 to 7 are about the exact cuts.
 - With `--svg`, losing the `fixed:` and `problem:` lines counts as lost output.
