@@ -93,10 +93,14 @@ pub spec fn Rational.order(self, other: Rational) -> Int {
   )
 }
 
-fn Rational.compare(self, other: Rational) -> Int {
+pub fn Rational.compare(self, other: Rational) -> Int {
   claim result == @order(other)
 
   compare_fractions(@numerator, @denominator, other.numerator, other.denominator)
+}
+
+pub fn Rational.clamp(self, low: Rational, high: Rational) -> read Rational {
+  if @compare(low) < 0 { low } else if @compare(high) > 0 { high } else { self }
 }
 
 // Points are ordered by x and then by y, which is also their order along any straight line.
@@ -120,6 +124,27 @@ pub proof fn points_are_ordered(a: Point, b: Point, c: Point) {
 }
 
 pub proof fn point_order_reverses(a: Point, b: Point) { claim a.order(b) == -b.order(a) }
+
+// A straight-line distance, which is kept as its square. That isn't in lowest terms, so it's only
+// compared.
+pub type Distance { square: Rational }
+
+// Measures from a point to (x, y).
+pub fn Distance.new(from: Point, x: Rational, y: Rational) -> Distance {
+  x_scale = from.x.denominator.mul(x.denominator)
+  y_scale = from.y.denominator.mul(y.denominator)
+  across = difference(from.x, x).mul(y_scale)
+  up = difference(from.y, y).mul(x_scale)
+  scale = x_scale.mul(y_scale)
+  Distance {
+    square: Rational {
+      numerator: across.mul(across).add(up.mul(up)),
+      denominator: scale.mul(scale),
+    },
+  }
+}
+
+pub fn Distance.compare(self, other: Distance) -> Int { @square.compare(other.square) }
 
 // The width plus the height of an upright box. It isn't in lowest terms, so it's only compared.
 pub type BoxSize { sum: Rational }

@@ -56,6 +56,12 @@ pub fn Spot.is_within(self, gap: Number, other: Spot) -> Bool {
   across.mul(across).add(up.mul(up)).compare(reach.mul(reach)) <= 0
 }
 
+pub fn Spot.squared_distance(self, other: Spot) -> Number {
+  across = cross(@x, @scale, other.x, other.scale)
+  up = cross(@y, @scale, other.y, other.scale)
+  Number { top: across.pow(2).add(up.pow(2)), bottom: @scale.mul(other.scale).pow(2) }
+}
+
 fn Number.minus(self, other: Number) -> Number {
   Number { top: cross(@top, @bottom, other.top, other.bottom), bottom: @bottom.mul(other.bottom) }
 }

@@ -1,0 +1,38 @@
+import random { Rng }
+import ./input
+import ./model { Spot }
+import ./sketches
+
+// Many of these are equal or equally far apart, and they may differ by less than a float can show.
+fn scattered_points(edit rng: Rng) -> List<Point> {
+  crowded = sketches.crowded(edit rng)
+  sketch = if rng.below(3) == 0 { sketches.distorted(crowded, edit rng) } else { crowded }
+  segments = input.read_segments(sketch.drawing) catch _ { panic("a sketch is valid") }
+  segments.first_items(1 + rng.below(segments.size)).map(segment => segment.from)
+}
+
+test "the tree finds the first of the nearest items, as they come and go" (seed: u64) {
+  var rng = random.new(seed)
+  points = scattered_points(edit rng)
+  spots = points.map(point => Spot.read(point.exact_text()))
+  var tree = BoxTree(List.filled_by(points.size, item => Bounds.at(item)), points)
+  var present = Set<Size>()
+  for _ in 0..100 {
+    item = rng.below(points.size)
+    if present.has(item) {
+      _ = present.swap_remove(item)
+      tree.remove(item)
+    } else {
+      present.add(item)
+      tree.add(item)
+    }
+
+    from = rng.below(points.size)
+    var measured =
+      present.keys().sorted().map(each => (each, spots[each].squared_distance(spots[from])))
+    measured.sort_with((a, b) => a.1.order(b.1) < 0)
+    expect tree.nearest(points[from]) == measured.first().map(((nearest, _)) => nearest)
+  }
+}
+
+expect BoxTree([], []).nearest(exact.origin) is none
