@@ -125,6 +125,7 @@ fn find_outlines_around(cuts: [Cut], levels: [Level]) -> Around {
 pub fn order_cuts(drawing: Drawing, faces: Faces) -> List<Cut> {
   require faces.sides.size == drawing.edges.size
   claim any around: Around { safety.is_safe(result, drawing.edges, faces.sides, around) }
+  claim safety.goes_outward(result, faces.sides)
 
   levels = find_levels(faces)
   outlines = in_input_order(trace_outlines(drawing, faces, levels))
@@ -149,5 +150,6 @@ pub fn order_cuts(drawing: Drawing, faces: Faces) -> List<Cut> {
     panic("the cutting order isn't safe")
   }
 
+  if not safety.check_outward(cuts, faces.sides) { panic("the cutting order doesn't go outward") }
   cuts
 }

@@ -124,9 +124,11 @@ pub fn run(segments: [Segment], gap: Gap) -> Outcome {
 
   // The order is safe for the faces that Go found.
   claim any Geometry.find_faces(asked) returned faces {
-    asked == result.cleaned and any around: Around {
-      safety.is_safe(result.cuts, asked.edges, faces.sides, around)
-    }
+    asked == result.cleaned
+      and safety.goes_outward(result.cuts, faces.sides)
+      and any around: Around {
+        safety.is_safe(result.cuts, asked.edges, faces.sides, around)
+      }
   }
 
   // Each loose end, branch and crossing of the edges is listed.

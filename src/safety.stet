@@ -9,7 +9,6 @@ pub spec fn is_safe(cuts: [Cut], edges: [Edge], sides: [Sides], around: Around) 
   sequence = cuts.flat_map(cut => cut.edges)
   sides.size == edges.size
     and has_each_edge_once(sequence, edges.size)
-    and goes_outward(sequence, sides)
     and (every at in 0..sequence.size { is_held(sequence, sides, at) })
     and precedes_outlines(cuts)
     and (every cut in cuts { is_unbroken(cut, edges) })
@@ -49,9 +48,11 @@ pub spec fn has_each_edge_once(sequence: [Size], edge_count: Int) -> Bool {
     and every edge in 0..edge_count { sequence.count(each => each == edge) == 1 }
 }
 
-// A figure that's inside another has a greater nesting, so all of it is cut first.
-spec fn goes_outward(sequence: [Size], sides: [Sides]) -> Bool {
-  every at in 1..sequence.size {
+// A figure that's inside another has a greater nesting, so all of it is cut first. Only the usual
+// order has to do this, since it cuts the holes of all the parts before any part's outline.
+pub spec fn goes_outward(cuts: [Cut], sides: [Sides]) -> Bool {
+  sequence = cuts.flat_map(cut => cut.edges)
+  (every edge in sequence { edge < sides.size }) and every at in 1..sequence.size {
     sides[sequence[at - 1]].nesting >= sides[sequence[at]].nesting
   }
 }
@@ -92,11 +93,11 @@ fn check_each_edge_once(sequence: [Size], edge_count: Size) -> Bool {
   times_cut.all(times => times == 1)
 }
 
-fn check_outward(sequence: [Size], sides: [Sides]) -> Bool {
-  proved require every edge in sequence { edge < sides.size }
-  claim result == goes_outward(sequence, sides)
+pub fn check_outward(cuts: [Cut], sides: [Sides]) -> Bool {
+  claim result == goes_outward(cuts, sides)
 
-  every at in 1..sequence.size {
+  sequence = cuts.flat_map(cut => cut.edges)
+  (sequence.all(edge => edge < sides.size)) and every at in 1..sequence.size {
     sides[sequence[at - 1]].nesting >= sides[sequence[at]].nesting
   }
 }
@@ -161,7 +162,5 @@ pub fn check(cuts: [Cut], edges: [Edge], sides: [Sides], around: Around) -> Bool
   }
 
   sequence = cuts.flat_map(cut => cut.edges)
-  check_each_edge_once(sequence, edges.size)
-    and check_outward(sequence, sides)
-    and check_held(sequence, sides)
+  check_each_edge_once(sequence, edges.size) and check_held(sequence, sides)
 }

@@ -42,8 +42,15 @@ test "an order is refused if it repeats an edge, misses one or makes one up" {
   expect not is_accepted([hole, Cut { ..divider, edges: [2, 5] }, outline])
 }
 
+test "an order that begins a figure before its hole doesn't go outward, though it may be safe" {
+  expect check_outward([hole, divider, outline], part)
+  expect not check_outward([divider, hole, outline], part)
+  expect check([divider, hole, outline], edges, part, Map.of_pairs([(1, 2), (2, 2), (3, 1)]))
+}
+
 test "an order is refused if it begins an outline before its hole" {
-  expect not check([divider, hole, outline], edges, part, Map.of_pairs([(1, 2), (2, 2), (3, 1)]))
+  hole_last = [Cut { ..divider, inside: 1 }, outline, Cut { ..hole, inside: 1 }]
+  expect not check(hole_last, edges, part, Map.of_pairs([(1, 1), (2, 1), (3, 2)]))
   expect not is_accepted([hole, divider, Cut { ..outline, inside: 1 }])
 }
 
