@@ -1,4 +1,4 @@
-// preflight --gap DISTANCE [--svg] [FILE]
+// preflight --gap DISTANCE [--nearest] [--svg] [FILE]
 //
 // Reads a laser cutting drawing, and prints the order in which to cut it.
 import cli
@@ -14,6 +14,7 @@ import ./svg/xml
 // Checks a laser cutting drawing, and orders its cuts.
 data Options {
   gap: Text,        // the largest gap that may be repaired, in the drawing's units
+  nearest: Bool,    // from 0,0, go to the nearest cut next, but cut holes before their outline
   svg: Bool,        // print an SVG for the laser, with fixes and problems on standard error
   file: cli.File?,  // an SVG, or x1 y1 x2 y2 on each line (default: standard input)
 }
@@ -42,17 +43,17 @@ fn main() -> u8 {
   }
 
   claim before report.text(reported, format) {
-    (any preflight.run(_, _) returned ran { ran == reported })
+    (any preflight.run(_, _, _) returned ran { ran == reported })
       and any read_drawing(_) returned found { found.format == format }
   }
 
   claim before writer.text(written, format) {
-    (any preflight.run(_, _) returned ran { ran == written })
+    (any preflight.run(_, _, _) returned ran { ran == written })
       and any read_drawing(_) returned found { found.format == format }
   }
 
   // The job is given the drawing and the gap that were read.
-  claim before preflight.run(drawn, largest) {
+  claim before preflight.run(drawn, largest, _) {
     (any read_drawing(_) returned found { found.segments == drawn })
       and any read_gap(_) returned given { given == largest }
   }
@@ -61,7 +62,7 @@ fn main() -> u8 {
   claim if read_drawing failed _ { result == 2 and io.write_stdout never called }
 
   // Once the job has run, the exit code is 0 just if all was written and there are no problems.
-  claim every preflight.run(_, _) returned ran {
+  claim every preflight.run(_, _, _) returned ran {
     (result == 0)
       == (ran.problems.is_empty()
         and io.write_stdout returned _
@@ -82,7 +83,7 @@ fn main() -> u8 {
     }
   }
 
-  outcome = preflight.run(document.segments, gap)
+  outcome = preflight.run(document.segments, gap, if options.nearest { :nearest } else { :usual })
   format = document.format
   output = if options.svg { writer.text(outcome, format) } else { report.text(outcome, format) }
   io.write_stdout(output) catch e {

@@ -226,3 +226,131 @@ test "an SVG that's refused exits with 2, and prints only why" with scenarios {
     }
   })
 }
+
+test "with --nearest, the laser goes from 0,0 to the nearest cut each time" with scenarios {
+  drawing = "60 0 62 0\n62 0 62 2\n62 2 60 0\n"
+    + "10 0 12 0\n12 0 12 2\n12 2 10 0\n"
+    + "0 15 2 15\n2 15 2 17\n2 17 0 15\n"
+    + "25 0 27 0\n27 0 27 2\n27 2 25 0\n"
+  with_tool(() => {
+    expect run_command("--gap 0.1 --nearest", input: drawing) == CommandResult {
+      stdout: """
+        cut 1: outline: 10,0 12,0 12,2 10,0
+        cut 2: outline: 25,0 27,0 27,2 25,0
+        cut 3: outline: 0,15 2,15 2,17 0,15
+        cut 4: outline: 60,0 62,0 62,2 60,0
+
+        """,
+    }
+
+    expect run_command("--gap 0.1", input: drawing) == CommandResult {
+      stdout: """
+        cut 1: outline: 60,0 62,0 62,2 60,0
+        cut 2: outline: 10,0 12,0 12,2 10,0
+        cut 3: outline: 0,15 2,15 2,17 0,15
+        cut 4: outline: 25,0 27,0 27,2 25,0
+
+        """,
+    }
+  })
+}
+
+test "of cuts that are equally near, the first in the usual order is next" with scenarios {
+  drawing = "40 40 42 40\n42 40 42 42\n42 42 40 40\n"
+    + "6 8 8 8\n8 8 8 10\n8 10 6 8\n"
+    + "-10 0 -8 0\n-8 0 -8 2\n-8 2 -10 0\n"
+  with_tool(() => {
+    expect run_command("--gap 0.1 --nearest", input: drawing) == CommandResult {
+      stdout: """
+        cut 1: outline: 6,8 8,8 8,10 6,8
+        cut 2: outline: -10,0 -8,0 -8,2 -10,0
+        cut 3: outline: 40,40 42,40 42,42 40,40
+
+        """,
+    }
+  })
+}
+
+test "a cut that's a hair nearer is next" with scenarios {
+  drawing = "10.00000000000000000001 0 12 0\n12 0 12 2\n12 2 10.00000000000000000001 0\n"
+    + "6 8 8 8\n8 8 8 10\n8 10 6 8\n"
+  with_tool(() => {
+    expect run_command("--gap 0.1 --nearest", input: drawing) == CommandResult {
+      stdout: """
+        cut 1: outline: 6,8 8,8 8,10 6,8
+        cut 2: outline: 10.00000000000000000001,0 12,0 12,2 10.00000000000000000001,0
+
+        """,
+    }
+  })
+}
+
+test "after a path, the laser is at its far end" with scenarios {
+  drawing = "0 20 2 20\n2 20 2 22\n2 22 0 20\n" + "3 5 3 9\n52 1 52 6\n1 0 50 0\n"
+  with_tool(() => {
+    expect run_command("--gap 0.1 --nearest", input: drawing) == CommandResult {
+      exit_code: 1,
+      stdout: """
+        cut 1: path: 1,0 50,0
+        cut 2: path: 52,1 52,6
+        cut 3: path: 3,5 3,9
+        cut 4: outline: 0,20 2,20 2,22 0,20
+        problem: loose end at 1,0 (line 6): no other loose end is within the gap
+        problem: loose end at 3,5 (line 4): no other loose end is within the gap
+        problem: loose end at 3,9 (line 4): no other loose end is within the gap
+        problem: loose end at 50,0 (line 6): no other loose end is within the gap
+        problem: loose end at 52,1 (line 5): no other loose end is within the gap
+        problem: loose end at 52,6 (line 5): no other loose end is within the gap
+
+        """,
+    }
+  })
+}
+
+test "with --nearest, a hole names its outline by its new number" with scenarios {
+  drawing = "50 10 30 10\n30 10 30 0\n30 0 50 0\n50 0 50 10\n"
+    + "35 4 37 4\n37 4 37 6\n37 6 35 4\n"
+    + "20 10 0 10\n0 10 0 0\n0 0 20 0\n20 0 20 10\n"
+    + "5 4 7 4\n7 4 7 6\n7 6 5 4\n"
+  with_tool(() => {
+    expect run_command("--gap 0.1 --nearest", input: drawing) == CommandResult {
+      stdout: """
+        cut 1: outline inside cut 2: 5,4 7,4 7,6 5,4
+        cut 2: outline: 20,10 0,10 0,0 20,0 20,10
+        cut 3: outline inside cut 4: 35,4 37,4 37,6 35,4
+        cut 4: outline: 50,10 30,10 30,0 50,0 50,10
+
+        """,
+    }
+  })
+}
+
+test "with --nearest and --svg, the SVG has the new order" with scenarios {
+  drawing = """
+    <svg xmlns="http://www.w3.org/2000/svg" width="100mm" height="50mm" viewBox="0 0 100 50">
+    <rect x="70" y="5" width="20" height="10"/>
+    <g transform="translate(40,5)"><path d="m 0,0 h 20 v 10 H 0 V 0.05"/></g>
+    <rect x="5" y="5" width="20" height="10"/>
+    </svg>
+
+    """
+  with_tool(() => {
+    expect run_command("--gap 0.1 --nearest --svg", input: drawing) == CommandResult {
+      stdout: """
+        <svg xmlns="http://www.w3.org/2000/svg" width="100mm" height="50mm" viewBox="0 0 100 50">
+        <path d="M 5,5 L 25,5 L 25,15 L 5,15 Z" fill="none" stroke="red" stroke-width="0.01"/>
+        <path d="M 40,5 L 60,5 L 60,15 L 40,15 Z" fill="none" stroke="red" stroke-width="0.01"/>
+        <path d="M 70,5 L 90,5 L 90,15 L 70,15 Z" fill="none" stroke="red" stroke-width="0.01"/>
+        </svg>
+
+        """,
+      stderr: "fixed: joined loose ends 40,5 and 40,5.05 at 40,5\n",
+    }
+  })
+}
+
+test "with --nearest, an empty drawing prints nothing" with scenarios {
+  with_tool(() => {
+    expect run_command("--gap 0.1 --nearest", input: "") == CommandResult {}
+  })
+}

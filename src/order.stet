@@ -5,7 +5,10 @@
 // edges are cut first, nothing comes loose while it has an edge left to cut.
 import ./drawing { Cut, Drawing, Faces, Sides, outside }
 import ./exact { BoxSize }
+import ./nearest
 import ./safety { Around }
+
+pub type Ordering = usual | nearest
 
 // `entry` is the edge that's crossed last on the way in, so it's on the outline around the face.
 data Level { depth: Size, entry: Size? }
@@ -152,4 +155,56 @@ pub fn order_cuts(drawing: Drawing, faces: Faces) -> List<Cut> {
 
   if not safety.check_outward(cuts, faces.sides) { panic("the cutting order doesn't go outward") }
   cuts
+}
+
+// Each cut has a position of its own in `reordered`, which has nothing else. It's unchanged there,
+// except that it names its outline by that one's new position.
+pub spec fn has_same_cuts(cuts: [Cut], reordered: [Cut]) -> Bool {
+  any positions: [Size] { is_reordered_by(positions, cuts, reordered) }
+}
+
+spec fn is_reordered_by(positions: [Size], cuts: [Cut], reordered: [Cut]) -> Bool {
+  positions.size == cuts.size
+    and reordered.size == cuts.size
+    and (every index, position in positions {
+      position < reordered.size and not positions[..index].has(position)
+    })
+    and every index, cut in cuts {
+      moved = reordered[positions[index]]
+      moved == Cut { ..cut, inside: moved.inside }
+        and moved.inside == if cut.inside is some(outline) { positions.get(outline) } else { none }
+    }
+}
+
+// `tour` has the cuts' old positions, in their new order.
+fn reorder(cuts: [Cut], tour: [Size]) -> List<Cut> {
+  claim has_same_cuts(cuts, result)
+
+  var positions = List<Size>.filled(cuts.size, 0)
+  for position, index in tour { positions[index] = position }
+  if tour.size != cuts.size or any index in 0..cuts.size { tour[positions[index]] != index } {
+    panic("a cut was lost or repeated")
+  }
+
+  reordered = tour.map(index => Cut {
+    ..cuts[index],
+    inside: cuts[index].inside.map(outline => positions[outline]),
+  })
+
+  prove is_reordered_by(positions, cuts, reordered)
+  reordered
+}
+
+// Takes the cuts in the usual order.
+pub fn nearest_first(cuts: [Cut], drawing: Drawing, faces: Faces) -> List<Cut> {
+  claim has_same_cuts(cuts, result)
+  claim any around: Around { safety.is_safe(result, drawing.edges, faces.sides, around) }
+
+  reordered = reorder(cuts, nearest.tour(cuts, drawing))
+  around = find_outlines_around(reordered, find_levels(faces))
+  if not safety.check(reordered, drawing.edges, faces.sides, around) {
+    panic("the order for --nearest isn't safe")
+  }
+
+  reordered
 }

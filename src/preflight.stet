@@ -7,7 +7,7 @@ import ./face_check
 import ./geometry { Geometry, Overlap }
 import ./input { Segment }
 import ./laser
-import ./order
+import ./order { Ordering }
 import ./partners { find_partners }
 import ./problems { Problem }
 import ./repair
@@ -91,7 +91,7 @@ fn join_loose_ends(take drawn: Drawing, gap: Gap, edit fixes: List<Fix>) -> Clea
   }
 }
 
-pub fn run(segments: [Segment], gap: Gap) -> Outcome {
+pub fn run(segments: [Segment], gap: Gap, ordering: Ordering = :usual) -> Outcome {
   spec drawn = result.repairs.drawn
   spec moves = laser.moves(result.cleaned, result.cuts)
 
@@ -125,10 +125,18 @@ pub fn run(segments: [Segment], gap: Gap) -> Outcome {
   // The order is safe for the faces that Go found.
   claim any Geometry.find_faces(asked) returned faces {
     asked == result.cleaned
-      and safety.goes_outward(result.cuts, faces.sides)
+      and (if ordering is :usual { safety.goes_outward(result.cuts, faces.sides) })
       and any around: Around {
         safety.is_safe(result.cuts, asked.edges, faces.sides, around)
       }
+  }
+
+  // --nearest changes only the order of the cuts.
+  claim any order.order_cuts(asked, _) returned usual {
+    asked == result.cleaned and match ordering {
+      :usual => result.cuts == usual
+      :nearest => order.has_same_cuts(usual, result.cuts)
+    }
   }
 
   // Each loose end, branch and crossing of the edges is listed.
@@ -143,7 +151,8 @@ pub fn run(segments: [Segment], gap: Gap) -> Outcome {
   Cleaned { drawing: cleaned, repairs } = join_loose_ends(arranged, gap, edit fixes)
   faces = Geometry.find_faces(cleaned) catch e { panic("the edges are wrong: {e.message}") }
   if not face_check.check(cleaned, faces) { panic("what's around an edge is wrong") }
-  cuts = order.order_cuts(cleaned, faces)
+  var cuts = order.order_cuts(cleaned, faces)
+  if ordering is :nearest { cuts = order.nearest_first(cuts, cleaned, faces) }
   proof laser.moves_are_the_edges(cleaned, cuts)
   proof enclosure.safe_order_has_holes_first(cleaned, cuts, faces.sides)
   remaining = problems.find(cleaned, gap)

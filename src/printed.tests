@@ -2,6 +2,7 @@
 import ./exact { Rational }
 import ./input
 import ./model { Line, Spot }
+import ./order { Ordering }
 import ./preflight
 import ./report
 import ./sketches { Sketch }
@@ -117,8 +118,8 @@ pub fn Printed.read(text: Str) -> Printed {
   printed
 }
 
-pub fn Printed.of(sketch: Sketch) -> Printed {
+pub fn Printed.of(sketch: Sketch, ordering: Ordering = :usual) -> Printed {
   segments = input.read_segments(sketch.drawing) catch _ { panic("a sketch is valid") }
   gap = Rational.from_decimal(sketch.gap) else panic("a sketch's gap is a decimal")
-  Printed.read(report.text(preflight.run(segments, gap), :text))
+  Printed.read(report.text(preflight.run(segments, gap, ordering), :text))
 }

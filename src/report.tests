@@ -1,13 +1,14 @@
 import ./exact { Rational }
 import ./geometry { Geometry }
 import ./input
+import ./order { Ordering }
 
 // The lines of the report that begin with `label`, without it. A semicolon ends a line of
 // `drawing`.
-fn reported(label: Str, drawing: Str, gap: Str) -> List<Text> {
+fn reported(label: Str, drawing: Str, gap: Str, ordering: Ordering = :usual) -> List<Text> {
   segments = input.read_segments(drawing.replace(";", "\n"))
-  report =
-    text(preflight.run(segments, Rational.from_decimal(gap) else panic("not a decimal")), :text)
+  largest = Rational.from_decimal(gap) else panic("not a decimal")
+  report = text(preflight.run(segments, largest, ordering), :text)
   report.lines().filter_map(line => line.strip_prefix(label).map(rest => "{rest}"))
 }
 
@@ -320,6 +321,27 @@ test "the middle of a grid is cut before the lines that hold it" {
   expect order.size == 10
   expect order[0] == "1: outline inside cut 10: 1,2 1,1 2,1 2,2 1,2"
   expect order[9].starts_with("10: outline: 0,0 1,0 2,0 3,0")
+}
+
+fn nearest_cuts(drawing: Str) -> List<Text> { reported("cut ", drawing, "0", :nearest) }
+
+test "the nearest outline waits for all that's inside it, and the next nearest cut goes first" {
+  nest = "{rectangle(0, 0, 9, 9)}; {rectangle(1, 1, 8, 8)}; 6 6 7 6"
+  expect nearest_cuts("{nest}; {rectangle(-3, 0, -2, 1)}") == [
+    "1: outline: -3,0 -2,0 -2,1 -3,1 -3,0",
+    "2: path inside cut 3: 6,6 7,6",
+    "3: outline inside cut 4: 1,1 8,1 8,8 1,8 1,1",
+    "4: outline: 0,0 9,0 9,9 0,9 0,0",
+  ]
+}
+
+test "a side that two parts share doesn't wait for their holes" {
+  parts = "{rectangle(0, 0, 4, 4)}; {rectangle(4, 0, 8, 4)}"
+  expect nearest_cuts("{parts}; {rectangle(5, 1, 6, 2)}") == [
+    "1: path inside cut 3: 4,0 4,4",
+    "2: outline inside cut 3: 5,1 6,1 6,2 5,2 5,1",
+    "3: outline: 0,0 4,0 8,0 8,4 4,4 0,4 0,0",
+  ]
 }
 
 test "a meeting place that's too far is refused, whatever Go proposes" {
