@@ -8,7 +8,7 @@ pub fn Bounds.at(point: Size) -> Bounds {
   Bounds { left: point, right: point, bottom: point, top: point }
 }
 
-fn Bounds.around(boxes: [Bounds], points: [Point]) -> Bounds {
+pub fn Bounds.around(boxes: [Bounds], points: [Point]) -> Bounds {
   require not boxes.is_empty()
 
   var all = boxes[0]
@@ -20,6 +20,13 @@ fn Bounds.around(boxes: [Bounds], points: [Point]) -> Bounds {
   }
 
   all
+}
+
+fn Bounds.meets(self, other: Bounds, points: [Point]) -> Bool {
+  points[@left].x.compare(points[other.right].x) <= 0
+    and points[other.left].x.compare(points[@right].x) <= 0
+    and points[@bottom].y.compare(points[other.top].y) <= 0
+    and points[other.bottom].y.compare(points[@top].y) <= 0
 }
 
 fn Bounds.is_wide(self, points: [Point]) -> Bool {
@@ -131,4 +138,22 @@ fn BoxTree.improve(self, edit best: Prospect?, take offered: Prospect?, from: Po
   if worse is some(other) and other.beats(better) { swap(edit better, edit worse) }
   @improve(edit best, better, from)
   @improve(edit best, worse, from)
+}
+
+// Returns some item below `limit` whose box meets the area, and that passes the test.
+pub fn BoxTree.find(self, area: Bounds, limit: Size, passes: fn(Size) -> Bool) -> Size? {
+  if @nodes.is_empty() { return none }
+  var unsearched: List<Size> = [@nodes.size - 1]
+  while unsearched.pop() is some(index) {
+    node = @nodes[index]
+    first = node.first else continue
+    if first >= limit or not node.bounds.meets(area, @points) { continue }
+    if node.halves is some((low, high)) {
+      unsearched.extend([high, low])
+    } else if passes(first) {
+      return first
+    }
+  }
+
+  none
 }

@@ -1,10 +1,11 @@
 // Chooses the order for --nearest. Throughout, a cut goes by its position in the usual order.
 import ./boxes { Bounds, BoxTree }
-import ./drawing { Cut, Drawing }
+import ./drawing { Cut, Drawing, Faces }
 import ./exact
+import ./line { Line }
 
 // Returns each cut once. The next is always the nearest of those that aren't waiting for another.
-pub fn tour(cuts: [Cut], drawing: Drawing) -> List<Size> {
+pub fn tour(cuts: [Cut], drawing: Drawing, faces: Faces) -> List<Size> {
   var uncut_inside = List.filled(cuts.size, 0)
   for cut in cuts {
     if cut.inside is some(outline) { uncut_inside[outline] += 1 }
@@ -16,11 +17,33 @@ pub fn tour(cuts: [Cut], drawing: Drawing) -> List<Size> {
   }
 
   routes = cuts.map(cut => point_indexes(cut, drawing))
+  extents = routes.map(route => Bounds.around(route.map(point => Bounds.at(point)), drawing.points))
+  var uncut = BoxTree(extents, drawing.points)
+  for index in 0..cuts.size { uncut.add(index) }
+
+  var paths_waiting_for = List.filled(cuts.size, List<Size>())
   var done = List<Size>(), laser = exact.origin
   while ready.nearest(laser) is some(next) {
     ready.remove(next)
+
+    // A path with one face on both sides may be a plate with a gap, which a sliver won't hold. No
+    // cut waits for one that's later in the usual order, so some cut is always ready.
+    sides = faces.sides[cuts[next].edges[0]]
+    if sides.left == sides.right and cuts[next].edges.size > 1 {
+      found = uncut.find(extents[next], limit: next, other => {
+        routes[other].any(point => curls_around(routes[next], point, drawing))
+      })
+
+      if found is some(hole) {
+        paths_waiting_for[hole].push(next)
+        continue
+      }
+    }
+
     done.push(next)
+    uncut.remove(next)
     laser = drawing.points[routes[next][routes[next].size - 1]]
+    for path in paths_waiting_for[next] { ready.add(path) }
 
     // Each face has an edge on the nearest outline around it, and that holds it until its other
     // edges are cut. So no piece comes loose early, in whatever order those go.
@@ -37,4 +60,24 @@ fn point_indexes(cut: Cut, drawing: Drawing) -> List<Size> {
   var route: List<Size> = [cut.start]
   for step, edge in cut.edges { route.push(drawing.edges[edge].far_end(route[step])) }
   route
+}
+
+// Whether the route winds around the point, once a straight line joins its ends. It doesn't if the
+// point is on the way.
+fn curls_around(route: [Size], point: Size, drawing: Drawing) -> Bool {
+  var turns = 0
+  for step, to in route {
+    from = route[if step == 0 { route.size - 1 } else { step - 1 }]
+    if point == to { return false }
+
+    // Points are sorted by x, so their indexes show which stretches pass over or under this one.
+    (left, right) = (min(from, to), max(from, to))
+    if not (left < point < right) { continue }
+    proof drawing.points_rise(left, right)
+    side = Line.through(drawing.points[left], drawing.points[right]).side(drawing.points[point])
+    if side == 0 { return false }
+    if side > 0 { turns += (to - from).sign() }
+  }
+
+  turns != 0
 }

@@ -200,7 +200,7 @@ pub fn nearest_first(cuts: [Cut], drawing: Drawing, faces: Faces) -> List<Cut> {
   claim has_same_cuts(cuts, result)
   claim any around: Around { safety.is_safe(result, drawing.edges, faces.sides, around) }
 
-  reordered = reorder(cuts, nearest.tour(cuts, drawing))
+  reordered = reorder(cuts, nearest.tour(cuts, drawing, faces))
   around = find_outlines_around(reordered, find_levels(faces))
   if not safety.check(reordered, drawing.edges, faces.sides, around) {
     panic("the order for --nearest isn't safe")

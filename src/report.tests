@@ -344,6 +344,34 @@ test "a side that two parts share doesn't wait for their holes" {
   ]
 }
 
+test "the nearest plate waits for its hole, though it has a gap or two, or its ends overlap" {
+  plate = each(
+    "0 0 9 0; 9 0 9 9; 9 9 0 9; 0 9 0 0.15",
+    "0 0 9 0; 9 0 9 9; 8.85 9 0 9; 0 9 0 0.15",
+    "0 0 9 0; 9 0 9 9; 9 9 -1 9; -1 9 -1 -1; -1 -1 10 -1; 10 -1 10 10; 10 10 -2 10",
+  )
+
+  hole = each(rectangle(5, 5, 7, 7), "5 5 7 5; 7 5 7 7; 7 7 5 7; 5 7 5 5.15")
+  order = nearest_cuts("{plate}; {hole}")
+  expect order[0].contains(": 5,5 7,5 7,7 5,7 ")
+}
+
+test "a plate with a gap waits for a hole that touches it" {
+  order = nearest_cuts("0 0 9 0; 9 0 9 9; 9 9 0 9; 0 9 0 0.15; 9 5 7 6; 7 6 7 3; 7 3 9 5")
+  expect order[0] == "1: outline: 9,5 7,6 7,3 9,5"
+}
+
+test "a path doesn't wait for a cut that's only in its box, or is in line with its ends" {
+  path = each("0 0 9 9", "0 0 4 4; 4 4 9 9", "0 0 9 0; 9 0 9 9")
+  expect nearest_cuts("{path}; {rectangle(1, 5, 2, 6)}")[0].starts_with("1: path: 0,0 ")
+  expect nearest_cuts("0 0 9 0; 9 0 9 9; {rectangle(4, 5, 5, 6)}")[0] == "1: path: 0,0 9,0 9,9"
+}
+
+test "a bent side that two parts share doesn't wait for a hole in its bend" {
+  drawing = "{rectangle(0, 0, 9, 9)}; 1 0 8 4; 8 4 1 9; {rectangle(3, 4, 4, 5)}"
+  expect nearest_cuts(drawing)[0] == "1: path inside cut 3: 1,0 8,4 1,9"
+}
+
 test "a meeting place that's too far is refused, whatever Go proposes" {
   far = input.read_segments("0 0.21 0 0")[0].from
   Geometry.meeting_places.answer_next([[far]])
