@@ -251,3 +251,9 @@ pub fn encloses(lines: [Line], spot: Spot) -> Bool {
 
   numbers.any((_, number) => connected.find(2 * number) == connected.find(2 * number + 1))
 }
+
+// Whether a closed run of lines, which may cross itself, winds around a spot that isn't on it.
+pub fn winds_around(lines: [Line], spot: Spot) -> Bool {
+  above = lines.filter(line => line.is_above(spot))
+  above.sum(line => line.from.order_by_x(line.to)) != 0 and not lines.any(line => line.has(spot))
+}

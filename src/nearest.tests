@@ -1,0 +1,103 @@
+// These tests compare what's printed for --nearest with a plain model, on generated drawings.
+import random { Rng }
+import ./model { Spot, encloses, ends_of, figures, winds_around }
+import ./printed { Printed }
+import ./sketches { Sketch }
+
+fn first_point(cut: printed.Cut) -> Spot { cut.moves[0].from }
+fn last_point(cut: printed.Cut) -> Spot { cut.moves[cut.moves.size - 1].to }
+
+fn bridged(path: printed.Cut) -> List<model.Line> {
+  path.moves + [model.Line { from: last_point(path), to: first_point(path) }]
+}
+
+// The cuts that this one waits for. They're found from the points, and not from `inside`.
+fn awaited(cuts: [printed.Cut], index: Size) -> List<Size> {
+  cut = cuts[index]
+  others = List<Size>.filled_by(cuts.size, at => at).filter(at => at != index)
+  if cut.is_outline {
+    return others.filter(at => encloses(cut.moves, cuts[at].moves[0].middle()))
+  }
+
+  is_in_closed_shape = figures(others.flat_map(at => cuts[at].moves)).any(figure => {
+    ends_of(figure).has(first_point(cut)) and ends_of(figure).has(last_point(cut))
+  })
+
+  if is_in_closed_shape { return [] }
+  border = bridged(cut)
+  others[..index].filter(at => ends_of(cuts[at].moves).any(end => winds_around(border, end)))
+}
+
+fn plain_tour(cuts: [printed.Cut]) -> List<Size> {
+  waits = List.filled_by(cuts.size, index => awaited(cuts, index))
+  var done = List<Size>(), laser = Spot.read("0,0")
+  while done.size < cuts.size {
+    var ready = List<(Size, model.Number)>()
+    for index, cut in cuts {
+      if not done.has(index) and waits[index].all(other => done.has(other)) {
+        ready.push((index, laser.squared_distance(first_point(cut))))
+      }
+    }
+
+    ready.sort_with((a, b) => a.1.order(b.1) < 0)
+    done.push(ready[0].0)
+    laser = last_point(cuts[ready[0].0])
+  }
+
+  done
+}
+
+fn expect_plain_tour(sketch: Sketch) {
+  Log.line("--gap {sketch.gap}: {sketch.drawing}")  // This is only shown if the test fails.
+  usual = Printed.of(sketch)
+  order = plain_tour(usual.cuts)
+  cuts = order.map(index => printed.Cut {
+    ..usual.cuts[index],
+    inside: order.find_where(outline => usual.cuts[index].inside == outline),
+  })
+
+  report = Printed.of(sketch, :nearest)
+  expect report == Printed { ..usual, cuts }
+
+  // Whatever the rules for waiting say, no line is cut in a piece that has already come loose.
+  lines = report.moves()
+  for index, each in lines { expect not encloses(lines[..index], each.middle()) }
+}
+
+// A few small drawings around 0,0, which may overlap.
+fn sheet(edit rng: Rng) -> Sketch {
+  var text = ""
+  for _ in 0..1 + rng.below(3) {
+    part = if rng.below(3) == 0 { sketches.scribble(edit rng) } else { sketches.on_grid(edit rng) }
+    moved = part.shifted(rng.below(30) - 20, rng.below(30) - 20)
+    for segment in moved.drawing.lines() { text.add("{segment.trim()}\n") }
+  }
+
+  Sketch { drawing: text, gap: if rng.below(2) == 0 { "0" } else { "0.5" } }.shuffled(edit rng)
+}
+
+test "only the order changes, and it's the model's, on a small sheet" (seed: u64) {
+  var rng = random.new(seed)
+  for _ in 0..3 { expect_plain_tour(sheet(edit rng)) }
+}
+
+test "the order is the model's where floats would go wrong" (seed: u64) {
+  var rng = random.new(seed)
+  expect_plain_tour(sketches.distorted(sketches.on_grid(edit rng), edit rng))
+}
+
+test "the order is the model's on curves of many short segments" (seed: u64) {
+  var rng = random.new(seed)
+  expect_plain_tour(sketches.curves(edit rng))
+}
+
+test "a hole is cut before its nearer plate, whichever of them has a gap" (seed: u64) {
+  var rng = random.new(seed)
+  sketch = sketches.nested_with_gaps(edit rng)
+  expect_plain_tour(sketch)
+
+  cuts = Printed.of(sketch, :nearest).cuts
+  for index, cut in cuts {
+    for later in cuts[index + 1..] { expect not encloses(bridged(cut), first_point(later)) }
+  }
+}
