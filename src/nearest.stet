@@ -73,8 +73,10 @@ fn curls_around(route: [Size], point: Size, drawing: Drawing) -> Bool {
     // Points are sorted by x, so their indexes show which stretches pass over or under this one.
     (left, right) = (min(from, to), max(from, to))
     if not (left < point < right) { continue }
+    left_end = drawing.points[left]
+    right_end = drawing.points[right]
     proof drawing.points_rise(left, right)
-    side = Line.through(drawing.points[left], drawing.points[right]).side(drawing.points[point])
+    side = Line.through(left_end, right_end).side(drawing.points[point])
     if side == 0 { return false }
     if side > 0 { turns += (to - from).sign() }
   }
