@@ -6,7 +6,8 @@
 - **With `--nearest`, should a plate with a gap wait for its holes?** Nothing is inside a path, but
   a sliver of plywood won't hold the plate, so rule 3 is taken to cover it. A path waits for what it
   curls around, however wide its gap is. A plate in several paths may still go before its hole, even
-  a closed hole that comes first without the option, since the ticket lets a path precede an outline.
+  a closed hole that comes first without the option, since the ticket lets a path precede an
+  outline.
 
 ## Rules that must always hold
 1. No stretch of line is cut twice.

@@ -47,6 +47,27 @@ hole.
 200,000 short segments take about ten seconds, and as many long lines side by side about forty-five.
 Reading them from an SVG adds about a second.
 
+## The nearest cut next
+The usual order goes from the inside out, and otherwise as things were drawn, so the laser may keep
+crossing the bed. With `--nearest` it begins at 0,0, and each next cut is the one whose first point
+is nearest to where the last one ended. Distance is along a straight line and is exact, and ties go
+by the usual order. That isn't always the shortest trip overall.
+
+Only the order changes. Each cut keeps its points, its start and its direction, and `inside cut N`
+names the same outline by its new number. The fixes, the problems and the exit code are the same. It
+works on text and on SVG, and with `--svg`.
+
+A cut has to wait, however near it is, if a piece could fall out early:
+- An outline waits for everything inside it.
+- A path that may be a plate with a gap waits for what it curls around. NOTES.md has the exact rule.
+
+A plate that's broken into several paths may be cut even before a closed hole, which the usual order
+would cut first. So mend its loose ends before you cut with `--nearest`.
+
+On 5,000 parts with three holes each, the option adds about a second. It's slow on many long, bent
+paths that lie side by side on a slant: 5,000 of those add about twelve seconds, and that grows with
+the square of their number.
+
 ## From SVG to SVG
 Input that begins with `<` is an SVG. Say that plate.svg has a plate with a gap, and then its hole:
 
@@ -94,9 +115,10 @@ The geometry is in planar/, in Go with math/big. Nothing is proved about that co
 most of its answers on every run. If a check fails, the program stops and prints no cuts. That Go's
 answers pass, so that a drawing gets a report at all, is only tested.
 
-The claims on `run` in src/preflight.stet state the rules below. They start at the segments that
-were read, and end at the points, fixes and problems that are handed to the printer. An *edge* is a
-piece of a line, once Go has merged doubled lines and split them where they meet.
+The claims on `run` in src/preflight.stet state the rules below, with or without `--nearest`. They
+start at the segments that were read, and end at the points, fixes and problems that are handed to
+the printer. An *edge* is a piece of a line, once Go has merged doubled lines and split them where
+they meet.
 
 **Checked on every run,** by checks that are proved to pass nothing that breaks these rules:
 - No stretch of line is cut twice, however short it is.
@@ -108,6 +130,8 @@ piece of a line, once Go has merged doubled lines and split them where they meet
   from just after an edge's start crosses the outline an odd number of times.
 - No edge is cut in a piece that has already come loose, and outlines go counterclockwise, by the
   faces that Go found. A *face* is a piece of the sheet between edges.
+- `--nearest` gives the cuts of the usual order, each once, with the same points, start, direction
+  and outline around it.
 
 **Checked on every run,** by checks that are tested and not proved:
 - Go's faces are the drawing's own, with none merged or split, and it's right about how deep each
@@ -136,6 +160,9 @@ piece of a line, once Go has merged doubled lines and split them where they meet
   rules about them rest on this.
 - That a closed shape is cut as one outline and not as several paths, that paths go smallest first,
   and the order of ties.
+- That `--nearest` takes the nearest cut that isn't waiting, that a plate with a gap waits for its
+  holes, and that the fixes and problems are as without the option. So is that its order passes the
+  checks above.
 - That Go proposes a meeting place for each real gap, the best one first, and none that would erase
   a small mark or fold up a straight line.
 - That Go finds just the joins that would swing a line over a point. So the rule that a repair
@@ -152,7 +179,8 @@ drawings: shapes on a small grid, curves of many short segments, small marks on 
 beside a tilted side, and a crowded sheet. They also turn, scale and move drawings to where floats
 can't tell their points apart, with gaps exactly at the limit or a hair off. test/large.sh runs the
 built program on up to 70,000 segments, and test/rows.sh and test/steps.sh time it on long rows of
-one shape.
+one shape. `--nearest` is compared with a model that measures to every cut at each step, and
+test/nearest.sh times it on 5,000 parts.
 
 Generated SVGs, with nested transforms, are compared with the same segments as text, and the SVGs
 that are written are read back. test/svg.sh times one path of 200,000 segments against its text.
