@@ -48,7 +48,7 @@ hole.
 Reading them from an SVG adds about a second.
 
 ## The nearest cut next
-The usual order goes from the inside out, and otherwise as things were drawn, so the laser may keep
+The usual order goes from the inside out, and mostly as things were drawn, so the laser may keep
 crossing the bed. With `--nearest` it begins at 0,0, and each next cut is the one whose first point
 is nearest to where the last one ended. Distance is along a straight line and is exact, and ties go
 by the usual order. That isn't always the shortest trip overall.
@@ -161,8 +161,7 @@ they meet.
 - That a closed shape is cut as one outline and not as several paths, that paths go smallest first,
   and the order of ties.
 - That `--nearest` takes the nearest cut that isn't waiting, that a plate with a gap waits for its
-  holes, and that the fixes and problems are as without the option. So is that its order passes the
-  checks above.
+  holes, that the order passes the checks above, and that the fixes and problems are as without it.
 - That Go proposes a meeting place for each real gap, the best one first, and none that would erase
   a small mark or fold up a straight line.
 - That Go finds just the joins that would swing a line over a point. So the rule that a repair
