@@ -115,15 +115,20 @@ The geometry is in planar/, in Go with math/big. Nothing is proved about that co
 most of its answers on every run. If a check fails, the program stops and prints no cuts. That Go's
 answers pass, so that a drawing gets a report at all, is only tested.
 
-The claims on `run` in src/preflight.stet state the rules below, with or without `--nearest`. They
-start at the segments that were read, and end at the points, fixes and problems that are handed to
-the printer. An *edge* is a piece of a line, once Go has merged doubled lines and split them where
-they meet.
+The rules below hold with or without `--nearest`, and most are claims on `run` in
+src/preflight.stet. They start at the segments that were read, and end at the points, fixes and
+problems that are handed to the printer.
+
+An *edge* is a piece of a line, once Go has merged doubled lines and split them where they meet. A
+loose end's *partners* are the loose ends of other edges that are within the gap of it.
+
+The checks on the order protect only closed shapes. To them, a plate with a gap is still held,
+however thin the sliver, so nothing checks that its holes are cut first.
 
 **Checked on every run,** by checks that are proved to pass nothing that breaks these rules:
 - No stretch of line is cut twice, however short it is.
 - Every stretch that was drawn is cut, and nothing else, once the reported joins are made.
-- No partner of a loose end is missed or made up, up to the two that show that it has a choice.
+- Each loose end is rightly found to have no partner, one, or several.
 - Each cut is an unbroken run of edges. An outline ends where it began, and a path doesn't.
 - No outline is begun while a line inside it is uncut. Each cut names the first outline in the order
   that's around it, if there is one. "Inside" goes by the coordinates, and not by Go's word: a ray
@@ -143,25 +148,28 @@ they meet.
 - A loose end with several partners stays where it is.
 - An end moves only by a join that's reported. The two ends of a reported join were within the gap,
   had no partner but each other, and both arrive at its meeting place.
-- Two such ends are always joined if Go proposes a place that's within the gap of both, unless it
-  finds that the join would swing a line over a point. Then they never are.
-- Each point where one, three or more edges end is reported as a loose end, a branch or a crossing,
-  and no other point is. A loose end gets the right kind of reason.
+- Two such ends are always joined if Go proposes a place that's within the gap of both, and finds
+  the join safe. They never are if it finds that the join would swing a line over a point.
+- After repairs, a point is reported as a loose end if one edge ends there, a branch if three do,
+  and a crossing if more do. No other point is. A loose end gets the right kind of reason.
 - The SVG is drawn with just the report's cuts, in their order, open or closed as they are. Each
   coordinate is within half a billionth of the report's, once a text drawing's y is negated, and no
-  two points become one. The page that was read from an SVG is kept. These claims are in
-  src/svg/writer.stet. The other rules are about the exact points, before that rounding.
+  two points become one. The other rules are about the exact points, before that rounding.
+- The page attributes that were read from an SVG, such as `width` and `viewBox`, are kept. A page
+  size that's set by a style isn't read, so that drawing comes out resized, with no warning.
 - A drawing that's refused gets exit code 2, and no cuts.
 - The exit code is 0 just if no output was lost and no problem remains.
 
 **Only tested:**
-- That Go splits lines at every point where they meet, and nowhere else. Its own check only sees the
-  edges after any repairs. Loose ends, partners and problems are counted from the edges, so the
-  rules about them rest on this.
-- That a closed shape is cut as one outline and not as several paths, that paths go smallest first,
-  and the order of ties.
-- That `--nearest` takes the nearest cut that isn't waiting, that a plate with a gap waits for its
-  holes, that the order passes the checks above, and that the fixes and problems are as without it.
+- That Go splits lines wherever they meet before the repairs, and never splits them elsewhere. The
+  rules about loose ends, partners and problems rest on this.
+- That a closed shape is cut as one outline and not as several paths. The rules about outlines rest
+  on this.
+- That paths go smallest first in the usual order, and the order of ties.
+- That `--nearest` takes the nearest cut that isn't waiting, that its order passes the checks above,
+  and that the fixes and problems are as without it.
+- That with `--nearest`, a path waits for what it curls around. That can miss a hole, even in a
+  plate that's one path with one gap. REVIEWS.md has an example.
 - That Go proposes a meeting place for each real gap, the best one first, and none that would erase
   a small mark or fold up a straight line.
 - That Go finds just the joins that would swing a line over a point. So the rule that a repair
