@@ -236,6 +236,35 @@ test "each of many joins is refused for the one point that's in its way" {
   expect fixes(drawing, gap: "1").is_empty()
 }
 
+test "a plate with a gap isn't joined to a copy that's a hair inside it" {
+  plate = "0 0 40 0; 40 0 40 20; 40 20 0 20; 0 20 0 0.15"
+  inner = "0 0.01 39.99 0.01; 39.99 0.01 39.99 19.99; 39.99 19.99 0.01 19.99; 0.01 19.99 0.01 0.15"
+  expect reported("", "{plate}; {inner}; 5 5 15 5; 15 5 10 12; 10 12 5 5", gap: "0.1") == [
+    "cut 1: outline: 5,5 15,5 10,12 5,5",
+    "cut 2: path: 0,0.01 39.99,0.01 39.99,19.99 0.01,19.99 0.01,0.15",
+    "cut 3: path: 0,0 40,0 40,20 0,20 0,0.15",
+    "problem: loose end at 0,0 (line 1): it can't be joined safely to 0,0.01",
+    "problem: loose end at 0,0.01 (line 5): it can't be joined safely to 0,0",
+    "problem: loose end at 0,0.15 (line 4): it can't be joined safely to 0.01,0.15",
+    "problem: loose end at 0.01,0.15 (line 8): it can't be joined safely to 0,0.15",
+  ]
+}
+
+test "a sliver may have just the largest area, but has to be over the least length" {
+  sliver = "0 0 1 0; 1.05 0 2.1 0; 2.1 0 2.1 0.105; 2.1 0.105 0 0.105; 0 0.105 0 0"
+  wider = "0 5 1 5; 1.05 5 2.1 5; 2.1 5 2.1 5.106; 2.1 5.106 0 5.106; 0 5.106 0 5"
+  shorter = "0 9 0.4 9; 0.45 9 0.9 9; 0.9 9 0.9 9.1; 0.9 9.1 0 9.1; 0 9.1 0 9"
+  expect reported("", "{sliver}; {wider}; {shorter}", gap: "0.1") == [
+    "cut 1: outline: 0,5 1.025,5 2.1,5 2.1,5.106 0,5.106 0,5",
+    "cut 2: outline: 0,9 0.425,9 0.9,9 0.9,9.1 0,9.1 0,9",
+    "cut 3: path: 1,0 0,0 0,0.105 2.1,0.105 2.1,0 1.05,0",
+    "fixed: joined loose ends 0.4,9 and 0.45,9 at 0.425,9",
+    "fixed: joined loose ends 1,5 and 1.05,5 at 1.025,5",
+    "problem: loose end at 1,0 (line 1): it can't be joined safely to 1.05,0",
+    "problem: loose end at 1.05,0 (line 2): it can't be joined safely to 1,0",
+  ]
+}
+
 fn rectangle(left: Int, bottom: Int, right: Int, top: Int) -> Text {
   across = "{left} {bottom} {right} {bottom}; {left} {top} {right} {top}"
   "{across}; {left} {bottom} {left} {top}; {right} {bottom} {right} {top}"
