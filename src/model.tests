@@ -66,6 +66,12 @@ fn Number.minus(self, other: Number) -> Number {
   Number { top: cross(@top, @bottom, other.top, other.bottom), bottom: @bottom.mul(other.bottom) }
 }
 
+pub fn Number.plus(self, other: Number) -> Number { @minus(Number { ..other, top: other.top.neg() }) }
+
+pub fn Number.times(self, other: Number) -> Number {
+  Number { top: @top.mul(other.top), bottom: @bottom.mul(other.bottom) }
+}
+
 pub fn Number.order(self, other: Number) -> Int { @minus(other).top.sign() }
 
 // The width plus the height of the box around the spots.
@@ -228,6 +234,31 @@ pub fn figures(lines: [Line]) -> List<List<Line>> {
   }
 
   found
+}
+
+// Whether a figure is one outline, that's over twenty times the gap long, and whose area is at most
+// half its length times the gap.
+fn is_sliver(figure: [Line], gap: Number) -> Bool {
+  ends = ends_of(figure)
+  if ends.any(end => ends.count(other => other == end) != 2) { return false }
+
+  var length = Number.read("0"), twice_area = Number.read("0"), side = figure[0], at = side.from
+  for _ in figure {
+    next = if side.from == at { side.to } else { side.from }
+    length = length.plus(box_size([at, next]))
+    swept = Number { top: cross(at.x, at.y, next.x, next.y), bottom: at.scale.mul(next.scale) }
+    twice_area = twice_area.plus(swept)
+    side = figure.first_where(other => other != side and other.has(next)) else panic("it's closed")
+    at = next
+  }
+
+  length.order(gap.times(Number.read("20"))) > 0
+    and Number { ..twice_area, top: twice_area.top.abs() }.order(length.times(gap)) <= 0
+}
+
+// The sides of all the slivers that the lines make.
+pub fn sliver_sides(lines: [Line], gap: Number) -> List<Line> {
+  figures(stretches(lines)).filter(figure => is_sliver(figure, gap)).flat_map(figure => figure)
 }
 
 // Whether the line passes directly above the spot. It includes its left end, but not its right.

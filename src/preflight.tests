@@ -29,6 +29,13 @@ fn reported_moves(printed: Printed) -> Map<Spot, Spot> {
   moves
 }
 
+fn moved(lines: [Line], moves: Map<Spot, Spot>) -> List<Line> {
+  lines.map(line => Line {
+    from: moves.get(line.from) else line.from,
+    to: moves.get(line.to) else line.to,
+  })
+}
+
 fn expect_cut_once(wanted: [Line], cut: [Line]) {
   for stretch in stretches(wanted + cut) {
     expect cut.count(line => line.covers(stretch)) == 1
@@ -39,14 +46,7 @@ fn expect_cut_once(wanted: [Line], cut: [Line]) {
 // The cuts differ from the drawing only by the repairs that are reported.
 fn Trial.expect_each_stretch_once(self) {
   expect_cut_once(@drawn, @unrepaired.moves())
-
-  moves = reported_moves(@printed)
-  repaired = @unrepaired.moves().map(line => Line {
-    from: moves.get(line.from) else line.from,
-    to: moves.get(line.to) else line.to,
-  })
-
-  expect_cut_once(repaired, @printed.moves())
+  expect_cut_once(moved(@unrepaired.moves(), reported_moves(@printed)), @printed.moves())
 }
 
 // Unambiguous loose ends are joined within the gap, and no others.
@@ -69,26 +69,47 @@ fn Trial.expect_right_joins(self) {
 // Where an end would go, and the partner that it would meet there.
 data Plan { partner: Spot, meeting: Spot }
 
-// Plans a join for each pair that has only each other, unless their stretches already meet or
-// there's no gap between their ends.
+// Plans a join for each pair that has only each other, unless there's no gap between their ends, or
+// their stretches already meet and aren't overshoots.
 fn Trial.planned_joins(self) -> Map<Spot, Plan> {
   unrepaired = @unrepaired.moves()
   both_ways = unrepaired + unrepaired.map(line => Line { from: line.to, to: line.from })
   partners = loose_ends(unrepaired, @gap)
-  var plans = Map<Spot, Plan>()
+  var pairs = List<(Line, Line)>()  // Each stretch runs to its loose end.
   for end, near in partners {
     [partner] = near else continue
-    if partners[partner] != [end] { continue }
+    if partners[partner] != [end] or Line { from: end, to: partner }.is_drawn_by(@drawn) {
+      continue
+    }
+
     [own, other] = [end, partner].flat_map(tip => both_ways.filter(line => line.to == tip))
       else panic("a loose end has one stretch")
-    if own.from == other.from or Line { from: end, to: partner }.is_drawn_by(@drawn) { continue }
-    plans[end] = Plan { partner, meeting: model.meeting_place(own, other, @gap) }
+    pairs.push((own, other))
+  }
+
+  tips = pairs.filter(((own, other)) => own.from == other.from).map(((own, _)) => own.to)
+  staying = unrepaired.filter(line => not tips.has(line.from) and not tips.has(line.to))
+  var plans = Map<Spot, Plan>()
+  for (own, other) in pairs {
+    if own.from != other.from {
+      plans[own.to] = Plan { partner: other.to, meeting: model.meeting_place(own, other, @gap) }
+      continue
+    }
+
+    both_overshoot = [own, other].all(tip => {
+      tip.to.is_within(@gap, tip.from) and staying.any(line => tip.is_continued_by(line))
+    })
+
+    if both_overshoot {
+      plans[own.to] = Plan { partner: other.to, meeting: own.from }
+    }
   }
 
   plans
 }
 
-// A planned join is made unless it tilts a stretch whose swing holds another point.
+// A planned join is made unless it tilts a stretch whose swing holds another point, or is on a
+// sliver once the joins that don't are made.
 fn Trial.expect_right_refusals(self) {
   plans = @planned_joins()
   unrepaired = @unrepaired.moves()
@@ -106,10 +127,25 @@ fn Trial.expect_right_refusals(self) {
     }
   }
 
+  var otherwise = Map<Spot, Spot>()
+  for end, plan in plans {
+    if not refused.has(end) { otherwise[end] = plan.meeting }
+  }
+
+  on_slivers = model.sliver_sides(moved(unrepaired, otherwise), @gap)
+  for end, meeting in otherwise {
+    if on_slivers.any(side => side.has(meeting)) { refused.add(end) }
+  }
+
   moves = reported_moves(@printed)
   for end, plan in plans {
     expect moves.get(end) == if refused.has(end) { none } else { some(plan.meeting) }
   }
+}
+
+// Whatever joins are reported, any sliver that's cut was drawn closed.
+fn Trial.expect_no_sliver_closed(self) {
+  for side in model.sliver_sides(@printed.moves(), @gap) { expect side.is_drawn_by(@drawn) }
 }
 
 // No corner, as drawn or as joined, lies between where a stretch was drawn and where it's cut.
@@ -227,6 +263,7 @@ fn expect_every_rule(sketch: Sketch) {
   trial.expect_each_stretch_once()
   trial.expect_right_joins()
   trial.expect_no_corner_swept()
+  trial.expect_no_sliver_closed()
   trial.expect_right_refusals()
   trial.expect_no_mark_erased()
   trial.expect_right_fixes()
@@ -268,6 +305,12 @@ test "the report keeps every rule where both ends of a line move" (seed: u64) {
 test "the report keeps every rule where floats would misjudge a swing" (seed: u64) {
   var rng = random.new(seed)
   expect_every_rule(sketches.distorted(sketches.stepped(edit rng), edit rng))
+}
+
+test "the report keeps every rule on strips that may be slivers" (seed: u64) {
+  var rng = random.new(seed)
+  for _ in 0..5 { expect_every_rule(sketches.strips(edit rng)) }
+  expect_every_rule(sketches.distorted(sketches.strips(edit rng), edit rng))
 }
 
 // These have enough swings for Go's search to divide them.

@@ -151,6 +151,35 @@ pub fn scribble(edit rng: Rng) -> Sketch {
   Sketch { drawing: text, gap: pick(edit rng, ["1.5", "2", "3"]) }
 }
 
+// Returns strips whose length or area is often just at a sliver's limit, or one off. A side may be
+// missing, stop short, overshoot or have a copy beside it, and another line may touch or cross it.
+pub fn strips(edit rng: Rng) -> Sketch {
+  var text = ""
+  for strip in 0..1 + rng.below(2) {
+    height = [2, 10, 20, 21, 22, 22, 40][rng.below(7)]
+    width = [200 - height, 220, 420][rng.below(3)] + rng.below(3) - 1
+    (bottom, top) = (200 * strip, 200 * strip + height)
+    corners = [(0, bottom), (90, bottom), (width, bottom), (width, top), (0, top), (0, bottom)]
+    slips = corners.map(_ => [0, 0, 0, -1, 3][rng.below(5)])
+    for index in 1..corners.size {
+      (x1, y1) = corners[index - 1]
+      (x2, y2) = corners[index]
+      if x1 == x2 and rng.below(4) == 0 { continue }
+      (across, up) = ((x2 - x1).sign(), (y2 - y1).sign())
+      text.add("{x1 - slips[index - 1] * across} {y1 - slips[index - 1] * up} ")
+      text.add("{x2 + slips[index] * across} {y2 + slips[index] * up}\n")
+    }
+
+    match rng.below(8) {
+      0 => text.add("50 {bottom - 60} 50 {bottom + rng.below(3) - 1}\n")
+      1 => text.add("40 {top - 1} 140 {top - 1}\n40 {top + 1} 140 {top + 1}\n")
+      else => {}
+    }
+  }
+
+  Sketch { drawing: text, gap: "20" }
+}
+
 fn pick(edit rng: Rng, choices: [Text]) -> Text { choices[rng.below(choices.size)] }
 
 // Returns circles of many short segments, as a drawing program exports them. They may nest or
@@ -181,14 +210,6 @@ fn on_circle(center: F64, radius: F64, step: Int, steps: Int, places: Size) -> T
   "{(center + radius * angle.cos()).to_fixed(places)} {(radius * angle.sin()).to_fixed(places)}"
 }
 
-fn plus(a: Number, b: Number) -> Number {
-  Number { top: a.top.mul(b.bottom).add(b.top.mul(a.bottom)), bottom: a.bottom.mul(b.bottom) }
-}
-
-fn times(a: Number, b: Number) -> Number {
-  Number { top: a.top.mul(b.top), bottom: a.bottom.mul(b.bottom) }
-}
-
 // The number's bottom is a power of ten.
 fn decimal(number: Number) -> Text {
   places = number.bottom.decimal().size - 1
@@ -208,7 +229,7 @@ pub fn Sketch.shifted(self, right: Int, up: Int) -> Sketch {
   for line in @drawing.lines() {
     for index, word in line.split(' ').list() {
       shift = if index % 2 == 0 { right } else { up }
-      text.add(" {decimal(plus(Number.read(word), Number.read("{shift}")))}")
+      text.add(" {decimal(Number.read(word).plus(Number.read("{shift}")))}")
     }
 
     text.add("\n")
@@ -220,7 +241,7 @@ pub fn Sketch.shifted(self, right: Int, up: Int) -> Sketch {
 // Adds -1, 0 or 1 in the twentieth place, which no float can show.
 fn nudged(number: Number, edit rng: Rng) -> Number {
   hair = Number { top: Integer.from_int(rng.below(3) - 1), bottom: Integer.from_int(10).pow(20) }
-  plus(number, hair)
+  number.plus(hair)
 }
 
 // Returns the sketch turned, scaled and moved to where floats can't tell its points apart, or
@@ -252,8 +273,8 @@ pub fn distorted(sketch: Sketch, edit rng: Rng) -> Sketch {
         }
 
         for (by_x, by_y) in rows {
-          turned = plus(times(x, by_x), times(y, by_y))
-          place.add(" {decimal(plus(times(turned, scale), shift))}")
+          turned = x.times(by_x).plus(y.times(by_y))
+          place.add(" {decimal(turned.times(scale).plus(shift))}")
         }
 
         places[key] = place
@@ -267,5 +288,5 @@ pub fn distorted(sketch: Sketch, edit rng: Rng) -> Sketch {
 
   var gap = Number.read(sketch.gap)
   if has_hairs and not gap.top.is_zero() { gap = nudged(gap, edit rng) }
-  Sketch { drawing: text, gap: decimal(times(gap, scale)) }
+  Sketch { drawing: text, gap: decimal(gap.times(scale)) }
 }
