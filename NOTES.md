@@ -21,6 +21,7 @@
 8. No visible shape of my SVG is silently left out: it's cut, or the file is refused.
 9. The SVG that I get has just the report's cuts, in their order, never resized or mirrored.
 10. `--nearest` changes only the order: I get the same cuts, each once.
+11. A repair never closes a sliver.
 
 ## Other rules
 - A gap, or a coordinate in a text drawing, is a plain decimal of any length. Exponents and commas
@@ -48,11 +49,17 @@
   all the joins would move them. A join is refused if it tilts a stretch whose swing holds an end, a
   crossing or a join's meeting place. The stretch's own ends don't count, drawn or moved, and nor
   does the partner of one of them that would change place.
-- Refusals are all decided at once, as if every join were made. A refused pair stays where it is,
-  and "can't be joined safely". In the rare case that another repair touches one of its ends, or
-  gives it a new partner, that's reported instead, since problems are those of the repaired drawing.
-- A join may reshape something that's narrower than the gap. Two lines side by side become one, and
-  a tiny arc of three or more segments becomes a closed outline.
+- Swings are all judged at once, as if every join were made.
+- A *sliver* is an outline that meets no other line, whose length is over twenty times the gap, and
+  whose area is at most half its length times the gap. Its length is the sum of its sides' widths
+  and heights. Slivers are judged once, on the drawing that the joins with safe swings would leave.
+- Every join whose meeting place is on a sliver is refused, even one that only trims an overshoot.
+  A sliver that was drawn closed is cut like any outline.
+- A refused pair stays where it is, and "can't be joined safely". In the rare case that another
+  repair touches one of its ends, or gives it a new partner, that's reported instead, since problems
+  are those of the repaired drawing.
+- Short of closing a sliver, a join may reshape something that's narrower than the gap. Two lines
+  side by side become one, and a tiny arc of three or more segments becomes a closed outline.
 - Repairs are made once. Problems are those of the repaired drawing, so they include any crossing
   that a repair made.
 - A doubled line or a line with no length is fixed and reported, and doesn't affect the exit code.

@@ -10,7 +10,8 @@ needs Go 1.23 or later and a C compiler.
 A drawing is an SVG, or text with a segment on each line, as `x1 y1 x2 y2` in decimals, where `#`
 begins a comment. It's read from a file, or else from standard input. `--gap` is the largest gap
 that may be repaired. Choose a gap smaller than your finest detail, since a join may reshape
-anything that's narrower.
+anything that's narrower. But a repair never closes a *sliver*, which is a long outline that's about
+as thin as the gap or thinner, and meets no other line.
 
     tmp/main --gap 0.1 <<END
     0 0 40 0        # a plate whose last side stops short
@@ -149,7 +150,8 @@ however thin the sliver, so nothing checks that its holes are cut first.
 - An end moves only by a join that's reported. The two ends of a reported join were within the gap,
   had no partner but each other, and both arrive at its meeting place.
 - Two such ends are always joined if Go proposes a place that's within the gap of both, and finds
-  the join safe. They never are if it finds that the join would swing a line over a point.
+  the join safe. They never are if it finds that the join would swing a line over a point, or be on
+  a sliver.
 - After repairs, a point is reported as a loose end if one edge ends there, a branch if three do,
   and a crossing if more do. No other point is. A loose end gets the right kind of reason.
 - The SVG is drawn with just the report's cuts, in their order, open or closed as they are. Each
@@ -172,8 +174,8 @@ however thin the sliver, so nothing checks that its holes are cut first.
   plate that's one path with one gap. REVIEWS.md has an example.
 - That Go proposes a meeting place for each real gap, the best one first, and none that would erase
   a small mark or fold up a straight line.
-- That Go finds just the joins that would swing a line over a point. So the rule that a repair
-  never swings a side over a hole isn't checked on a run.
+- That Go finds just the joins that would swing a line over a point, or be on a sliver. So the rules
+  that a repair never swings a side over a hole, and never closes a sliver, aren't checked on a run.
 - The reports of doubled lines and lines with no length, the line numbers, and which two partners
   are named.
 - Reading the drawing and the gap. So the rule that no visible shape of an SVG is silently left out

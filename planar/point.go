@@ -85,6 +85,9 @@ func comparePoints(p, q *Point) int {
 
 func isSamePoint(p, q *Point) bool { return comparePoints(p, q) == 0 }
 
+// isBetween takes three points on one line, and reports whether q is strictly between the others.
+func isBetween(p, q, r *Point) bool { return comparePoints(p, q)*comparePoints(q, r) > 0 }
+
 // turn is 1 if r is on the left of the line from p to q, -1 if it's on the right, and else 0.
 func turn(p, q, r *Point) int {
 	if r == p || r == q {

@@ -2,12 +2,6 @@ package planar
 
 import "slices"
 
-// A Join would move both ends of a pair to one place.
-type Join struct {
-	Pair
-	Meeting *Point
-}
-
 // A move is what a join does to one of its ends.
 type move struct {
 	join        int
@@ -22,9 +16,9 @@ type swing struct {
 	holdsPoint bool     // Whether a search has found another point in it.
 }
 
-// UnsafeJoins reports, for each join, whether it tilts an edge whose swing holds another point.
-// Each is judged as if all of the joins were made.
-func (d Drawing) UnsafeJoins(joins []Join) []bool {
+// swingOverPoints reports, for each join, whether it tilts an edge whose swing holds another
+// point. Each is judged as if all of the joins were made.
+func (d Drawing) swingOverPoints(joins []Join) []bool {
 	points := slices.Clone(d.Points)
 	for _, join := range joins {
 		points = append(points, join.Meeting)

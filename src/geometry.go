@@ -27,11 +27,11 @@ func MeetingPlaces(drawing Drawing, pairs []Pair) [][]Point {
 	return convert(places, func(points []*planar.Point) []Point { return convert(points, fromPoint) })
 }
 
-func UnsafeJoins(drawing Drawing, joins []Join) []bool {
+func UnsafeJoins(drawing Drawing, joins []Join, gap Rational) []bool {
 	if len(joins) == 0 {
 		return nil // Most drawings have none, and converting a large one takes time.
 	}
-	return toDrawing(drawing).UnsafeJoins(convert(joins, toJoin))
+	return toDrawing(drawing).UnsafeJoins(convert(joins, toJoin), toRat(gap))
 }
 
 func FindFaces(drawing Drawing) (Faces, error) {

@@ -32,9 +32,10 @@ pub port Geometry {
   // They may be any distance away.
   meeting_places(drawing: Drawing, pairs: [Pair]) readonly -> List<List<Point>>
 
-  // For each join, whether it tilts an edge whose swing holds another point, as NOTES.md defines
-  // those. Each is judged as if all of the joins were made.
-  unsafe_joins(drawing: Drawing, joins: [Join]) readonly -> List<Bool>
+  // For each join, whether it tilts an edge whose swing holds another point, or is on a sliver, as
+  // NOTES.md defines those. Swings are judged as if all of the joins were made, and slivers as if
+  // just those with a safe swing were.
+  unsafe_joins(drawing: Drawing, joins: [Join], gap: Rational) readonly -> List<Bool>
 
   // Finds what lies inside what. It fails if two edges meet other than at their ends.
   find_faces(drawing: Drawing) readonly -> Faces fails glue.LibraryError

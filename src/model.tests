@@ -66,7 +66,9 @@ fn Number.minus(self, other: Number) -> Number {
   Number { top: cross(@top, @bottom, other.top, other.bottom), bottom: @bottom.mul(other.bottom) }
 }
 
-pub fn Number.plus(self, other: Number) -> Number { @minus(Number { ..other, top: other.top.neg() }) }
+pub fn Number.plus(self, other: Number) -> Number {
+  @minus(Number { ..other, top: other.top.neg() })
+}
 
 pub fn Number.times(self, other: Number) -> Number {
   Number { top: @top.mul(other.top), bottom: @bottom.mul(other.bottom) }

@@ -59,9 +59,10 @@ fn join_loose_ends(take drawn: Drawing, gap: Gap, edit fixes: List<Fix>) -> Clea
   claim result.repairs.stay_within(gap) and result.repairs.leave_choices(gap)
   claim result.repairs.make_every_join(fixes, gap) and result.repairs.are_all_reported(fixes)
   claim any Geometry.meeting_places(asked, pairs) returned places {
-    any Geometry.unsafe_joins(judged, planned) returned is_unsafe {
+    any Geometry.unsafe_joins(judged, planned, largest) returned is_unsafe {
       asked == old drawn
         and judged == asked
+        and largest == gap
         and plans_every_join(asked, pairs, places, planned, gap)
         and reports_safe_joins(asked, fixes, planned, is_unsafe)
     }
@@ -109,11 +110,12 @@ pub fn run(segments: [Segment], gap: Gap, ordering: Ordering = :usual) -> Outcom
   claim result.repairs.leave_choices(gap)
 
   // Unambiguous loose ends are joined, but never if Go finds that it would swing a line over a
-  // point.
+  // point or close a sliver.
   claim any Geometry.meeting_places(asked, pairs) returned places {
-    any Geometry.unsafe_joins(judged, planned) returned is_unsafe {
+    any Geometry.unsafe_joins(judged, planned, largest) returned is_unsafe {
       asked == drawn
         and judged == drawn
+        and largest == gap
         and plans_every_join(drawn, pairs, places, planned, gap)
         and reports_safe_joins(drawn, result.fixes, planned, is_unsafe)
     }

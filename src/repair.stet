@@ -1,5 +1,5 @@
 // Closes gaps. Go finds the partners, proposes where a pair could meet and says which joins would
-// swing a line over a point, and this module decides.
+// swing a line over a point or close a sliver, and this module decides.
 import ./drawing { Drawing }
 import ./exact { Gap, Point, is_near }
 import ./geometry { Geometry, Join, Pair }
@@ -85,7 +85,7 @@ spec fn is_allowed(join: Join, drawing: Drawing, partners: [List<Size>], gap: Ga
     and is_near(drawing.points[join.pair.second], join.meeting, gap)
 }
 
-// Works out every join, before any is refused for its swing.
+// Works out every join, before any is refused as unsafe.
 fn plan_joins(drawing: Drawing, partners: [List<Size>], gap: Gap) -> List<Join> {
   claim every join in result { is_allowed(join, drawing, partners, gap) }
   claim every later in 0..result.size {
@@ -167,9 +167,10 @@ pub fn close_gaps(drawing: Drawing, partners: [List<Size>], gap: Gap) -> Repaire
   // Every unambiguous pair is joined, unless Go proposed no place for it that's near enough, or
   // found its join unsafe. No join that Go found unsafe is made.
   claim any Geometry.meeting_places(asked, pairs) returned places {
-    any Geometry.unsafe_joins(judged, planned) returned verdicts {
+    any Geometry.unsafe_joins(judged, planned, largest) returned verdicts {
       asked == drawing
         and judged == drawing
+        and largest == gap
         and has_every_pair(pairs, partners)
         and plans_all_it_can(drawing, pairs, places, planned, gap)
         and are_the_safe_ones(result.joins, planned, verdicts)
@@ -177,7 +178,7 @@ pub fn close_gaps(drawing: Drawing, partners: [List<Size>], gap: Gap) -> Repaire
   }
 
   planned = plan_joins(drawing, partners, gap)
-  is_unsafe = Geometry.unsafe_joins(drawing, planned)
+  is_unsafe = Geometry.unsafe_joins(drawing, planned, gap)
   var points = drawing.points, joins = List<Join>()
   for index, join in planned {
     invariant every made in joins {

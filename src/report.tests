@@ -265,6 +265,30 @@ test "a sliver may have just the largest area, but has to be over the least leng
   ]
 }
 
+test "a sliver is cut if it was drawn closed, and a thin outline is closed if it meets a line" {
+  expect reported("", "0 0 9 0; 9 0 9 0.05; 9 0.05 0 0.05; 0 0.05 0 0", gap: "0.1")
+    == ["cut 1: outline: 0,0 9,0 9,0.05 0,0.05 0,0"]
+  expect fixes("0 0 9 0; 9 0 9 0.05; 9 0.05 0 0.05; 9 0 9 -5", gap: "0.1")
+    == ["joined loose ends 0,0 and 0,0.05 at 0,0.025"]
+}
+
+test "a sliver's corner isn't trimmed" {
+  expect fixes("-0.01 0 9 0; 9 0 9 0.05; 9 0.05 0 0.05; 0 0.05 0 -0.01", gap: "0.1").is_empty()
+}
+
+test "a join isn't on a sliver if another that would close it is refused for its swing" {
+  strip = "0 0 10 0; 10 0.2 20 0.2; 20 0.2 20 0.8; 20 0.8 5 0.8; 4.5 0.8 0 0.8; 0 0.8 0 0"
+  expect fixes(strip, gap: "1").is_empty()
+  expect fixes("{strip}; 8 0.02 8.5 0.02", gap: "1")
+    == ["joined loose ends 4.5,0.8 and 5,0.8 at 4.75,0.8"]
+}
+
+test "joins that would lay their lines along a sliver's side are on it" {
+  copies = "3 -0.01 5 -0.01; 3 0.01 5 0.01"
+  expect fixes("0 0 9 0; 9 0 9 0.1; 9 0.1 0 0; {copies}", gap: "0.1").is_empty()
+  expect problems_in("0 0 9 0; 9 0 9 9; 9 9 0 0; {copies}", gap: "0.1").is_empty()
+}
+
 fn rectangle(left: Int, bottom: Int, right: Int, top: Int) -> Text {
   across = "{left} {bottom} {right} {bottom}; {left} {top} {right} {top}"
   "{across}; {left} {bottom} {left} {top}; {right} {bottom} {right} {top}"
