@@ -227,6 +227,21 @@ test "an SVG that's refused exits with 2, and prints only why" with scenarios {
   })
 }
 
+test "an SVG whose style sizes its page is refused" with scenarios {
+  svg = """
+    <svg xmlns="http://www.w3.org/2000/svg" style="width:100mm;height:50mm" viewBox="0 0 1000 500">
+    <rect width="400" height="200"/>
+    </svg>
+
+    """
+  with_tool(() => {
+    expect run_command(each("--gap 0.1 --svg", "--gap 0.1"), input: svg) == CommandResult {
+      exit_code: 2,
+      stderr: "preflight: line 1: can't read <svg>, whose style has width\n",
+    }
+  })
+}
+
 test "with --nearest, the laser goes from 0,0 to the nearest cut each time" with scenarios {
   drawing = "60 0 62 0\n62 0 62 2\n62 2 60 0\n"
     + "10 0 12 0\n12 0 12 2\n12 2 10 0\n"
