@@ -43,6 +43,25 @@ test "what's skipped takes all its contents with it, and nothing else" {
   expect drawn("<svg xmlns:o='other'>{skipped}<line x2='1'>{skipped}</line></svg>") == "1: 0,0 1,0"
 }
 
+test "a page's size is all in its attributes, or else the file is refused" {
+  property = "{each("", "min-", "max-")}{each("width", "height", "inline-size", "block-size")}"
+  style = each(
+    "{property}:auto",
+    "fill:red; {property.upper_ascii()} /**/ : 9mm !important",
+    "display:none;{property}:100%",
+  )
+
+  expect drawn("\n<svg {each("", "width='1' height='1'")} style='{style}'/>")
+    == "2: can't read <svg>, whose style has {property}"
+}
+
+test "a style that doesn't size the page is ignored" {
+  style = "stroke-width:2;line-height:2;--width:2;/*width:2*/width:"
+  expect drawn(
+    "<svg style='{style}'><g style='width:2'><line x2='1' style='inline-size:0'/></g></svg>"
+  ) == "1: 0,0 1,0"
+}
+
 test "style sheets and clipping are ignored" {
   text = `<?xml-stylesheet href="a.css"?><svg><style>line { display: none }</style>`
     + `<line x2="1" clip-path="url(#a)" stroke="none" visibility="hidden"/></svg>`
