@@ -101,6 +101,8 @@
   `style="display:inline"` is cut.
 - Geometry in an element's own `style` is refused: a CSS transform, a transform's origin, a rect's
   place, size or radius, or a path's `d`.
+- An outer `svg` is refused, even if it's hidden, if its `style` has `width`, `height`,
+  `inline-size`, `block-size`, or a `min-` or `max-` form of one, with any value.
 - A `clipPath` outside `defs` is refused.
 - What's skipped still has to be well-formed XML.
 - An element with no namespace is SVG's, and one whose prefix isn't declared is refused.

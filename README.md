@@ -103,10 +103,10 @@ up, so every y is negated, and its page is the box around it plus 1 mm on every 
 - **Ignored:** other styling, including style sheets and clipping. Shapes of every color are cut,
   even if they're transparent, clipped away or hidden by a style sheet.
 - **Refused:** everything else, such as curves, circles, rounded corners, text, `use`, a nested
-  `svg`, other transforms, a transform or a shape's geometry in its `style`, a unit on a coordinate,
-  and broken XML or path data. The first such thing is named with its line, nothing is printed on
-  standard output, and the exit code is 2. Have your drawing program turn curves and text into
-  straight segments first.
+  `svg`, other transforms, a transform, a shape's geometry or the page's size in a `style`, a unit
+  on a coordinate, and broken XML or path data. The first such thing is named with its line, nothing
+  is printed on standard output, and the exit code is 2. Have your drawing program turn curves and
+  text into straight segments first.
 - **Rounded:** just a coordinate that no decimal can give, such as 10/3, to the nearest at nine
   places. If that would make two points one, all such coordinates get 18 places, then 27, and so on.
   This isn't a repair, and isn't reported.
@@ -157,8 +157,7 @@ however thin the sliver, so nothing checks that its holes are cut first.
 - The SVG is drawn with just the report's cuts, in their order, open or closed as they are. Each
   coordinate is within half a billionth of the report's, once a text drawing's y is negated, and no
   two points become one. The other rules are about the exact points, before that rounding.
-- The page attributes that were read from an SVG, such as `width` and `viewBox`, are kept. A page
-  size that's set by a style isn't read, so that drawing comes out resized, with no warning.
+- The page attributes that were read from an SVG, such as `width` and `viewBox`, are kept.
 - A drawing that's refused gets exit code 2, and no cuts.
 - The exit code is 0 just if no output was lost and no problem remains.
 

@@ -67,6 +67,18 @@ fn is_geometry(property: Str, value: Str, tag: Tag, kind: Kind) -> Bool {
   }
 }
 
+fn sizes_page(property: Str) -> Bool {
+  unlimited = property.strip_prefix("min-") else property.trim_prefix("max-")
+  unlimited is "width" | "height" | "inline-size" | "block-size"
+}
+
+// Takes the outer svg. Only its attributes are written back, so its size has to be in those.
+pub fn check_page_style(tag: Tag) {
+  for property, _ in own_style(tag) {
+    if sizes_page(property) { fail refusal(tag, "style", property) }
+  }
+}
+
 type Coordinates = Map<Text, Rational>
 
 // In SVG, a coordinate that's missing is 0.

@@ -35,6 +35,7 @@ fn kind_of(tag: Tag) -> Kind {
 
 fn Svg.enter_root(edit self, tag: Tag) -> Scope {
   if kind_of(tag) is not :svg { fail refusal(tag.line, "<{tag.name}> outside an <svg>") }
+  element.check_page_style(tag)
   for name in ["width", "height", "viewBox", "preserveAspectRatio"] {
     if element.attribute(tag, name) is some(value) { @page.push((name, value)) }
   }
