@@ -242,6 +242,58 @@ test "an SVG whose style sizes its page is refused" with scenarios {
   })
 }
 
+fn svg_of(lines: [Str]) -> Text {
+  "<svg xmlns=\"http://www.w3.org/2000/svg\">\n{lines.join("\n")}\n</svg>\n"
+}
+
+test "a layer that a style sheet hides is refused" with scenarios {
+  svg = svg_of([
+    `<defs><style>.cut{fill:none;stroke:red} .guides{display:none}</style></defs>`,
+    `<rect class="cut" width="40" height="20"/>`,
+    `<g class="guides"><rect x="5" y="5" width="5" height="5"/></g>`,
+  ])
+  with_tool(() => {
+    expect run_command(each("--gap 0.1", "--gap 0.1 --svg"), input: svg) == CommandResult {
+      exit_code: 2,
+      stderr: "preflight: line 2: can't read <style>, which has display\n",
+    }
+  })
+}
+
+test "a layer that its visibility hides is refused" with scenarios {
+  svg = svg_of([
+    `<rect width="40" height="20"/>`,
+    `<g visibility="hidden"><rect x="5" y="5" width="5" height="5"/></g>`,
+  ])
+  with_tool(() => {
+    expect run_command(each("--gap 0.1", "--gap 0.1 --svg"), input: svg) == CommandResult {
+      exit_code: 2,
+      stderr: "preflight: line 3: can't read <g>, whose visibility is hidden\n",
+    }
+  })
+}
+
+test "styling that leaves the same shapes showing is ignored" with scenarios {
+  svg = """
+    <svg xmlns="http://www.w3.org/2000/svg" style="stroke-width:0.1">
+    <defs><style type="text/css"><![CDATA[ /* .old \{display:none} */ .display \{fill:none;stroke:red;stroke-width:0.2} ]]></style></defs>
+    <rect class="display" width="40" height="20" style="visibility:visible;marker:none"/>
+    <rect x="5" y="5" width="5" height="5" visibility="hidden" style="visibility:visible"/>
+    <g display="none"><path d="M 0,25 H 40" marker-end="url(#arrow)"/></g>
+    </svg>
+
+    """
+  with_tool(() => {
+    expect run_command("--gap 0.1", input: svg) == CommandResult {
+      stdout: """
+        cut 1: outline inside cut 2: 5,5 10,5 10,10 5,10 5,5
+        cut 2: outline: 0,0 40,0 40,20 0,20 0,0
+
+        """,
+    }
+  })
+}
+
 test "with --nearest, the laser goes from 0,0 to the nearest cut each time" with scenarios {
   drawing = "60 0 62 0\n62 0 62 2\n62 2 60 0\n"
     + "10 0 12 0\n12 0 12 2\n12 2 10 0\n"
