@@ -99,8 +99,11 @@
 - `display` is read as CSS does: in any case, with `style` over the attribute, and the last or
   `!important` declaration over the others. So a shape with `display="none"` and
   `style="display:inline"` is cut.
-- Geometry in an element's own `style` is refused: a CSS transform, a transform's origin, a rect's
-  place, size or radius, or a path's `d`.
+- Geometry in an element's own `style` is refused: a CSS transform, a transform's origin, an
+  `offset` path, a `zoom`, a rect's place, size or radius, or a path's `d`. So is `all`.
+- An element that isn't skipped is refused if its `visibility` is `hidden`, `collapse` or a `var()`,
+  if its `content-visibility` is `hidden`, or if it has a marker other than `none`. The `style` wins
+  over an attribute, `marker` sets all three markers, and an unknown `visibility` is dropped.
 - An outer `svg` is refused, even if it's hidden, if its `style` has `width`, `height`,
   `inline-size`, `block-size`, or a `min-` or `max-` form of one, with any value.
 - A `clipPath` outside `defs` is refused.

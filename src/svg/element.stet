@@ -1,6 +1,6 @@
 // What one of SVG's tags says: whether it's hidden, how it's moved, and what it draws.
-import html/css_syntax
 import ../exact { Point, Rational, zero }
+import ./css { Declaration }
 import ./numbers { BadValue }
 import ./path_data { Polyline }
 import ./transform { Transform, identity }
@@ -32,50 +32,112 @@ pub fn attribute(tag: Tag, name: Str) -> Text? {
   known
 }
 
-// Returns the value that counts for each property in the tag's `style`, all in lower case.
-fn own_style(tag: Tag) -> Map<Text, Text> {
-  var values = Map<Text, Text>(), important = Set<Text>()
-  written = attribute(tag, "style") else return values
+// How a property can change which shapes show, or their place or size.
+type Effect =
+  | display
+  | visibility
+  | marker
+  | reset
+  | transform
+  | movement
+  | origin
+  | zoom
+  | path_data
+  | rect_geometry
+  | size
 
-  // A comment separates words, so it has to leave a space.
-  style = css_syntax.strip_comments(written.replace("*/", "*/ ")).lower_ascii()
-  for declaration in css_syntax.split_outside(style, ";") {
-    (name, some(rest)) = declaration.cut(':') else continue
-    (value, priority) = css_syntax.cut_outside(rest, "!")
-    if value.is_blank() or (priority is some(word) and word.trim() != "important") { continue }
-    if priority is not none { important.add(name.trim()) }
-    if priority is not none or not important.has(name.trim()) { values[name.trim()] = value.trim() }
+// An element's own style is only refused for these properties, and a style sheet for any of them.
+table effect_of(property: Str) -> Effect? {
+  "display"                                => :display
+  "visibility" or "content-visibility"     => :visibility
+  "marker" or "marker-start" or "marker-mid" or "marker-end" => :marker
+  "all"                                    => :reset
+  "transform"                              => :transform
+  "translate" or "rotate" or "scale" or "offset" or "offset-path" => :movement
+  "transform-origin" or "transform-box"    => :origin
+  "zoom"                                   => :zoom
+  "d"                                      => :path_data
+  "x" or "y" or "rx" or "ry"               => :rect_geometry
+  "width" or "min-width" or "max-width"    => :size
+  "height" or "min-height" or "max-height" => :size
+  "inline-size" or "min-inline-size" or "max-inline-size" => :size
+  "block-size" or "min-block-size" or "max-block-size" => :size
+  else                                     => none
+}
+
+// The properties that declaring this one sets, of those that are looked at.
+fn properties_set_by(property: Str) -> List<Str> {
+  match property {
+    "marker" => ["marker-start", "marker-mid", "marker-end"]
+    "all" => ["all", "display"]
+    else => [property]
+  }
+}
+
+// A function, such as var(), could give any value.
+fn may_hide(visibility: Str) -> Bool { visibility is "hidden" | "collapse" or visibility.has('(') }
+
+// CSS drops a value that it doesn't know, so that one mustn't win over `hidden`.
+fn is_visibility(value: Str) -> Bool {
+  may_hide(value) or value is "visible" | "inherit" | "initial" | "unset" | "revert"
+}
+
+// The declaration that counts for each property that has an effect.
+type Style = Map<Text, Declaration>
+
+fn own_style(tag: Tag) -> Style {
+  var style = Style()
+  written = attribute(tag, "style") else return style
+  for declaration in css.declarations(written) {
+    if effect_of(declaration.property) is none { continue }
+    if declaration.property == "visibility" and not is_visibility(declaration.value) { continue }
+    for property in properties_set_by(declaration.property) {
+      if declaration.is_important or style.get(property)?.is_important != true {
+        style[property] = declaration
+      }
+    }
   }
 
-  values
+  style
 }
 
 pub fn is_hidden(tag: Tag) -> Bool {
   style = own_style(tag)
-  if style.get("display") is some(display) { return display == "none" }
-  attribute(tag, "display") is some(display) and display.trim().equals_no_case_ascii("none")
+  if style.get("display") is some(display) { return display.value == "none" }
+  attribute(tag, "display") is some(display) and css.simplified(display) == "none"
 }
 
-// Whether this styling would move or reshape the element, so that it can't just be ignored.
-fn is_geometry(property: Str, value: Str, tag: Tag, kind: Kind) -> Bool {
-  match property {
-    "transform" => value != "none" or tag.attributes.has("transform")
-    "translate" | "rotate" | "scale" => value != "none"
-    "transform-origin" | "transform-box" => tag.attributes.has("transform")
-    "d" => kind is :path
-    else => kind is :rect and kind.has_coordinate(property)
+// Whether this styling would hide, add to, move or reshape the element, so that it can't just be
+// ignored.
+fn changes_shapes(property: Str, value: Str, tag: Tag, kind: Kind) -> Bool {
+  match effect_of(property) else return false {
+    :display => false  // It's obeyed.
+    :visibility => may_hide(value)
+    :marker | :movement => value != "none"
+    :reset => true
+    :transform => value != "none" or tag.attributes.has("transform")
+    :origin => tag.attributes.has("transform")
+    :zoom => value is not "normal" | "1" | "100%"
+    :path_data => kind is :path
+    :rect_geometry | :size => kind is :rect and kind.has_coordinate(property)
   }
 }
 
-fn sizes_page(property: Str) -> Bool {
-  unlimited = property.strip_prefix("min-") else property.trim_prefix("max-")
-  unlimited is "width" | "height" | "inline-size" | "block-size"
+// Takes an attribute that's also a property, and so only counts where the style doesn't set that.
+fn check_styling_attribute(tag: Tag, name: Str, style: Style, kind: Kind) {
+  if properties_set_by(name).all(property => style.has(property)) { return }
+  written = attribute(tag, name) else panic("the tag has this attribute")
+  value = css.simplified(written)
+  if not value.is_empty() and changes_shapes(name, value, tag, kind) {
+    reason = "can't read <{tag.name}>, whose {name} is {written.trim()}"
+    fail Refusal { line: tag.line, reason }
+  }
 }
 
 // Takes the outer svg. Only its attributes are written back, so its size has to be in those.
 pub fn check_page_style(tag: Tag) {
   for property, _ in own_style(tag) {
-    if sizes_page(property) { fail refusal(tag, "style", property) }
+    if effect_of(property) is some(:size) { fail refusal(tag, "style", property) }
   }
 }
 
@@ -107,11 +169,14 @@ fn rect_corners(tag: Tag, coordinates: Coordinates) -> List<Point> {
 
 pub fn read_element(tag: Tag, kind: Kind) -> Element {
   var element = Element {}, coordinates = Coordinates()
+  style = own_style(tag)
   for name, _ in tag.attributes {
     match (kind, name) {
-      (_, "style") => for property, value in own_style(tag) {
-        if is_geometry(property, value, tag, kind) { fail refusal(tag, name, property) }
+      (_, "style") => for _, Declaration { property, value, .. } in style {
+        if changes_shapes(property, value, tag, kind) { fail refusal(tag, name, property) }
       }
+      (_, "visibility" | "marker" | "marker-start" | "marker-mid" | "marker-end") =>
+        check_styling_attribute(tag, name, style, kind)
       (_, "transform-origin") if tag.attributes.has("transform") =>
         fail refusal(tag, "transform", "a transform-origin")
       (_, "transform") => element.transform = parsed(tag, name, transform.read_transform)

@@ -64,7 +64,7 @@ test "a style that doesn't size the page is ignored" {
 
 test "style sheets and clipping are ignored" {
   text = `<?xml-stylesheet href="a.css"?><svg><style>line { display: none }</style>`
-    + `<line x2="1" clip-path="url(#a)" stroke="none" visibility="hidden"/></svg>`
+    + `<line x2="1" clip-path="url(#a)" stroke="none"/></svg>`
   expect drawn(text) == "1: 0,0 1,0"
 }
 

@@ -164,8 +164,9 @@ test "visibility and markers are refused just if the setting that wins has an ef
       }
     }
 
-    weakest_first =
-      attributes.map((property, value) => Setting { property, value }) + normal + important
+    // No attribute wins over another, so one that's none counts for nothing.
+    given = attributes.map((property, value) => Setting { property, value })
+    weakest_first = given.filter(setting => setting.value != "none") + normal + important
     has_effect = ["visibility", "marker-start", "marker-mid", "marker-end"].any(property => {
       weakest_first.last_where(setting => property.starts_with(setting.property)) is some(winner)
         and winner.value is "hidden" | "collapse" | "url(#m)"
