@@ -22,6 +22,8 @@
 9. The SVG that I get has just the report's cuts, in their order, never resized or mirrored.
 10. `--nearest` changes only the order: I get the same cuts, each once.
 11. A repair never closes a sliver.
+12. Styling that would resize my drawing, or change which shapes show, is obeyed or refused, apart
+    from README.md's limits.
 
 ## Other rules
 - A gap, or a coordinate in a text drawing, is a plain decimal of any length. Exponents and commas
@@ -106,12 +108,15 @@
   over an attribute, `marker` sets all three markers, and an unknown `visibility` is dropped.
 - An outer `svg` is refused, even if it's hidden, if its `style` has `width`, `height`,
   `inline-size`, `block-size`, or a `min-` or `max-` form of one, with any value.
+- A `style` element is refused, wherever it is, if it has `@import` or declares any of the
+  properties above, whatever the selector or value. Its line is where its tag begins. XHTML's
+  `style` counts too, and its `link` to a style sheet is refused.
 - A `clipPath` outside `defs` is refused.
 - What's skipped still has to be well-formed XML.
 - An element with no namespace is SVG's, and one whose prefix isn't declared is refused.
 - A doctype's entities aren't expanded, so one is refused wherever its value would matter.
 - A transform on the outer `svg`, a shape inside a shape, stray words between tags, and a processing
-  instruction other than `xml-stylesheet` are refused.
+  instruction are refused. `xml-stylesheet` is refused even in something that's skipped.
 - An SVG is read as UTF-16 if its byte order mark says so, and otherwise as UTF-8. Its comments and
   labels may be in any encoding.
 - Rounding gets more places only if two points would become one. So lines that are less than a

@@ -97,16 +97,19 @@ up, so every y is negated, and its page is the box around it plus 1 mm on every 
 - **Read:** `line`, `polyline`, `polygon`, `rect` and `path` (M, L, H, V and Z, absolute or
   relative), at the top or in groups, with `translate`, `scale`, `matrix`, and `rotate` by multiples
   of 90. Numbers are exact, with exponents up to ±400.
-- **Skipped,** with all their contents: `defs`, `metadata`, `title`, `desc`, `style`, elements of
-  other namespaces, and anything whose `display` is `none` by its attribute or its own `style`. So
-  are comments, the XML declaration and a doctype.
-- **Ignored:** other styling, including style sheets and clipping. Shapes of every color are cut,
-  even if they're transparent, clipped away or hidden by a style sheet.
+- **Skipped,** with all their contents but style sheets: `defs`, `metadata`, `title`, `desc`,
+  elements of other namespaces, and anything whose `display` is `none` by its attribute or its own
+  `style`. So are comments, the XML declaration and a doctype.
+- **Refused styling:** a transform, a shape's geometry or the page's size in a `style`, a
+  `visibility` that hides, and markers. So is a style sheet that declares any such property or
+  `display`, whatever its selector or value, and one from elsewhere, by `@import` or
+  `xml-stylesheet`. NOTES.md lists the properties.
+- **Ignored:** other styling, including clipping. Shapes of every color are cut, even if they're
+  transparent or clipped away.
 - **Refused:** everything else, such as curves, circles, rounded corners, text, `use`, a nested
-  `svg`, other transforms, a transform, a shape's geometry or the page's size in a `style`, a unit
-  on a coordinate, and broken XML or path data. The first such thing is named with its line, nothing
-  is printed on standard output, and the exit code is 2. Have your drawing program turn curves and
-  text into straight segments first.
+  `svg`, other transforms, a unit on a coordinate, and broken XML or path data. The first thing
+  that's refused is named with its line, nothing is printed on standard output, and the exit code
+  is 2. Have your drawing program turn curves and text into straight segments first.
 - **Rounded:** just a coordinate that no decimal can give, such as 10/3, to the nearest at nine
   places. If that would make two points one, all such coordinates get 18 places, then 27, and so on.
   This isn't a repair, and isn't reported.
@@ -177,8 +180,8 @@ however thin the sliver, so nothing checks that its holes are cut first.
   that a repair never swings a side over a hole, and never closes a sliver, aren't checked on a run.
 - The reports of doubled lines and lines with no length, the line numbers, and which two partners
   are named.
-- Reading the drawing and the gap. So the rule that no visible shape of an SVG is silently left out
-  isn't proved.
+- Reading the drawing and the gap. So it isn't proved that no visible shape of an SVG is silently
+  left out, or that styling which changes what shows is obeyed or refused.
 - That an SVG's decimals are exact, how many places the rest get, and a text drawing's page.
 - Turning the result into text, as a report or an SVG, and the other exit codes.
 

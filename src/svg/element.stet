@@ -141,6 +141,15 @@ pub fn check_page_style(tag: Tag) {
   }
 }
 
+// Takes a `style` element and its text. Selectors aren't matched, so any rule might apply.
+pub fn check_sheet(tag: Tag, sheet: Str) {
+  for name in css.names_in_sheet(sheet) {
+    if name == "@import" or effect_of(name) is not none {
+      fail Refusal { line: tag.line, reason: "can't read <{tag.name}>, which has {name}" }
+    }
+  }
+}
+
 type Coordinates = Map<Text, Rational>
 
 // In SVG, a coordinate that's missing is 0.

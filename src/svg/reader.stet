@@ -5,6 +5,7 @@ import ./transform { Transform, identity }
 import ./xml { Refusal, Tag }
 
 pub const namespace = "http://www.w3.org/2000/svg"
+const xhtml_namespace = "http://www.w3.org/1999/xhtml"
 
 // The attributes that give a page its size, by name, in the order that they're written back.
 pub type Page = List<(Text, Text)>
@@ -13,14 +14,28 @@ pub type Page = List<(Text, Text)>
 // each one's line in the SVG.
 pub data Svg { segments: List<Segment> = [], tag_lines: List<Size> = [], page: Page = [] }
 
-// What an open element is. A group's transform includes those of the groups around it.
-type Scope = group(Transform) | shape | skipped
+// What an open element is. A group's transform includes those of the groups around it, and a style
+// sheet has its text so far.
+type Scope = group(Transform) | shape | sheet(Tag, Text) | skipped
 
 fn is_svgs(tag: Tag) -> Bool { tag.namespace == namespace or tag.namespace == "" }
 
 fn is_skipped(tag: Tag) -> Bool {
   if not is_svgs(tag) { return tag.namespace is not none }
-  tag.local_name() is "defs" | "metadata" | "title" | "desc" | "style" or element.is_hidden(tag)
+  tag.local_name() is "defs" | "metadata" | "title" | "desc" or element.is_hidden(tag)
+}
+
+// A browser obeys XHTML's style sheets in an SVG too, and an unknown namespace could be either.
+fn is_sheet(tag: Tag) -> Bool {
+  tag.local_name() == "style"
+    and (is_svgs(tag) or tag.namespace == xhtml_namespace or tag.namespace is none)
+}
+
+fn links_to_sheet(tag: Tag) -> Bool {
+  tag.namespace == xhtml_namespace
+    and tag.local_name() == "link"
+    and element.attribute(tag, "rel") is some(relation)
+    and relation.lower_ascii().words().has("stylesheet")
 }
 
 fn refusal(line: Size, what: Str) -> Refusal { Refusal { line, reason: "can't read {what}" } }
@@ -61,7 +76,9 @@ fn Svg.add_shape(edit self, shape: Element, placing: Transform, tag_line: Size) 
 }
 
 fn Svg.enter(edit self, tag: Tag, parent: Scope) -> Scope {
-  if parent is :skipped or is_skipped(tag) { return :skipped }
+  if links_to_sheet(tag) { fail refusal(tag.line, "<{tag.name}> to a style sheet") }
+  if is_sheet(tag) { return :sheet(tag, "") }
+  if parent is :skipped | :sheet(..) or is_skipped(tag) { return :skipped }
   kind = kind_of(tag)
   if kind is :svg { fail refusal(tag.line, "a nested <{tag.name}>") }
   :group(outer) = parent else fail refusal(tag.line, "<{tag.name}> inside a shape")
@@ -86,12 +103,16 @@ pub fn read_svg(text: Str) -> Svg {
 
       scopes.push(scope)
     }
-    :end => _ = scopes.pop()
+    :end => if scopes.pop() is some(:sheet(tag, sheet)) { element.check_sheet(tag, sheet) }
+    :instruction("xml-stylesheet", line) => fail refusal(line, "<?xml-stylesheet?>")
     _ if scopes.last() is some(:skipped) => {}
-    :instruction("xml-stylesheet", _) => {}
+    :instruction(..) if scopes.last() is some(:sheet(..)) => {}
+    :space(more) | :words(more, _) if edit scopes.last() is some(:sheet(_, sheet)) =>
+      sheet.add(more)
+    :space(_) => {}
     :instruction(target, line) => fail refusal(line, "<?{target}?>")
     :entity(name, line) => fail refusal(line, "the doctype's entity &{name};")
-    :words(line) => fail refusal(line, "text between tags")
+    :words(_, line) => fail refusal(line, "text between tags")
   })
 
   svg

@@ -62,8 +62,8 @@ test "a style that doesn't size the page is ignored" {
   ) == "1: 0,0 1,0"
 }
 
-test "style sheets and clipping are ignored" {
-  text = `<?xml-stylesheet href="a.css"?><svg><style>line { display: none }</style>`
+test "colors and clipping are ignored" {
+  text = `<svg><style>line { opacity: 0 }</style>`
     + `<line x2="1" clip-path="url(#a)" stroke="none"/></svg>`
   expect drawn(text) == "1: 0,0 1,0"
 }

@@ -13,7 +13,8 @@ pub fn Tag.local_name(self) -> Str { @name.cut(':').1 else @name }
 pub type Event =
   | start(Tag)
   | end
-  | words(line: Size)  // Anything but white space between tags.
+  | space(Text)                    // White space between tags.
+  | words(text: Text, line: Size)  // Any other text there.
   | entity(name: Text, line: Size)
   | instruction(target: Text, line: Size)
 
@@ -179,6 +180,10 @@ fn Parser.skip_doctype(edit self, line: Size) {
   }
 }
 
+fn text_event(take text: Text, line: Size) -> Event {
+  if text.is_blank() { :space(text) } else { :words(text, line) }
+}
+
 // Reads what follows a <.
 fn Parser.read_markup(edit self, handle: fn(Event) fails Refusal) {
   line = @line()
@@ -187,7 +192,7 @@ fn Parser.read_markup(edit self, handle: fn(Event) fails Refusal) {
   } else if not @has_root and @scanner.eat("!DOCTYPE") {
     @skip_doctype(line)
   } else if not @open.is_empty() and @scanner.eat("![CDATA[") {
-    if not @read_through("]]>").is_blank() { handle(:words(line)) }
+    handle(text_event(@read_through("]]>"), line))
   } else if @scanner.eat("?") {
     target = @read_name()
     _ = @read_through("?>")
@@ -214,19 +219,20 @@ fn Parser.read_markup(edit self, handle: fn(Event) fails Refusal) {
 pub fn each_event(text: Str, handle: fn(Event) fails Refusal) {
   var parser = Parser { scanner: scan.new(text), lines: scan.LineIndex.new(text) }
   loop {
-    _ = parser.skip_space()
+    space: Text = parser.scanner.eat_while(white_space)
+    if not space.is_empty() { handle(:space(space)) }
     line = parser.line()
     match parser.scanner.next() else break {
       '<' => parser.read_markup(handle)
       '&' => match parser.read_reference() {
         (name, none) => handle(:entity(name, line))
-        (_, some(' ' | '\t' | '\r' | '\n')) => {}
-        else => handle(:words(line))
+        (_, some(char)) => handle(text_event("{char}", line))
       }
       char if is_allowed(char) => {
         rest = parser.scanner.eat_chars_while(next => next is not '<' | '&' and is_allowed(next))
-        if "{char}{rest}".contains("]]>") { fail broken(line, "]]> closes nothing") }
-        handle(:words(line))
+        words = "{char}{rest}"
+        if words.contains("]]>") { fail broken(line, "]]> closes nothing") }
+        handle(:words(words, line))
       }
       else => fail broken(line, "there's a control character")
     }

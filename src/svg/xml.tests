@@ -6,7 +6,8 @@ fn events(text: Str) -> Text {
       "{tag.line}:{tag.name}{attributes.join("")}"
     }
     :end => "end"
-    :words(line) => "{line}:words"
+    :space(_) => return
+    :words(_, line) => "{line}:words"
     :entity(name, line) => "{line}:&{name}"
     :instruction(target, line) => "{line}:?{target}"
   }))
