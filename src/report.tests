@@ -409,6 +409,22 @@ test "the nearest plate waits for its hole, though it has a gap or two, or its e
   expect order[0].contains(": 5,5 7,5 7,7 5,7 ")
 }
 
+test "a plate waits for its closed hole, though it has a bent slit or is in three paths" {
+  slit = "0 0 40 0; 40 0 40 20; 40 20 0 20; 0 20 0 0.15; 20 10 20 2; 20 2 0 0"
+  in_three = "50 0 50 100; 50.2 0 70 0; 70 0.2 70 100; 70 100 50.2 100"
+  drawing =
+    "{slit}; 16 4 18 4; 18 4 18 6; 18 6 16 4;" + "{in_three}; 52 50 54 50; 54 50 54 52; 54 52 52 50"
+  expect reported("cut ", drawing, "0.1", :nearest) == [
+    "1: outline: 16,4 18,4 18,6 16,4",
+    "2: outline: 52,50 54,50 54,52 52,50",
+    "3: path: 50.2,0 70,0",
+    "4: path: 50,0 50,100",
+    "5: path: 50.2,100 70,100 70,0.2",
+    "6: path: 0,0.15 0,20 40,20 40,0 0,0 20,2 20,10",
+  ]
+  expect reported("problem: loose end", drawing, "0.1", :nearest).size == 8
+}
+
 test "a plate with a gap waits for a hole that touches it" {
   order = nearest_cuts("0 0 9 0; 9 0 9 9; 9 9 0 9; 0 9 0 0.15; 9 5 7 6; 7 6 7 3; 7 3 9 5")
   expect order[0] == "1: outline: 9,5 7,6 7,3 9,5"
