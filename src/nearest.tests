@@ -11,7 +11,7 @@ fn bridged(path: printed.Cut) -> List<model.Line> {
   path.moves + [model.Line { from: last_point(path), to: first_point(path) }]
 }
 
-// The cuts that this one waits for. They're found from the points, and not from `inside`.
+// The cuts that this one waits for. An outline's are found from the points, and not from `inside`.
 fn awaited(cuts: [printed.Cut], index: Size) -> List<Size> {
   cut = cuts[index]
   others = List<Size>.filled_by(cuts.size, at => at).filter(at => at != index)
@@ -25,7 +25,10 @@ fn awaited(cuts: [printed.Cut], index: Size) -> List<Size> {
 
   if is_in_closed_shape { return [] }
   border = bridged(cut)
-  others[..index].filter(at => ends_of(cuts[at].moves).any(end => winds_around(border, end)))
+  others[..index].filter(at => {
+    (cuts[at].is_outline and cuts[at].inside == cut.inside)
+      or ends_of(cuts[at].moves).any(end => winds_around(border, end))
+  })
 }
 
 fn plain_tour(cuts: [printed.Cut]) -> List<Size> {
@@ -100,4 +103,47 @@ test "a hole is cut before its nearer plate, whichever of them has a gap" (seed:
   for index, cut in cuts {
     for later in cuts[index + 1..] { expect not encloses(bridged(cut), first_point(later)) }
   }
+}
+
+// Returns a plate from 0,0 to 20,20 with any number of gaps, and perhaps a bent slit from a corner.
+fn broken_plate(edit rng: Rng) -> Sketch {
+  corners = [(0, 0), (10, 0), (20, 0), (20, 20), (10, 20), (0, 20), (0, 0)]
+  var text = ["", "0 0 18 2\n18 2 18 {3 + rng.below(15)}\n"][rng.below(2)]
+  for index in 1..corners.size {
+    (x1, y1) = corners[index - 1]
+    (x2, y2) = corners[index]
+    short = if rng.below(3) == 0 { 1 } else { 0 }
+    text.add("{x1} {y1} {x2 - short * (x2 - x1).sign()} {y2 - short * (y2 - y1).sign()}\n")
+  }
+
+  Sketch { drawing: text, gap: "0.1" }
+}
+
+fn triangle(x: Int, y: Int, side: Int) -> Sketch {
+  [a, b, c] = ["{x} {y}", "{x + side} {y}", "{x} {y + side}"]
+  Sketch { drawing: "{a} {b}\n{b} {c}\n{c} {a}\n", gap: "0.1" }
+}
+
+test "no plate is begun before its closed hole, however many gaps it has" (seed: u64) {
+  var rng = random.new(seed), parts = List<(Sketch, Sketch)>()
+
+  // The first triangle is a frame around the plates, or else a small part beside them.
+  var whole = triangle(-50, -50, [5, 300][rng.below(2)])
+  for left in [-40, -10, 20] {
+    bottom = rng.below(40) - 30
+    plate = broken_plate(edit rng).shifted(left, bottom)
+    hole = triangle(left + 2 + rng.below(13), bottom + 3 + rng.below(14), 2)
+    whole.drawing.add(plate.drawing + hole.drawing)
+    parts.push((plate, hole))
+  }
+
+  sketch = whole.shuffled(edit rng)
+  moves = Printed.of(sketch, :nearest).moves()
+  for (plate, hole) in parts {
+    (sides, hole_sides) = (plate.lines(), hole.lines())
+    begun_at = moves.find_where(move => move.is_drawn_by(sides)) else panic("the plate is cut")
+    expect hole_sides.all(side => side.is_drawn_by(moves[..begun_at]))
+  }
+
+  expect_plain_tour(sketch)
 }
