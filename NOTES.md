@@ -1,13 +1,7 @@
 # Notes
 
 ## Open questions
-- **With `--nearest`, may an outline go before its hole?** The ticket names no exception to the
-  nearest cut, but rule 3 outranks it. So an outline waits for all that's inside it.
-- **With `--nearest`, should a plate with a gap wait for its holes?** Nothing is inside a path, but
-  a sliver of plywood won't hold the plate, so rule 3 is taken to cover it. A path waits for what it
-  curls around, however wide its gap is. A plate in several paths may still go before its hole, even
-  a closed hole that comes first without the option, since the ticket lets a path precede an
-  outline.
+None.
 
 ## Rules that must always hold
 1. No stretch of line is cut twice.
@@ -24,6 +18,8 @@
 11. A repair never closes a sliver.
 12. Styling that would resize my drawing, or change which shapes show, is obeyed or refused, apart
     from README.md's limits.
+13. `--nearest` never moves a plate ahead of a closed hole that's clear of its sides, however many
+    gaps the plate has.
 
 ## Other rules
 - A gap, or a coordinate in a text drawing, is a plain decimal of any length. Exponents and commas
@@ -86,6 +82,8 @@
 - A path that's no part of a closed shape waits for each cut that it curls around, and that precedes
   it in the usual order. It *curls around* a cut if, with a straight line between its ends, it would
   wind around one of that cut's points. A point on that straight line doesn't count.
+- Such a path also waits for every outline that precedes it in the usual order and has the same
+  `inside cut N`, or, like it, none.
 - Nothing else waits. So a side that two parts share may be cut before their holes, while the
   outline around both still holds them.
 

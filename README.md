@@ -60,10 +60,8 @@ works on text and on SVG, and with `--svg`.
 
 A cut has to wait, however near it is, if a piece could fall out early:
 - An outline waits for everything inside it.
-- A path that may be a plate with a gap waits for what it curls around. NOTES.md has the exact rule.
-
-A plate that's broken into several paths may be cut even before a closed hole, which the usual order
-would cut first. So mend its loose ends before you cut with `--nearest`.
+- A path that may be some of a plate with gaps waits for the outlines that usually precede it at its
+  level, and for what it curls around. NOTES.md has the exact rule.
 
 On 5,000 parts with three holes each, the option adds about a second. It's slow on many long, bent
 paths that lie side by side on a slant: 5,000 of those add about twelve seconds, and that grows with
@@ -172,8 +170,8 @@ however thin the sliver, so nothing checks that its holes are cut first.
 - That paths go smallest first in the usual order, and the order of ties.
 - That `--nearest` takes the nearest cut that isn't waiting, that its order passes the checks above,
   and that the fixes and problems are as without it.
-- That with `--nearest`, a path waits for what it curls around. That can miss a hole, even in a
-  plate that's one path with one gap. REVIEWS.md has an example.
+- That with `--nearest`, a path waits for the outlines at its level and for what it curls around, so
+  that a plate with gaps follows its closed holes.
 - That Go proposes a meeting place for each real gap, the best one first, and none that would erase
   a small mark or fold up a straight line.
 - That Go finds just the joins that would swing a line over a point, or be on a sliver. So the rules

@@ -352,16 +352,16 @@ test "a cut that's a hair nearer is next" with scenarios {
   })
 }
 
-test "after a path, the laser is at its far end" with scenarios {
+test "nearer paths wait for an outline at their level" with scenarios {
   drawing = "0 20 2 20\n2 20 2 22\n2 22 0 20\n" + "3 5 3 9\n52 1 52 6\n1 0 50 0\n"
   with_tool(() => {
     expect run_command("--gap 0.1 --nearest", input: drawing) == CommandResult {
       exit_code: 1,
       stdout: """
-        cut 1: path: 1,0 50,0
-        cut 2: path: 52,1 52,6
-        cut 3: path: 3,5 3,9
-        cut 4: outline: 0,20 2,20 2,22 0,20
+        cut 1: outline: 0,20 2,20 2,22 0,20
+        cut 2: path: 3,5 3,9
+        cut 3: path: 1,0 50,0
+        cut 4: path: 52,1 52,6
         problem: loose end at 1,0 (line 6): no other loose end is within the gap
         problem: loose end at 3,5 (line 4): no other loose end is within the gap
         problem: loose end at 3,9 (line 4): no other loose end is within the gap

@@ -4,6 +4,17 @@ import ./drawing { Cut, Drawing, Faces }
 import ./exact
 import ./line { Line }
 
+// The outlines and loose paths that have the same `inside`, in the usual order.
+type Queue = Deque<Size>
+
+// Readies each path that has no uncut outline ahead of it, since any of those may be its hole.
+fn release_paths(edit queue: Queue, edit ready: BoxTree, cuts: [Cut], is_cut: [Bool]) {
+  while queue.first() is some(first) and (is_cut[first] or not cuts[first].is_closed) {
+    if not cuts[first].is_closed { ready.add(first) }
+    _ = queue.pop_front()
+  }
+}
+
 // Returns each cut once. The next is always the nearest of those that aren't waiting for another.
 pub fn tour(cuts: [Cut], drawing: Drawing, faces: Faces) -> List<Size> {
   var uncut_inside = List.filled(cuts.size, 0)
@@ -11,10 +22,19 @@ pub fn tour(cuts: [Cut], drawing: Drawing, faces: Faces) -> List<Size> {
     if cut.inside is some(outline) { uncut_inside[outline] += 1 }
   }
 
+  // A path with one face on both sides may be some of a plate with gaps, which won't hold it.
+  is_loose = cuts.map(cut => faces.sides[cut.edges[0]].left == faces.sides[cut.edges[0]].right)
   var ready = BoxTree(cuts.map(cut => Bounds.at(cut.start)), drawing.points)
-  for index, count in uncut_inside {
-    if count == 0 { ready.add(index) }
+  var queues = Map<Size?, Queue>(), is_cut = List.filled(cuts.size, false)
+  for index, cut in cuts {
+    if cut.is_closed or is_loose[index] {
+      queues.get_or_insert(cut.inside, Queue()).push_back(index)
+    }
+
+    if uncut_inside[index] == 0 and not is_loose[index] { ready.add(index) }
   }
+
+  for _, edit queue in queues { release_paths(edit queue, edit ready, cuts, is_cut) }
 
   routes = cuts.map(cut => point_indexes(cut, drawing))
   extents = routes.map(route => Bounds.around(route.map(point => Bounds.at(point)), drawing.points))
@@ -26,10 +46,8 @@ pub fn tour(cuts: [Cut], drawing: Drawing, faces: Faces) -> List<Size> {
   while ready.nearest(laser) is some(next) {
     ready.remove(next)
 
-    // A path with one face on both sides may be a plate with a gap, which a sliver won't hold. No
-    // cut waits for one that's later in the usual order, so some cut is always ready.
-    sides = faces.sides[cuts[next].edges[0]]
-    if sides.left == sides.right and cuts[next].edges.size > 1 {
+    // No cut waits for one that's later in the usual order, so some cut is always ready.
+    if is_loose[next] and cuts[next].edges.size > 1 {
       found = uncut.find(extents[next], limit: next, other => {
         routes[other].any(point => curls_around(routes[next], point, drawing))
       })
@@ -41,9 +59,13 @@ pub fn tour(cuts: [Cut], drawing: Drawing, faces: Faces) -> List<Size> {
     }
 
     done.push(next)
+    is_cut[next] = true
     uncut.remove(next)
     laser = drawing.points[routes[next][routes[next].size - 1]]
     for path in paths_waiting_for[next] { ready.add(path) }
+    if cuts[next].is_closed {
+      release_paths(edit queues[cuts[next].inside], edit ready, cuts, is_cut)
+    }
 
     // Each face has an edge on the nearest outline around it, and that holds it until its other
     // edges are cut. So no piece comes loose early, in whatever order those go.

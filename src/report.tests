@@ -430,10 +430,20 @@ test "a plate with a gap waits for a hole that touches it" {
   expect order[0] == "1: outline: 9,5 7,6 7,3 9,5"
 }
 
-test "a path doesn't wait for a cut that's only in its box, or is in line with its ends" {
+test "after a path, the laser is at its far end" {
+  expect nearest_cuts("3 5 3 9; 52 1 52 6; 1 0 50 0")
+    == ["1: path: 1,0 50,0", "2: path: 52,1 52,6", "3: path: 3,5 3,9"]
+}
+
+test "a path doesn't wait for a path that's only in its box, or is in line with its ends" {
   path = each("0 0 9 9", "0 0 4 4; 4 4 9 9", "0 0 9 0; 9 0 9 9")
-  expect nearest_cuts("{path}; {rectangle(1, 5, 2, 6)}")[0].starts_with("1: path: 0,0 ")
-  expect nearest_cuts("0 0 9 0; 9 0 9 9; {rectangle(4, 5, 5, 6)}")[0] == "1: path: 0,0 9,0 9,9"
+  expect nearest_cuts("{path}; 1 5 2 5; 2 5 2 6")[0].starts_with("1: path: 0,0 ")
+  expect nearest_cuts("0 0 9 0; 9 0 9 9; 4 5 5 5; 5 5 5 6")[0] == "1: path: 0,0 9,0 9,9"
+}
+
+test "a path doesn't wait for an outline inside another cut, or one that follows it usually" {
+  other = each("{rectangle(20, 0, 29, 9)}; {rectangle(21, 1, 22, 2)}", "9 5 7 6; 7 6 7 3; 7 3 9 5")
+  expect nearest_cuts("{rectangle(0, 0, 9, 9)}; {other}; 1 1 2 1")[0].ends_with(": 1,1 2,1")
 }
 
 test "a bent side that two parts share doesn't wait for a hole in its bend" {
