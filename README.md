@@ -63,9 +63,8 @@ A cut has to wait, however near it is, if a piece could fall out early:
 - A path that may be some of a plate with gaps waits for the outlines that usually precede it at its
   level, and for what it curls around. NOTES.md has the exact rule.
 
-On 5,000 parts with three holes each, the option adds about a second. It's slow on many long, bent
-paths that lie side by side on a slant: 5,000 of those add about twelve seconds, and that grows with
-the square of their number.
+On 5,000 parts of up to four cuts each, with gaps or without, the option usually adds about a
+second, and should add five at most.
 
 ## From SVG to SVG
 Input that begins with `<` is an SVG. Say that plate.svg has a plate with a gap, and then its hole:

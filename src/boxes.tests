@@ -15,7 +15,7 @@ test "the tree finds the first of the nearest items, as they come and go" (seed:
   var rng = random.new(seed)
   points = scattered_points(edit rng)
   spots = points.map(point => Spot.read(point.exact_text()))
-  var tree = BoxTree(List.filled_by(points.size, item => Bounds.at(item)), points)
+  var tree = BoxTree(List<Size>.filled_by(points.size, item => item), points)
   var present = Set<Size>()
   for _ in 0..100 {
     item = rng.below(points.size)
@@ -33,6 +33,31 @@ test "the tree finds the first of the nearest items, as they come and go" (seed:
     measured.sort_with((a, b) => a.1.order(b.1) < 0)
     expect tree.nearest(points[from]) == measured.first().map(((nearest, _)) => nearest)
   }
+}
+
+test "the tree finds each item that's inside a border, and below the limit" (seed: u64) {
+  var rng = random.new(seed)
+  points = scattered_points(edit rng)
+  spots = points.map(point => Spot.read(point.exact_text()))
+  items = List<Size>.filled_by(points.size, item => item)
+  var tree = BoxTree(items, points)
+  for item in items { tree.add(item) }
+
+  border = List<Size>.filled_by(3 + rng.below(4), _ => rng.below(points.size))
+  sides = List.filled_by(border.size, at => model.Line {
+    from: spots[border[at]],
+    to: spots[border[(at + 1) % border.size]],
+  })
+
+  is_inside = spots.map(spot => model.winds_around(sides, spot))
+  limit = rng.below(points.size + 1)
+  var found = List<Size>()
+  while tree.find_inside(border, limit, seed, point => is_inside[point]) is some(item) {
+    found.push(item)
+    tree.remove(item)
+  }
+
+  expect found.sorted() == items[..limit].filter(item => is_inside[item])
 }
 
 expect BoxTree([], []).nearest(exact.origin) is none

@@ -1,5 +1,5 @@
 // Chooses the order for --nearest. Throughout, a cut goes by its position in the usual order.
-import ./boxes { Bounds, BoxTree }
+import ./boxes { BoxTree }
 import ./drawing { Cut, Drawing, Faces }
 import ./exact
 import ./line { Line }
@@ -24,7 +24,7 @@ pub fn tour(cuts: [Cut], drawing: Drawing, faces: Faces) -> List<Size> {
 
   // A path with one face on both sides may be some of a plate with gaps, which won't hold it.
   is_loose = cuts.map(cut => faces.sides[cut.edges[0]].left == faces.sides[cut.edges[0]].right)
-  var ready = BoxTree(cuts.map(cut => Bounds.at(cut.start)), drawing.points)
+  var ready = BoxTree(cuts.map(cut => cut.start), drawing.points)
   var queues = Map<Size?, Queue>(), is_cut = List.filled(cuts.size, false)
   for index, cut in cuts {
     if cut.is_closed or is_loose[index] {
@@ -37,9 +37,22 @@ pub fn tour(cuts: [Cut], drawing: Drawing, faces: Faces) -> List<Size> {
   for _, edit queue in queues { release_paths(edit queue, edit ready, cuts, is_cut) }
 
   routes = cuts.map(cut => point_indexes(cut, drawing))
-  extents = routes.map(route => Bounds.around(route.map(point => Bounds.at(point)), drawing.points))
-  var uncut = BoxTree(extents, drawing.points)
-  for index in 0..cuts.size { uncut.add(index) }
+
+  // `uncut` has an item for each point of each cut that precedes a loose path, and a cut's items
+  // begin at its offset.
+  last_loose = is_loose.find_last_where(loose => loose)
+  var places = List<Size>(), owners = List<Size>(), offsets: List<Size> = [0]
+  for index, route in routes {
+    if last_loose is some(last) and index < last {
+      places.extend(route)
+      owners.grow_by(route.size, index)
+    }
+
+    offsets.push(owners.size)
+  }
+
+  var uncut = BoxTree(places, drawing.points)
+  for item in 0..owners.size { uncut.add(item) }
 
   var paths_waiting_for = List.filled(cuts.size, List<Size>())
   var done = List<Size>(), laser = exact.origin
@@ -48,19 +61,21 @@ pub fn tour(cuts: [Cut], drawing: Drawing, faces: Faces) -> List<Size> {
 
     // No cut waits for one that's later in the usual order, so some cut is always ready.
     if is_loose[next] and cuts[next].edges.size > 1 {
-      found = uncut.find(extents[next], limit: next, other => {
-        routes[other].any(point => curls_around(routes[next], point, drawing))
+      // If it waits for one of its holes at random, it only has to look again a few times.
+      seed = u64(done.size + next)
+      found = uncut.find_inside(routes[next], limit: offsets[next], seed, point => {
+        curls_around(routes[next], point, drawing)
       })
 
-      if found is some(hole) {
-        paths_waiting_for[hole].push(next)
+      if found is some(item) {
+        paths_waiting_for[owners[item]].push(next)
         continue
       }
     }
 
     done.push(next)
     is_cut[next] = true
-    uncut.remove(next)
+    for item in offsets[next]..offsets[next + 1] { uncut.remove(item) }
     laser = drawing.points[routes[next][routes[next].size - 1]]
     for path in paths_waiting_for[next] { ready.add(path) }
     if cuts[next].is_closed {
