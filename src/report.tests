@@ -116,6 +116,19 @@ test "lines that overshoot their corner are trimmed to it" {
   expect problems_in(drawing, gap: "0.2").is_empty()
 }
 
+test "a doubled line that ends in an overshoot doesn't spoil the corner" {
+  crossed = "0 0 40.02 0; 10 0 40.05 0; 40 -0.05 40 20; 40 20 0 20; 0 20 0 0"
+  short = "0 30 40.02 30; 10 30 40.05 30; 40 30.05 40 50; 40 50 0 50; 0 50 0 30"
+  expect reported("", "{crossed}; {short}", gap: "0.1") == [
+    "cut 1: outline: 0,0 40,0 40,20 0,20 0,0",
+    "cut 2: outline: 0,30 40,30 40,50 0,50 0,30",
+    "fixed: merged a doubled line from 10,0 to 40.02,0 (lines 1, 2)",
+    "fixed: merged a doubled line from 10,30 to 40.02,30 (lines 6, 7)",
+    "fixed: joined loose ends 40,-0.05 and 40.05,0 at 40,0",
+    "fixed: joined loose ends 40,30.05 and 40.05,30 at 40,30",
+  ]
+}
+
 test "a narrow V, a small fork, a small X and a long overshoot are left as they are" {
   drawing = each(
     "0 0 9 0; 0 0 9 0.5",
