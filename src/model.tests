@@ -183,20 +183,20 @@ fn Spot.is_decimal(self) -> Bool {
   quotient(power, @scale).mul(@scale) == power
 }
 
-// Where two stretches that don't meet would be joined. Each runs to its loose end.
-pub fn meeting_place(one: Line, other: Line, gap: Number) -> Spot {
-  halfway = Line { from: one.to, to: other.to }.middle()
+// The corner where two stretches that don't meet would be joined, if they have one that suits. Each
+// runs to its loose end.
+pub fn corner_of(one: Line, other: Line, gap: Number) -> Spot? {
   k = one.equation()
   l = other.equation()
   scale = cross(k.a, k.b, l.a, l.b)
-  if scale.is_zero() { return halfway }
+  if scale.is_zero() { return none }
 
   corner = Spot.reduced(cross(k.b, k.c, l.b, l.c), cross(k.c, k.a, l.c, l.a), scale)
   suits_both = [one, other].all(line => {
     corner.is_within(gap, line.to) and corner.order(line.from) == line.to.order(line.from)
   })
 
-  if corner.is_decimal() and suits_both { corner } else { halfway }
+  if corner.is_decimal() and suits_both { corner } else { none }
 }
 
 // Whether the spot is in the smallest convex area that holds the corners, which aren't all in line.
@@ -217,6 +217,20 @@ pub fn is_among(corners: [Spot], spot: Spot) -> Bool {
 
 fn Line.shares_end_with(self, other: Line) -> Bool {
   @from == other.from or @from == other.to or @to == other.from or @to == other.to
+}
+
+// Makes one stretch of any two that go straight on from each other, where no third meets them.
+pub fn in_one_piece(lines: [Line]) -> List<Line> {
+  var whole = copy lines
+  for spot in Set.of(ends_of(lines)) {
+    [one, other] = whole.filter(line => line.from == spot or line.to == spot) else continue
+    if not one.is_continued_by(other) { continue }
+    [from, to] = ends_of([one, other]).filter(end => end != spot) else panic("each has another end")
+    whole.retain(line => line != one and line != other)
+    whole.push(Line { from, to })
+  }
+
+  whole
 }
 
 // Groups lines that are connected by their ends.

@@ -4,16 +4,25 @@ import ./model { Line, Number, Spot, encloses, ends_of, figures, loose_ends, str
 import ./printed { Printed }
 import ./sketches { Sketch }
 
-// A sketch, what's printed for it, and what's printed if no gap may be repaired.
-data Trial { drawn: List<Line>, gap: Number, printed: Printed, unrepaired: Printed }
+// A sketch, what's printed for it, what's printed if no gap may be repaired, and the model's plan
+// for each loose end.
+data Trial {
+  drawn: List<Line>,
+  gap: Number,
+  printed: Printed,
+  unrepaired: Printed,
+  plans: Map<Spot, Plan> = Map(),
+}
 
 fn Trial.of(sketch: Sketch) -> Trial {
-  Trial {
+  trial = Trial {
     drawn: sketch.lines(),
     gap: Number.read(sketch.gap),
     printed: Printed.of(sketch),
     unrepaired: Printed.of(sketch.with_no_gap()),
   }
+
+  Trial { ..trial, plans: trial.planned_joins() }
 }
 
 // Where the report says that each loose end was moved to.
@@ -29,8 +38,14 @@ fn reported_moves(printed: Printed) -> Map<Spot, Spot> {
   moves
 }
 
-fn moved(lines: [Line], moves: Map<Spot, Spot>) -> List<Line> {
-  lines.map(line => Line {
+// The stretches once these loose ends have moved, each with its line's points beyond the corner.
+fn Trial.moved(self, ends: Map<Spot, Spot>) -> List<Line> {
+  var moves = copy ends
+  for end, meeting in ends {
+    for point in @plans[end].beyond { moves[point] = meeting }
+  }
+
+  @unrepaired.moves().map(line => Line {
     from: moves.get(line.from) else line.from,
     to: moves.get(line.to) else line.to,
   })
@@ -46,7 +61,7 @@ fn expect_cut_once(wanted: [Line], cut: [Line]) {
 // The cuts differ from the drawing only by the repairs that are reported.
 fn Trial.expect_each_stretch_once(self) {
   expect_cut_once(@drawn, @unrepaired.moves())
-  expect_cut_once(moved(@unrepaired.moves(), reported_moves(@printed)), @printed.moves())
+  expect_cut_once(@moved(reported_moves(@printed)), @printed.moves())
 }
 
 // Unambiguous loose ends are joined within the gap, and no others.
@@ -66,42 +81,62 @@ fn Trial.expect_right_joins(self) {
   }
 }
 
-// Where an end would go, and the partner that it would meet there.
-data Plan { partner: Spot, meeting: Spot }
+// Where an end would go, the partner that it would meet there, and the points that would go too.
+data Plan { partner: Spot, meeting: Spot, beyond: List<Spot> = [] }
 
-// Plans a join for each pair that has only each other, unless there's no gap between their ends, or
-// their stretches already meet and aren't overshoots.
-fn Trial.planned_joins(self) -> Map<Spot, Plan> {
-  unrepaired = @unrepaired.moves()
-  both_ways = unrepaired + unrepaired.map(line => Line { from: line.to, to: line.from })
-  partners = loose_ends(unrepaired, @gap)
-  var pairs = List<(Line, Line)>()  // Each stretch runs to its loose end.
-  for end, near in partners {
-    [partner] = near else continue
-    if partners[partner] != [end] or Line { from: end, to: partner }.is_drawn_by(@drawn) {
-      continue
-    }
+// The one stretch that has a loose end, as it runs to that end.
+fn stretch_to(end: Spot, lines: [Line]) -> Line {
+  [line] = lines.filter(each => each.from == end or each.to == end) else panic("the end is loose")
+  Line { from: if line.to == end { line.from } else { line.to }, to: end }
+}
 
-    [own, other] = [end, partner].flat_map(tip => both_ways.filter(line => line.to == tip))
-      else panic("a loose end has one stretch")
-    pairs.push((own, other))
-  }
-
-  tips = pairs.filter(((own, other)) => own.from == other.from).map(((own, _)) => own.to)
-  staying = unrepaired.filter(line => not tips.has(line.from) and not tips.has(line.to))
-  var plans = Map<Spot, Plan>()
-  for (own, other) in pairs {
+// Takes each end's partner, and returns the corner of each end that would meet its partner at one.
+fn corners_of(pairs: Map<Spot, Spot>, lines: [Line], gap: Number) -> Map<Spot, Spot> {
+  arms = pairs.map((end, partner) => (stretch_to(end, lines), stretch_to(partner, lines)))
+  tips = arms.filter(((own, other)) => own.from == other.from).map(((own, _)) => own.to)
+  staying = lines.filter(line => not tips.has(line.from) and not tips.has(line.to))
+  var corners = Map<Spot, Spot>()
+  for (own, other) in arms {
     if own.from != other.from {
-      plans[own.to] = Plan { partner: other.to, meeting: model.meeting_place(own, other, @gap) }
+      if model.corner_of(own, other, gap) is some(corner) { corners[own.to] = corner }
       continue
     }
 
     both_overshoot = [own, other].all(tip => {
-      tip.to.is_within(@gap, tip.from) and staying.any(line => tip.is_continued_by(line))
+      tip.to.is_within(gap, tip.from) and staying.any(line => tip.is_continued_by(line))
     })
 
-    if both_overshoot {
-      plans[own.to] = Plan { partner: other.to, meeting: own.from }
+    if both_overshoot { corners[own.to] = own.from }
+  }
+
+  corners
+}
+
+// Plans a join for each pair that has only each other, unless there's no gap between their ends, or
+// their stretches already meet and aren't overshoots.
+fn Trial.planned_joins(self) -> Map<Spot, Plan> {
+  pieces = @unrepaired.moves()
+  partners = loose_ends(pieces, @gap)
+  var pairs = Map<Spot, Spot>()
+  for end, near in partners {
+    [partner] = near else continue
+    if partners[partner] == [end] and not Line { from: end, to: partner }.is_drawn_by(@drawn) {
+      pairs[end] = partner
+    }
+  }
+
+  whole_corners = corners_of(pairs, model.in_one_piece(pieces), @gap)
+  piece_corners = corners_of(pairs, pieces, @gap)
+  var plans = Map<Spot, Plan>()
+  for end, partner in pairs {
+    if (whole_corners.get(end) else piece_corners.get(end)) is some(meeting) {
+      trimmed = Line { from: meeting, to: end }
+      is_shortened = meeting.order(end) == stretch_to(end, pieces).from.order(end)
+      beyond =
+        ends_of(pieces).filter(point => is_shortened and point != meeting and trimmed.has(point))
+      plans[end] = Plan { partner, meeting, beyond }
+    } else if stretch_to(end, pieces).from != stretch_to(partner, pieces).from {
+      plans[end] = Plan { partner, meeting: Line { from: end, to: partner }.middle() }
     }
   }
 
@@ -111,34 +146,37 @@ fn Trial.planned_joins(self) -> Map<Spot, Plan> {
 // A planned join is made unless it tilts a stretch whose swing holds another point, or is on a
 // sliver once the joins that don't are made.
 fn Trial.expect_right_refusals(self) {
-  plans = @planned_joins()
   unrepaired = @unrepaired.moves()
-  points = Set.of(ends_of(unrepaired) + plans.values().map(plan => plan.meeting))
-  var refused = Set<Spot>()
+  points = Set.of(ends_of(unrepaired) + @plans.values().map(plan => plan.meeting))
+  var plan_at = copy @plans, refused = Set<Spot>()
+  for _, plan in @plans {
+    for point in plan.beyond { plan_at[point] = plan }
+  }
+
   for line in unrepaired {
-    moving = [line.from, line.to].filter(end => plans.has(end) and plans[end].meeting != end)
-    corners = [line.from, line.to] + moving.map(end => plans[end].meeting)
-    own = corners + moving.map(end => plans[end].partner)
+    moving = [line.from, line.to].filter(end => plan_at.has(end) and plan_at[end].meeting != end)
+    corners = [line.from, line.to] + moving.map(end => plan_at[end].meeting)
+    own = corners + moving.map(end => plan_at[end].partner)
     for end in moving {
-      if line.points_at(plans[end].meeting) { continue }
+      if line.points_at(plan_at[end].meeting) { continue }
       if points.any(point => not own.has(point) and model.is_among(corners, point)) {
-        refused.extend([end, plans[end].partner])
+        refused.extend([end, plan_at[end].partner])
       }
     }
   }
 
   var otherwise = Map<Spot, Spot>()
-  for end, plan in plans {
+  for end, plan in @plans {
     if not refused.has(end) { otherwise[end] = plan.meeting }
   }
 
-  on_slivers = model.sliver_sides(moved(unrepaired, otherwise), @gap)
+  on_slivers = model.sliver_sides(@moved(otherwise), @gap)
   for end, meeting in otherwise {
     if on_slivers.any(side => side.has(meeting)) { refused.add(end) }
   }
 
   moves = reported_moves(@printed)
-  for end, plan in plans {
+  for end, plan in @plans {
     expect moves.get(end) == if refused.has(end) { none } else { some(plan.meeting) }
   }
 }
@@ -171,7 +209,7 @@ fn Trial.expect_no_corner_swept(self) {
 // A join that erases both of its stretches only shortens lines: each goes on in one that's kept.
 fn Trial.expect_no_mark_erased(self) {
   moves = reported_moves(@printed)
-  unrepaired = @unrepaired.moves()
+  unrepaired = model.in_one_piece(@unrepaired.moves())
   kept =
     unrepaired.filter(line => moves.get(line.from) != line.to and moves.get(line.to) != line.from)
   for join in @printed.joined {
@@ -311,6 +349,29 @@ test "the report keeps every rule on strips that may be slivers" (seed: u64) {
   var rng = random.new(seed)
   for _ in 0..5 { expect_every_rule(sketches.strips(edit rng)) }
   expect_every_rule(sketches.distorted(sketches.strips(edit rng), edit rng))
+}
+
+test "a plate's sides meet at its corners, however they're doubled or divided" (seed: u64) {
+  var rng = random.new(seed)
+  sketch = sketches.ragged(edit rng).in_pieces(edit rng).shuffled(edit rng)
+  sides = Sketch { ..sketch, drawing: "0 0 60 0\n60 0 60 40\n60 40 0 40\n0 40 0 0" }.lines()
+  report = Printed.of(sketch)
+  expect report.cuts.size == 1 and report.problems.is_empty()
+  expect_cut_once(sides, report.moves())
+
+  drawn_points = ends_of(Printed.of(sketch.with_no_gap()).moves())
+  staying = drawn_points.filter(point => sides.any(side => side.has(point)))
+  expect Set.of(ends_of(report.moves())) == Set.of(staying + ends_of(sides))
+}
+
+test "the report keeps every rule on lines that are doubled or divided" (seed: u64) {
+  var rng = random.new(seed)
+  for _ in 0..10 {
+    expect_every_rule(sketches.scribble(edit rng).in_pieces(edit rng))
+  }
+
+  expect_every_rule(sketches.strips(edit rng).in_pieces(edit rng))
+  expect_every_rule(sketches.distorted(sketches.ragged(edit rng).in_pieces(edit rng), edit rng))
 }
 
 // These have enough swings for Go's search to divide them.

@@ -180,6 +180,37 @@ pub fn strips(edit rng: Rng) -> Sketch {
   Sketch { drawing: text, gap: "20" }
 }
 
+// Returns a plate from 0,0 to 60,40, whose sides each overshoot both corners or stop short of them.
+pub fn ragged(edit rng: Rng) -> Sketch {
+  off = List.filled_by(8, _ => [-3, -1, 1, 2, 3][rng.below(5)])
+  across = "{-off[0]} 0 {60 + off[1]} 0\n{-off[2]} 40 {60 + off[3]} 40\n"
+  upright = "0 {-off[4]} 0 {40 + off[5]}\n60 {-off[6]} 60 {40 + off[7]}\n"
+  Sketch { drawing: across + upright, gap: "5" }
+}
+
+// Draws the same lines in pieces, which mostly end near a line's ends, and may be doubled. The
+// sketch has to have whole numbers.
+pub fn Sketch.in_pieces(self, edit rng: Rng) -> Sketch {
+  var text = ""
+  for line in @drawing.lines() {
+    [x1, y1, x2, y2] = line.words().filter_map(word => word.to_int()) else panic("they're whole")
+    steps = 2 * max(1, (x2 - x1).gcd(y2 - y1))
+    stops = List.filled_by(steps + 1, step => {
+      (x, y) = (2 * x1 + 2 * (x2 - x1) * step / steps, 2 * y1 + 2 * (y2 - y1) * step / steps)
+      "{F64(x) / 2.0} {F64(y) / 2.0}"
+    })
+
+    var from = 0
+    for to in 1..=steps {
+      if to < steps and rng.below(if min(to, steps - to) <= 6 { 4 } else { 200 }) != 0 { continue }
+      text.add("{stops[from]} {stops[to]}\n")
+      from = if rng.below(4) == 0 { rng.below(to) } else { to }
+    }
+  }
+
+  Sketch { ..self, drawing: text }
+}
+
 fn pick(edit rng: Rng, choices: [Text]) -> Text { choices[rng.below(choices.size)] }
 
 // Returns circles of many short segments, as a drawing program exports them. They may nest or
