@@ -1,7 +1,11 @@
 # Notes
 
 ## Open questions
-None.
+- **Should a divided line that's no longer than the gap be joined at a corner?** The ticket would
+  join it as if it were in one piece. But its two ends count as partners, so the end at the corner
+  has several, and rule 5 outranks the ticket. That end is left, and reported.
+- **Should a small V, tick or X that's divided be reported, as it is in one piece?** The ticket only
+  covers ends that would meet at a corner, so its ends still meet halfway.
 
 ## Rules that must always hold
 1. No stretch of line is cut twice.
@@ -37,11 +41,14 @@ None.
   that can't be joined.
 - An end isn't joined if its one partner has others, even if it's much the nearest.
 - Ends meet at the corner that their lines point to, if it has decimal coordinates, is within the
-  gap of both and turns neither line back. Otherwise they meet halfway. Only the stretch after a
-  line's last junction moves.
+  gap of both and turns neither line back. A line goes back to its last bend or junction, however
+  it's doubled or divided. Its points beyond the corner go, and its other points stay.
+- Otherwise ends meet halfway, and only each line's last piece moves.
 - Two lines that overshoot their corner are trimmed to it, if their ends are partners and are both
   within the gap of it. Each has to go straight on behind the corner, in a stretch that stays. So a
-  tick, a V, a fork, or an X whose ends pair up on both sides is reported, even on an outline.
+  tick, a V, a fork, or an X whose ends pair up on both sides is reported, even on an outline. But a
+  pair of such ends meets halfway if either's line is divided past the junction, and the other side
+  of an X is then trimmed if it isn't divided.
 - A join *tilts* a stretch if it moves the stretch's end off its straight line. The stretch's
   *swing* is the smallest convex area, border included, that holds both its ends, as drawn and as
   all the joins would move them. A join is refused if it tilts a stretch whose swing holds an end, a

@@ -145,10 +145,11 @@ however thin the sliver, so nothing checks that its holes are cut first.
 - The edges to be cut meet only at their ends, so an edge is inside whatever its start is.
 
 **Proved** of every run that passes those checks, whatever Go answered:
-- No end is moved farther than the gap.
+- No point is moved farther than the gap.
 - A loose end with several partners stays where it is.
 - An end moves only by a join that's reported. The two ends of a reported join were within the gap,
-  had no partner but each other, and both arrive at its meeting place.
+  had no partner but each other, and both arrive at its meeting place. Any other point that moves
+  has two edges, lies between such an end and its meeting place, and goes there too.
 - Two such ends are always joined if Go proposes a place that's within the gap of both, and finds
   the join safe. They never are if it finds that the join would swing a line over a point, or be on
   a sliver.
@@ -172,7 +173,8 @@ however thin the sliver, so nothing checks that its holes are cut first.
 - That with `--nearest`, a path waits for the outlines at its level and for what it curls around, so
   that a plate with gaps follows its closed holes.
 - That Go proposes a meeting place for each real gap, the best one first, and none that would erase
-  a small mark or fold up a straight line.
+  a small mark or fold up a straight line. That a corner is the same however its lines are doubled
+  or divided, and that all their points beyond it go.
 - That Go finds just the joins that would swing a line over a point, or be on a sliver. So the rules
   that a repair never swings a side over a hole, and never closes a sliver, aren't checked on a run.
 - The reports of doubled lines and lines with no length, the line numbers, and which two partners

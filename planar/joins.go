@@ -5,14 +5,17 @@ import (
 	"slices"
 )
 
-// A Join would move both ends of a pair to one place.
+// A Join would move both ends of a pair to one place, with their lines' points beyond it.
 type Join struct {
 	Pair
 	Meeting *Point
+	Beyond  []int
 }
 
-// UnsafeJoins reports, for each join, whether it would swing an edge over a point, or be on a sliver
-// once all the joins that wouldn't are made.
+func (j Join) points() []int { return append([]int{j.First, j.Second}, j.Beyond...) }
+
+// UnsafeJoins reports, for each join, whether it would swing an edge over a point, or be on a
+// sliver once all the joins that wouldn't are made.
 //
 // A sliver meets no other line, so leaving out its joins can't turn another outline into one.
 func (d Drawing) UnsafeJoins(joins []Join, gap *big.Rat) []bool {
@@ -22,7 +25,9 @@ func (d Drawing) UnsafeJoins(joins []Join, gap *big.Rat) []bool {
 	for index, join := range joins {
 		meetings[index] = join.Meeting
 		if !isUnsafe[index] {
-			moved[join.First], moved[join.Second] = join.Meeting, join.Meeting
+			for _, point := range join.points() {
+				moved[point] = join.Meeting
+			}
 		}
 	}
 	for index, isOnSliver := range d.redrawn(moved).onSlivers(meetings, gap) {

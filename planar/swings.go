@@ -2,16 +2,10 @@ package planar
 
 import "slices"
 
-// A move is what a join does to one of its ends.
-type move struct {
-	join        int
-	to, partner *Point
-}
-
 // A swing is the smallest convex area that holds an edge's ends, as drawn and as moved.
 type swing struct {
 	corners    []*Point // The first two are the ends as drawn.
-	partners   []*Point // Those of the ends that move.
+	partners   []*Point // The loose ends of the joins that move its ends.
 	tiltedBy   []int    // The joins that move an end off the edge's line.
 	holdsPoint bool     // Whether a search has found another point in it.
 }
@@ -37,11 +31,11 @@ func (d Drawing) swingOverPoints(joins []Join) []bool {
 
 // tiltedSwings returns the swing of each edge that a join tilts.
 func (d Drawing) tiltedSwings(joins []Join) []*swing {
-	moves := map[int]move{} // By point, for those that change place.
+	movedBy := map[int]int{} // The join of each point that changes place.
 	for index, join := range joins {
-		for _, pair := range []Pair{join.Pair, {join.Second, join.First}} {
-			if !isSamePoint(d.Points[pair.First], join.Meeting) {
-				moves[pair.First] = move{index, join.Meeting, d.Points[pair.Second]}
+		for _, point := range join.points() {
+			if !isSamePoint(d.Points[point], join.Meeting) {
+				movedBy[point] = index
 			}
 		}
 	}
@@ -51,10 +45,12 @@ func (d Drawing) tiltedSwings(joins []Join) []*swing {
 		from, to := d.Points[edge.From], d.Points[edge.To]
 		s := swing{corners: []*Point{from, to}}
 		for _, end := range []int{edge.From, edge.To} {
-			if m, doesMove := moves[end]; doesMove {
-				s.corners, s.partners = append(s.corners, m.to), append(s.partners, m.partner)
-				if turn(from, to, m.to) != 0 {
-					s.tiltedBy = append(s.tiltedBy, m.join)
+			if index, doesMove := movedBy[end]; doesMove {
+				join := joins[index]
+				s.corners = append(s.corners, join.Meeting)
+				s.partners = append(s.partners, d.Points[join.First], d.Points[join.Second])
+				if turn(from, to, join.Meeting) != 0 {
+					s.tiltedBy = append(s.tiltedBy, index)
 				}
 			}
 		}

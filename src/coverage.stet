@@ -68,6 +68,15 @@ fn Span.of(segment: Segment) -> Span? {
   Span { line: Line.through(from, to), from, to }
 }
 
+pub fn is_on(point: Point, segment: Segment) -> Bool {
+  claim result == lies_on(point, segment)
+
+  Span.of(segment) is some(span)
+    and span.line.side(point) == 0
+    and span.from.compare(point) <= 0
+    and point.compare(span.to) <= 0
+}
+
 fn Span.starts_before(self, other: Span) -> Bool {
   by_line = @line.compare(other.line)
   if by_line != 0 { by_line < 0 } else { @from.compare(other.from) < 0 }

@@ -4,8 +4,8 @@ import random
 import sim
 import tasks
 import ./drawing { Drawing, Edge, Faces, Sides, outside }
-import ./exact { Rational }
-import ./geometry { Geometry, Trimmed }
+import ./exact { Point, Rational }
+import ./geometry { Geometry, Place, Trimmed }
 import ./input { Segment }
 import ./preflight
 import ./sketches
@@ -37,6 +37,15 @@ test "the job stops if Go misses one of a loose end's partners" {
   expect not stops(drawing, gap: "1")
   Geometry.partners.answer_next([[1], [0], [], [], [], []])
   expect stops(drawing, gap: "1")
+}
+
+test "the job stops if Go would move a point that isn't beyond a corner" {
+  drawing = "0 0 3 0; 3 0 5 0; 5 0 7 0; 4 1 4 20; 6 0 6 -20"
+  points = edges_of(drawing).points  // These are at x = 0, 3, 4, 4, 5, 6, 6 and 7.
+  moved = each(0..8)
+  corner = Point { x: points[2].x, y: points[0].y }
+  Geometry.meeting_places.answer_next([[Place { at: corner, beyond: [moved] }]])
+  expect stops(drawing, gap: "4") == (moved != 4)
 }
 
 // Each segment is one edge, whatever it meets on the way.

@@ -22,9 +22,9 @@ func Partners(drawing Drawing, gap Rational) [][]Int {
 	return toDrawing(drawing).Partners(toRat(gap))
 }
 
-func MeetingPlaces(drawing Drawing, pairs []Pair) [][]Point {
+func MeetingPlaces(drawing Drawing, pairs []Pair) [][]Place {
 	places := toDrawing(drawing).MeetingPlaces(convert(pairs, toPair))
-	return convert(places, func(points []*planar.Point) []Point { return convert(points, fromPoint) })
+	return convert(places, func(ofPair []planar.Place) []Place { return convert(ofPair, fromPlace) })
 }
 
 func UnsafeJoins(drawing Drawing, joins []Join, gap Rational) []bool {
@@ -97,8 +97,12 @@ func fromEdge(edge planar.Edge) Edge {
 
 func toPair(pair Pair) planar.Pair { return planar.Pair(pair) }
 
+func fromPlace(place planar.Place) Place {
+	return Place{At: fromPoint(place.At), Beyond: place.Beyond}
+}
+
 func toJoin(join Join) planar.Join {
-	return planar.Join{Pair: toPair(join.Pair), Meeting: toPoint(join.Meeting)}
+	return planar.Join{Pair: toPair(join.Pair), Meeting: toPoint(join.Meeting), Beyond: join.Beyond}
 }
 
 func fromSides(sides planar.Sides) Sides { return Sides(sides) }

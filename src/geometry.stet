@@ -13,8 +13,12 @@ pub data Trimmed { segments: List<Segment>, overlaps: List<Overlap> }
 // Two loose ends, by the indexes of their points.
 pub data Pair { first: Size, second: Size }
 
-// Moves both loose ends of `pair` to `meeting`.
-pub data Join { pair: Pair, meeting: Point }
+// Where a pair could meet. If that's their corner, `beyond` has the indexes of their lines' points
+// between it and their ends.
+pub data Place { at: Point, beyond: List<Size> = [] }
+
+// Moves both loose ends of `pair` to `meeting`, and the points in `beyond` too.
+pub data Join { pair: Pair, meeting: Point, beyond: List<Size> }
 
 pub port Geometry {
   // Shortens or drops each segment that goes over a stretch that another has.
@@ -30,7 +34,7 @@ pub port Geometry {
 
   // For each pair, the places where joining it would keep the drawing's shape, with the best first.
   // They may be any distance away.
-  meeting_places(drawing: Drawing, pairs: [Pair]) readonly -> List<List<Point>>
+  meeting_places(drawing: Drawing, pairs: [Pair]) readonly -> List<List<Place>>
 
   // For each join, whether it tilts an edge whose swing holds another point, or is on a sliver, as
   // NOTES.md defines those. Swings are judged as if all of the joins were made, and slivers as if

@@ -66,6 +66,7 @@ pub spec fn Line.side_of(self, point: Point) -> Int {
 
 pub fn Line.side(self, point: Point) -> Int {
   claim result == @side_of(point)
+  claim (result == 0) == @has(point)
 
   level = @a.mul(point.x.numerator).add(@c.mul(point.x.denominator)).mul(point.y.denominator)
   @b.mul(point.y.numerator).mul(point.x.denominator).compare(level)

@@ -359,8 +359,9 @@ test "a plate's sides meet at its corners, however they're doubled or divided" (
   expect report.cuts.size == 1 and report.problems.is_empty()
   expect_cut_once(sides, report.moves())
 
-  drawn_points = ends_of(Printed.of(sketch.with_no_gap()).moves())
-  staying = drawn_points.filter(point => sides.any(side => side.has(point)))
+  ends = ends_of(Printed.of(sketch.with_no_gap()).moves())
+  joints = ends.filter(end => ends.count(other => other == end) > 1)
+  staying = joints.filter(point => sides.any(side => side.has(point)))
   expect Set.of(ends_of(report.moves())) == Set.of(staying + ends_of(sides))
 }
 

@@ -1,8 +1,10 @@
 // Closes gaps. Go finds the partners, proposes where a pair could meet and says which joins would
 // swing a line over a point or close a sliver, and this module decides.
+import ./coverage
 import ./drawing { Drawing }
 import ./exact { Gap, Point, is_near }
-import ./geometry { Geometry, Join, Pair }
+import ./geometry { Geometry, Join, Pair, Place }
+import ./input { Segment }
 
 // `points` has the new place of each of the drawing's points.
 pub data Repaired { points: List<Point>, joins: List<Join> }
@@ -43,21 +45,25 @@ fn unambiguous_pairs(partners: [List<Size>]) -> List<Pair> {
 }
 
 // One of the places is within the gap of both ends.
-pub spec fn can_meet(first: Point, second: Point, places: [Point], gap: Gap) -> Bool {
-  any place in places { is_near(first, place, gap) and is_near(second, place, gap) }
+pub spec fn can_meet(first: Point, second: Point, places: [Place], gap: Gap) -> Bool {
+  any place in places {
+    is_near(first, place.at, gap) and is_near(second, place.at, gap)
+  }
 }
 
-fn choose_meeting(first: Point, second: Point, places: [Point], gap: Gap) -> Point? {
+fn choose_meeting(first: Point, second: Point, places: [Place], gap: Gap) -> Place? {
   claim is_near(first, second, gap)
   claim (result is not none) == can_meet(first, second, places, gap)
-  claim if result is some(place) { is_near(first, place, gap) and is_near(second, place, gap) }
+  claim if result is some(place) {
+    is_near(first, place.at, gap) and is_near(second, place.at, gap)
+  }
 
   if not first.is_within(gap, second) { panic("partners are within the gap") }
-  places.first_where(place => first.is_within(gap, place) and second.is_within(gap, place))
+  places.first_where(place => first.is_within(gap, place.at) and second.is_within(gap, place.at))
 }
 
 // Go proposed no place for the pair that's within the gap of both its ends.
-pub spec fn has_no_place(drawing: Drawing, pair: Pair, places: [Point], gap: Gap) -> Bool {
+pub spec fn has_no_place(drawing: Drawing, pair: Pair, places: [Place], gap: Gap) -> Bool {
   pair.first < pair.second < drawing.points.size
     and not can_meet(drawing.points[pair.first], drawing.points[pair.second], places, gap)
 }
@@ -66,13 +72,68 @@ pub spec fn has_no_place(drawing: Drawing, pair: Pair, places: [Point], gap: Gap
 pub spec fn plans_all_it_can(
   drawing: Drawing,
   pairs: [Pair],
-  places: [List<Point>],
+  places: [List<Place>],
   planned: [Join],
   gap: Gap,
 ) -> Bool {
   every index, pair in pairs {
     (any join in planned { join.pair == pair })
       or (index < places.size and has_no_place(drawing, pair, places[index], gap))
+  }
+}
+
+// The point is on an end's way to the meeting place, and is no loose end or junction.
+pub spec fn is_beyond(
+  drawing: Drawing,
+  point: Int,
+  first: Point,
+  second: Point,
+  meeting: Point,
+) -> Bool {
+  drawing.degree(point) == 2
+    and (coverage.lies_on(drawing.place(point), way(first, meeting))
+      or coverage.lies_on(drawing.place(point), way(second, meeting)))
+}
+
+fn way(from: Point, to: Point) -> Segment { Segment { from, to, line: 0 } }
+
+spec fn may_take_along(
+  join: Join,
+  point: Int,
+  drawing: Drawing,
+  partners: [List<Size>],
+  gap: Gap,
+) -> Bool {
+  0 <= point < partners.size
+    and partners[point].is_empty()
+    and is_near(drawing.place(point), join.meeting, gap)
+    and is_beyond(
+      drawing,
+      point,
+      drawing.place(join.pair.first),
+      drawing.place(join.pair.second),
+      join.meeting,
+    )
+}
+
+fn check_points_beyond(joins: [Join], drawing: Drawing, partners: [List<Size>], gap: Gap) {
+  claim every join in joins {
+    every point in join.beyond { may_take_along(join, point, drawing, partners, gap) }
+  }
+
+  edges_at = drawing.edges_by_point()
+  for join in joins {
+    for point in join.beyond {
+      at = drawing.points[point]
+      is_right = edges_at[point].size == 2
+        and partners[point].is_empty()
+        and at.is_within(gap, join.meeting)
+        and (coverage.is_on(at, way(drawing.points[join.pair.first], join.meeting))
+          or coverage.is_on(at, way(drawing.points[join.pair.second], join.meeting)))
+      if not is_right {
+        panic("a join would move a point that isn't beyond its corner")
+      }
+    }
   }
 }
 
@@ -108,13 +169,13 @@ fn plan_joins(drawing: Drawing, partners: [List<Size>], gap: Gap) -> List<Join> 
 
     invariant plans_all_it_can(drawing, pairs[..index], places, planned, gap)
 
-    meeting = choose_meeting(
+    place = choose_meeting(
       drawing.points[pair.first],
       drawing.points[pair.second],
       places[index],
       gap,
     ) else continue
-    planned.push(Join { pair, meeting })
+    planned.push(Join { pair, meeting: place.at, beyond: place.beyond })
   }
 
   planned
@@ -147,10 +208,12 @@ pub fn close_gaps(drawing: Drawing, partners: [List<Size>], gap: Gap) -> Repaire
       and is_near(drawing.points[join.pair.first], drawing.points[join.pair.second], gap)
   }
 
-  // A point only moves to the meeting of a join that names it.
+  // A point only moves to the meeting of a join that names it, or that it's beyond.
   claim every index, point in drawing.points {
     result.points[index] == point or any join in result.joins {
-      (join.pair.first == index or join.pair.second == index)
+      (join.pair.first == index
+          or join.pair.second == index
+          or may_take_along(join, index, drawing, partners, gap))
         and result.points[index] == join.meeting
     }
   }
@@ -178,6 +241,7 @@ pub fn close_gaps(drawing: Drawing, partners: [List<Size>], gap: Gap) -> Repaire
   }
 
   planned = plan_joins(drawing, partners, gap)
+  check_points_beyond(planned, drawing, partners, gap)
   is_unsafe = Geometry.unsafe_joins(drawing, planned, gap)
   var points = drawing.points, joins = List<Join>()
   for index, join in planned {
@@ -190,6 +254,7 @@ pub fn close_gaps(drawing: Drawing, partners: [List<Size>], gap: Gap) -> Repaire
     invariant are_the_safe_ones(joins, planned[..index], is_unsafe)
 
     if is_unsafe[index] { continue }
+    for point in join.beyond { points[point] = join.meeting }
     points[join.pair.first] = join.meeting
     points[join.pair.second] = join.meeting
     joins.push(join)

@@ -2,7 +2,7 @@
 // reported.
 import ./drawing { Drawing }
 import ./exact { Gap, Point, is_near }
-import ./geometry { Join, Pair }
+import ./geometry { Join, Pair, Place }
 import ./partners { are_only_partners, has_several_partners }
 import ./preflight { Fix }
 import ./repair
@@ -40,11 +40,15 @@ pub spec fn Repairs.make_every_join(self, fixes: [Fix], gap: Gap) -> Bool {
   }
 }
 
+// A point only moves as an end of a join that's reported, or because it's beyond that join's
+// corner.
 pub spec fn Repairs.are_all_reported(self, fixes: [Fix]) -> Bool {
   every index, point in @drawn.points {
     @moved.get(index) == point or any fix in fixes {
       fix is :joined(first, second, meeting)
-        and (first == point or second == point)
+        and (first == point
+          or second == point
+          or repair.is_beyond(@drawn, index, first, second, meeting))
         and @moved.get(index) == meeting
     }
   }
@@ -62,7 +66,7 @@ pub spec fn reports(fix: Fix, drawn: Drawing, join: Join) -> Bool {
 pub spec fn plans_every_join(
   drawn: Drawing,
   pairs: [Pair],
-  places: [List<Point>],
+  places: [List<Place>],
   planned: [Join],
   gap: Gap,
 ) -> Bool {

@@ -1,5 +1,5 @@
 import ./exact { Rational }
-import ./geometry { Geometry }
+import ./geometry { Geometry, Place }
 import ./input
 import ./order { Ordering }
 
@@ -127,6 +127,22 @@ test "a doubled line that ends in an overshoot doesn't spoil the corner" {
     "fixed: joined loose ends 40,-0.05 and 40.05,0 at 40,0",
     "fixed: joined loose ends 40,30.05 and 40.05,30 at 40,30",
   ]
+}
+
+test "divided lines are trimmed to a crossing that no decimal can give" {
+  expect cuts(
+    "0 0 3.35 0; 3.35 0 3.4 0; 3.3 -0.05 3.32 -0.02; 3.32 -0.02 5.3 2.95; 5.3 2.95 0 0",
+    "0.2",
+  ) == ["1: outline: 0,0 10/3,0 5.3,2.95 0,0"]
+}
+
+test "only a line's last piece moves if its end is met halfway" {
+  expect cuts("-9 0 -1 0; -1 0 0 0; 0 0.1 9 0.1", gap: "0.1") == ["1: path: -9,0 -1,0 0,0.05 9,0.1"]
+}
+
+test "an end isn't joined if the other end of its short, divided line is a partner too" {
+  expect fixes("0 0 0.08 0; 0.12 0.02 0.12 9", gap: "0.1").size == 1
+  expect fixes("0 0 0.04 0; 0.04 0 0.08 0; 0.12 0.02 0.12 9", gap: "0.1").is_empty()
 }
 
 test "a narrow V, a small fork, a small X and a long overshoot are left as they are" {
@@ -466,7 +482,7 @@ test "a bent side that two parts share doesn't wait for a hole in its bend" {
 
 test "a meeting place that's too far is refused, whatever Go proposes" {
   far = input.read_segments("0 0.21 0 0")[0].from
-  Geometry.meeting_places.answer_next([[far]])
+  Geometry.meeting_places.answer_next([[Place { at: far }]])
   expect fixes("-9 0 0 0; 0.1 0 9 0", gap: "0.2").is_empty()
 }
 
