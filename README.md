@@ -41,9 +41,8 @@ or a crossing where more do. The exit code is 0 if no problem remains, 1 if some
 option or drawing, 3 if output was lost, and 101 if one of the checks below fails. NOTES.md has the
 finer rules.
 
-A shape that keeps a gap is a path. Paths at one level are cut smallest first, so a plate with one
-gap still follows its holes. But a plate that's broken into several paths may be cut before its
-hole.
+A shape that keeps a gap is a path. Paths follow the outlines at their level, smallest first, so a
+plate with one gap still follows its holes, and a plate with several follows its closed holes.
 
 200,000 short segments take about ten seconds, and as many long lines side by side about forty-five.
 Reading them from an SVG adds about a second.
@@ -111,6 +110,11 @@ up, so every y is negated, and its page is the box around it plus 1 mm on every 
   places. If that would make two points one, all such coordinates get 18 places, then 27, and so on.
   This isn't a repair, and isn't reported.
 
+## Limits
+- A hole that has a gap itself may be cut after a plate that has one.
+- Closed outlines a hair apart are both cut.
+- Rare CSS may be misread: vendor prefixes, unknown `display` values, and `/*` in a URL.
+
 ## How sure it is
 The geometry is in planar/, in Go with math/big. Nothing is proved about that code, so Stet checks
 most of its answers on every run. If a check fails, the program stops and prints no cuts. That Go's
@@ -124,12 +128,14 @@ An *edge* is a piece of a line, once Go has merged doubled lines and split them 
 loose end's *partners* are the loose ends of other edges that are within the gap of it.
 
 The checks on the order protect only closed shapes. To them, a plate with a gap is still held,
-however thin the sliver, so nothing checks that its holes are cut first.
+however narrow the gap, so nothing checks that its holes are cut first.
 
 **Checked on every run,** by checks that are proved to pass nothing that breaks these rules:
 - No stretch of line is cut twice, however short it is.
 - Every stretch that was drawn is cut, and nothing else, once the reported joins are made.
 - Each loose end is rightly found to have no partner, one, or several.
+- A point that a join moves, if it's not one of its ends, has two edges, and lies between one of
+  those ends and their meeting place.
 - Each cut is an unbroken run of edges. An outline ends where it began, and a path doesn't.
 - No outline is begun while a line inside it is uncut. Each cut names the first outline in the order
   that's around it, if there is one. "Inside" goes by the coordinates, and not by Go's word: a ray
@@ -147,9 +153,8 @@ however thin the sliver, so nothing checks that its holes are cut first.
 **Proved** of every run that passes those checks, whatever Go answered:
 - No point is moved farther than the gap.
 - A loose end with several partners stays where it is.
-- An end moves only by a join that's reported. The two ends of a reported join were within the gap,
-  had no partner but each other, and both arrive at its meeting place. Any other point that moves
-  has two edges, lies between such an end and its meeting place, and goes there too.
+- A point moves only by a join that's reported. The two ends of a reported join were within the gap,
+  had no partner but each other, and both arrive at its meeting place.
 - Two such ends are always joined if Go proposes a place that's within the gap of both, and finds
   the join safe. They never are if it finds that the join would swing a line over a point, or be on
   a sliver.
@@ -173,8 +178,9 @@ however thin the sliver, so nothing checks that its holes are cut first.
 - That with `--nearest`, a path waits for the outlines at its level and for what it curls around, so
   that a plate with gaps follows its closed holes.
 - That Go proposes a meeting place for each real gap, the best one first, and none that would erase
-  a small mark or fold up a straight line. That a corner is the same however its lines are doubled
-  or divided, and that all their points beyond it go.
+  a small mark or fold up a straight line.
+- That two ends with no other partner meet at their corner however their lines are doubled or
+  divided, and that all the points beyond it go.
 - That Go finds just the joins that would swing a line over a point, or be on a sliver. So the rules
   that a repair never swings a side over a hole, and never closes a sliver, aren't checked on a run.
 - The reports of doubled lines and lines with no length, the line numbers, and which two partners
@@ -186,11 +192,12 @@ however thin the sliver, so nothing checks that its holes are cut first.
 
 The tests read the printed report back, and compare it with a separate plain model on generated
 drawings: shapes on a small grid, curves of many short segments, small marks on an outline, holes
-beside a tilted side, and a crowded sheet. They also turn, scale and move drawings to where floats
-can't tell their points apart, with gaps exactly at the limit or a hair off. test/large.sh runs the
-built program on up to 70,000 segments, and test/rows.sh and test/steps.sh time it on long rows of
-one shape. `--nearest` is compared with a model that measures to every cut at each step, and
-test/nearest.sh times it on 5,000 parts.
+beside a tilted side, strips at a sliver's limits, lines in pieces, and a crowded sheet. They also
+turn, scale and move drawings to where floats can't tell their points apart, with gaps exactly at
+the limit or a hair off. test/large.sh runs the built program on up to 70,000 segments, and
+test/rows.sh and test/steps.sh time it on long rows of one shape. `--nearest` is compared with a
+model that measures to every cut at each step, and test/nearest.sh times it on 5,000 parts.
 
 Generated SVGs, with nested transforms, are compared with the same segments as text, and the SVGs
 that are written are read back. test/svg.sh times one path of 200,000 segments against its text.
+Generated style sheets, visibility and markers are checked to be refused just where they should be.
