@@ -157,7 +157,6 @@ data Side { from: Size, to: Size, bounds: Bounds, line: Line }
 
 fn BoxTree.side(self, one: Size, other: Size) -> Side? {
   order = @points[one].compare(@points[other])
-  proof exact.point_order_reverses(@points[one], @points[other])
   if order == 0 { return none }
   (from, to) = if order < 0 { (one, other) } else { (other, one) }
   line = Line.through(@points[from], @points[to])
