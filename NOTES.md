@@ -1,17 +1,5 @@
 # Notes
 
-## Open questions
-- **Should a divided line that's no longer than the gap be joined at a corner?** The ticket would
-  join it as if it were in one piece. But its two ends count as partners, so the end at the corner
-  has several, and rule 5 outranks the ticket. That end is left, and reported.
-- **Should a small V, tick or X that's divided be reported, as it is in one piece?** The ticket only
-  covers ends that would meet at a corner, so its ends still meet halfway.
-- **Is a sliver whose corners overshoot "drawn closed"?** The ticket refuses every join on a sliver,
-  so it isn't trimmed. It's cut with its overshoots, which are reported.
-- **How far does rule 12 reach?** Opacity, clipping and masks are still ignored, as README.md says.
-  So are the `font-size` of a page that's measured in `em`, a page's `aspect-ratio` or `padding`,
-  and a style sheet that a doctype's entity would put in something that's skipped.
-
 ## Rules that must always hold
 1. No stretch of line is cut twice.
 2. Every stretch that I drew is cut, and nothing else, apart from the repairs that I'm told of.

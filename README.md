@@ -113,6 +113,14 @@ up, so every y is negated, and its page is the box around it plus 1 mm on every 
 ## Limits
 - A hole that has a gap itself may be cut after a plate that has one.
 - Closed outlines a hair apart are both cut.
+- A line that's no longer than the gap isn't joined at a corner if it's drawn in pieces. Its ends
+  are reported.
+- A small V, tick or X that's drawn in pieces may be closed or partly trimmed, though it would be
+  reported if each of its lines were in one piece.
+- A sliver whose corners overshoot isn't trimmed. It's cut with its overshoots, which are reported.
+- Opacity, clipping and masks are ignored. So are a page's `aspect-ratio` and `padding`, the
+  `font-size` of a page that's measured in `em`, and a style sheet that a doctype's entity would put
+  in something that's skipped.
 - Rare CSS may be misread: vendor prefixes, unknown `display` values, and `/*` in a URL.
 
 ## How sure it is
