@@ -421,3 +421,149 @@ test "with --nearest, an empty drawing prints nothing" with scenarios {
     expect run_command("--gap 0.1 --nearest", input: "") == CommandResult {}
   })
 }
+
+test "a short line that's drawn in pieces isn't joined at a corner, and its ends are reported"
+    with scenarios {
+  drawing = "0 0 0.04 0\n0.04 0 0.08 0\n0.12 0.02 0.12 9\n"
+  with_tool(() => {
+    expect run_command("--gap 0.1", input: drawing) == CommandResult {
+      exit_code: 1,
+      stdout: """
+        cut 1: path: 0,0 0.04,0 0.08,0
+        cut 2: path: 0.12,0.02 0.12,9
+        problem: loose end at 0,0 (line 1): its partner at 0.08,0 has others
+        problem: loose end at 0.08,0 (line 2): it has several possible partners, such as 0,0 and 0.12,0.02
+        problem: loose end at 0.12,0.02 (line 3): its partner at 0.08,0 has others
+        problem: loose end at 0.12,9 (line 3): no other loose end is within the gap
+
+        """,
+    }
+  })
+}
+
+test "a small X that's drawn in pieces is trimmed on one side, and closed on the other"
+    with scenarios {
+  drawing = "-0.8 -0.1 0.4 0.05\n0.4 0.05 0.8 0.1\n-0.8 0.1 0.4 -0.05\n0.4 -0.05 0.8 -0.1\n"
+  with_tool(() => {
+    expect run_command("--gap 1", input: drawing) == CommandResult {
+      stdout: """
+        cut 1: outline: 0.4,0.05 0,0 0.4,-0.05 0.8,0 0.4,0.05
+        fixed: joined loose ends -0.8,-0.1 and -0.8,0.1 at 0,0
+        fixed: joined loose ends 0.8,-0.1 and 0.8,0.1 at 0.8,0
+
+        """,
+    }
+  })
+}
+
+test "a sliver is cut with its overshoots, which are reported" with scenarios {
+  drawing = "-0.01 0 9 0\n9 0 9 0.05\n9 0.05 0 0.05\n0 0.05 0 -0.01\n"
+  with_tool(() => {
+    expect run_command("--gap 0.1", input: drawing) == CommandResult {
+      exit_code: 1,
+      stdout: """
+        cut 1: outline: 0,0 9,0 9,0.05 0,0.05 0,0
+        cut 2: path: -0.01,0 0,0
+        cut 3: path: 0,-0.01 0,0
+        problem: loose end at -0.01,0 (line 1): it can't be joined safely to 0,-0.01
+        problem: loose end at 0,-0.01 (line 4): it can't be joined safely to -0.01,0
+        problem: crossing at 0,0 (lines 1, 4)
+
+        """,
+    }
+  })
+}
+
+test "opacity, clipping and a page's padding are ignored" with scenarios {
+  drawing = """
+    <svg xmlns="http://www.w3.org/2000/svg" style="padding:2px">
+    <defs><clipPath id="left"><rect width="20" height="20"/></clipPath></defs>
+    <rect width="40" height="20"/>
+    <rect x="5" y="5" width="5" height="5" style="opacity:0"/>
+    <rect x="30" y="5" width="5" height="5" clip-path="url(#left)"/>
+    </svg>
+
+    """
+  with_tool(() => {
+    expect run_command("--gap 0.1", input: drawing) == CommandResult {
+      stdout: """
+        cut 1: outline inside cut 3: 5,5 10,5 10,10 5,10 5,5
+        cut 2: outline inside cut 3: 30,5 35,5 35,10 30,10 30,5
+        cut 3: outline: 0,0 40,0 40,20 0,20 0,0
+
+        """,
+    }
+  })
+}
+
+test "with --nearest, a doubled side that two parts share is cut once, before their hole"
+    with scenarios {
+  drawing = "0 0 4 0\n4 0 4 4\n4 4 0 4\n0 4 0 0\n"
+    + "4 0 8 0\n8 0 8 4\n8 4 4 4\n4 4 4 0\n"
+    + "5 1 6 1\n6 1 6 2\n6 2 5 1\n2 2 2 2\n"
+  with_tool(() => {
+    expect run_command("--gap 0.1 --nearest", input: drawing) == CommandResult {
+      exit_code: 1,
+      stdout: """
+        cut 1: path inside cut 3: 4,0 4,4
+        cut 2: outline inside cut 3: 5,1 6,1 6,2 5,1
+        cut 3: outline: 0,0 4,0 8,0 8,4 4,4 0,4 0,0
+        fixed: dropped line 12, which has no length, at 2,2
+        fixed: merged a doubled line from 4,0 to 4,4 (lines 2, 8)
+        problem: branch at 4,0 (lines 1, 2, 5)
+        problem: branch at 4,4 (lines 2, 3, 7)
+
+        """,
+    }
+  })
+}
+
+test "with --nearest, a plate with a gap waits for its hole with a gap, but not for a stray line"
+    with scenarios {
+  drawing = "0 0 9 0\n9 0 9 9\n9 9 0 9\n0 9 0 0.15\n"
+    + "5 5 7 5\n7 5 7 7\n7 7 5 7\n5 7 5 5.15\n"
+    + "30 0 31 0\n"
+  with_tool(() => {
+    expect run_command("--gap 0.1 --nearest", input: drawing) == CommandResult {
+      exit_code: 1,
+      stdout: """
+        cut 1: path: 5,5 7,5 7,7 5,7 5,5.15
+        cut 2: path: 0,0 9,0 9,9 0,9 0,0.15
+        cut 3: path: 30,0 31,0
+        problem: loose end at 0,0 (line 1): no other loose end is within the gap
+        problem: loose end at 0,0.15 (line 4): no other loose end is within the gap
+        problem: loose end at 5,5 (line 5): no other loose end is within the gap
+        problem: loose end at 5,5.15 (line 8): no other loose end is within the gap
+        problem: loose end at 30,0 (line 9): no other loose end is within the gap
+        problem: loose end at 31,0 (line 9): no other loose end is within the gap
+
+        """,
+    }
+  })
+}
+
+test "an outline that crosses itself is cut as two, which meet at an exact fraction"
+    with scenarios {
+  drawing = "0 0 2 2\n2 2 2 0\n2 0 0 1\n0 1 0 0\n"
+  with_tool(() => {
+    expect run_command("--gap 0", input: drawing) == CommandResult {
+      exit_code: 1,
+      stdout: """
+        cut 1: outline: 0,0 2/3,2/3 0,1 0,0
+        cut 2: outline: 2/3,2/3 2,0 2,2 2/3,2/3
+        problem: crossing at 2/3,2/3, about 0.6667,0.6667 (lines 1, 3)
+
+        """,
+    }
+  })
+}
+
+test "a text drawing with an exponent is refused" with scenarios {
+  drawing = "# lid\n0 0 4 0\n4 0 1e1 3\n"
+  with_tool(() => {
+    expect run_command("--gap 0.1", input: drawing) == CommandResult {
+      exit_code: 2,
+      stderr: "preflight: line 3: a coordinate has to be a plain decimal, such as -12.5\n",
+    }
+  })
+}
