@@ -129,7 +129,7 @@ fn BoxTree.prospect(self, node: Size, from: Point) -> Prospect? {
   Prospect { node, distance: @nodes[node].bounds.distance_from(from, @points), first }
 }
 
-// Returns the item whose box is nearest, and the least of those that are equally near.
+// Returns the item whose point is nearest, and the least of those that are equally near.
 pub fn BoxTree.nearest(self, from: Point) -> Size? {
   if @nodes.is_empty() { return none }
   var best: Prospect? = none
