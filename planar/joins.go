@@ -8,8 +8,7 @@ import (
 // A Join would move both ends of a pair to one place, with their lines' points beyond it.
 type Join struct {
 	Pair
-	Meeting *Point
-	Beyond  []int
+	Place
 }
 
 func (j Join) points() []int { return append([]int{j.First, j.Second}, j.Beyond...) }
@@ -23,10 +22,10 @@ func (d Drawing) UnsafeJoins(joins []Join, gap *big.Rat) []bool {
 	moved := slices.Clone(d.Points)
 	meetings := make([]*Point, len(joins))
 	for index, join := range joins {
-		meetings[index] = join.Meeting
+		meetings[index] = join.At
 		if !isUnsafe[index] {
 			for _, point := range join.points() {
-				moved[point] = join.Meeting
+				moved[point] = join.At
 			}
 		}
 	}

@@ -15,7 +15,7 @@ type swing struct {
 func (d Drawing) swingOverPoints(joins []Join) []bool {
 	points := slices.Clone(d.Points)
 	for _, join := range joins {
-		points = append(points, join.Meeting)
+		points = append(points, join.At)
 	}
 	swings := d.tiltedSwings(joins)
 	group{points, slices.Clone(swings)}.search()
@@ -34,7 +34,7 @@ func (d Drawing) tiltedSwings(joins []Join) []*swing {
 	movedBy := map[int]int{} // The join of each point that changes place.
 	for index, join := range joins {
 		for _, point := range join.points() {
-			if !isSamePoint(d.Points[point], join.Meeting) {
+			if !isSamePoint(d.Points[point], join.At) {
 				movedBy[point] = index
 			}
 		}
@@ -47,9 +47,9 @@ func (d Drawing) tiltedSwings(joins []Join) []*swing {
 		for _, end := range []int{edge.From, edge.To} {
 			if index, doesMove := movedBy[end]; doesMove {
 				join := joins[index]
-				s.corners = append(s.corners, join.Meeting)
+				s.corners = append(s.corners, join.At)
 				s.partners = append(s.partners, d.Points[join.First], d.Points[join.Second])
-				if turn(from, to, join.Meeting) != 0 {
+				if turn(from, to, join.At) != 0 {
 					s.tiltedBy = append(s.tiltedBy, index)
 				}
 			}

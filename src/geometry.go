@@ -97,12 +97,16 @@ func fromEdge(edge planar.Edge) Edge {
 
 func toPair(pair Pair) planar.Pair { return planar.Pair(pair) }
 
+func toPlace(place Place) planar.Place {
+	return planar.Place{At: toPoint(place.At), Beyond: place.Beyond}
+}
+
 func fromPlace(place planar.Place) Place {
 	return Place{At: fromPoint(place.At), Beyond: place.Beyond}
 }
 
 func toJoin(join Join) planar.Join {
-	return planar.Join{Pair: toPair(join.Pair), Meeting: toPoint(join.Meeting), Beyond: join.Beyond}
+	return planar.Join{Pair: toPair(join.Pair), Place: toPlace(join.Place)}
 }
 
 func fromSides(sides planar.Sides) Sides { return Sides(sides) }

@@ -17,8 +17,8 @@ pub data Pair { first: Size, second: Size }
 // between it and their ends.
 pub data Place { at: Point, beyond: List<Size> = [] }
 
-// Moves both loose ends of `pair` to `meeting`, and the points in `beyond` too.
-pub data Join { pair: Pair, meeting: Point, beyond: List<Size> }
+// Moves both loose ends of the pair to the place, and the points beyond it too.
+pub data Join { pair: Pair, place: Place }
 
 pub port Geometry {
   // Shortens or drops each segment that goes over a stretch that another has.

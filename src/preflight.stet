@@ -79,7 +79,7 @@ fn join_loose_ends(take drawn: Drawing, gap: Gap, edit fixes: List<Fix>) -> Clea
   for join in repaired.joins {
     invariant repairs.make_every_join(fixes, gap)
 
-    fix = Fix.joined(drawn.points[join.pair.first], drawn.points[join.pair.second], join.meeting)
+    fix = Fix.joined(drawn.points[join.pair.first], drawn.points[join.pair.second], join.place.at)
     prove repairs.bear_out(fix, join.pair, gap)
     fixes.push(fix)
   }

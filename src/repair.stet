@@ -106,30 +106,30 @@ spec fn may_take_along(
 ) -> Bool {
   0 <= point < partners.size
     and partners[point].is_empty()
-    and is_near(drawing.place(point), join.meeting, gap)
+    and is_near(drawing.place(point), join.place.at, gap)
     and is_beyond(
       drawing,
       point,
       drawing.place(join.pair.first),
       drawing.place(join.pair.second),
-      join.meeting,
+      join.place.at,
     )
 }
 
 fn check_points_beyond(joins: [Join], drawing: Drawing, partners: [List<Size>], gap: Gap) {
   claim every join in joins {
-    every point in join.beyond { may_take_along(join, point, drawing, partners, gap) }
+    every point in join.place.beyond { may_take_along(join, point, drawing, partners, gap) }
   }
 
   edges_at = drawing.edges_by_point()
   for join in joins {
-    for point in join.beyond {
+    for point in join.place.beyond {
       at = drawing.points[point]
       is_right = edges_at[point].size == 2
         and partners[point].is_empty()
-        and at.is_within(gap, join.meeting)
-        and (coverage.is_on(at, way(drawing.points[join.pair.first], join.meeting))
-          or coverage.is_on(at, way(drawing.points[join.pair.second], join.meeting)))
+        and at.is_within(gap, join.place.at)
+        and (coverage.is_on(at, way(drawing.points[join.pair.first], join.place.at))
+          or coverage.is_on(at, way(drawing.points[join.pair.second], join.place.at)))
       if not is_right {
         panic("a join would move a point that isn't beyond its corner")
       }
@@ -142,8 +142,8 @@ spec fn is_allowed(join: Join, drawing: Drawing, partners: [List<Size>], gap: Ga
   is_unambiguous(join.pair, partners)
     and join.pair.second < drawing.points.size
     and is_near(drawing.points[join.pair.first], drawing.points[join.pair.second], gap)
-    and is_near(drawing.points[join.pair.first], join.meeting, gap)
-    and is_near(drawing.points[join.pair.second], join.meeting, gap)
+    and is_near(drawing.points[join.pair.first], join.place.at, gap)
+    and is_near(drawing.points[join.pair.second], join.place.at, gap)
 }
 
 // Works out every join, before any is refused as unsafe.
@@ -175,7 +175,7 @@ fn plan_joins(drawing: Drawing, partners: [List<Size>], gap: Gap) -> List<Join> 
       places[index],
       gap,
     ) else continue
-    planned.push(Join { pair, meeting: place.at, beyond: place.beyond })
+    planned.push(Join { pair, place })
   }
 
   planned
@@ -214,17 +214,17 @@ pub fn close_gaps(drawing: Drawing, partners: [List<Size>], gap: Gap) -> Repaire
       (join.pair.first == index
           or join.pair.second == index
           or may_take_along(join, index, drawing, partners, gap))
-        and result.points[index] == join.meeting
+        and result.points[index] == join.place.at
     }
   }
 
   // Both ends of a join arrive at its meeting place, which is within the gap of each.
   claim every join in result.joins {
     join.pair.first < join.pair.second < drawing.points.size
-      and result.points[join.pair.first] == join.meeting
-      and result.points[join.pair.second] == join.meeting
-      and is_near(drawing.points[join.pair.first], join.meeting, gap)
-      and is_near(drawing.points[join.pair.second], join.meeting, gap)
+      and result.points[join.pair.first] == join.place.at
+      and result.points[join.pair.second] == join.place.at
+      and is_near(drawing.points[join.pair.first], join.place.at, gap)
+      and is_near(drawing.points[join.pair.second], join.place.at, gap)
   }
 
   // Every unambiguous pair is joined, unless Go proposed no place for it that's near enough, or
@@ -247,16 +247,16 @@ pub fn close_gaps(drawing: Drawing, partners: [List<Size>], gap: Gap) -> Repaire
   for index, join in planned {
     invariant every made in joins {
       planned[..index].has(made)
-        and points[made.pair.first] == made.meeting
-        and points[made.pair.second] == made.meeting
+        and points[made.pair.first] == made.place.at
+        and points[made.pair.second] == made.place.at
     }
 
     invariant are_the_safe_ones(joins, planned[..index], is_unsafe)
 
     if is_unsafe[index] { continue }
-    for point in join.beyond { points[point] = join.meeting }
-    points[join.pair.first] = join.meeting
-    points[join.pair.second] = join.meeting
+    for point in join.place.beyond { points[point] = join.place.at }
+    points[join.pair.first] = join.place.at
+    points[join.pair.second] = join.place.at
     joins.push(join)
   }
 

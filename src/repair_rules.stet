@@ -58,7 +58,7 @@ pub spec fn reports(fix: Fix, drawn: Drawing, join: Join) -> Bool {
   fix is :joined(first, second, meeting)
     and drawn.points.get(join.pair.first) == first
     and drawn.points.get(join.pair.second) == second
-    and join.meeting == meeting
+    and join.place.at == meeting
 }
 
 // Each two ends that have only each other are among the pairs that Go was asked about. A join is
