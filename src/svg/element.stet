@@ -4,7 +4,7 @@ import ./css { Declaration }
 import ./numbers { BadValue }
 import ./path_data { Polyline }
 import ./transform { Transform, identity }
-import ./xml { Refusal, Tag }
+import ./xml { Tag, cannot_read }
 
 // The elements that are read. `coordinates` are their attributes that are each one number.
 pub table Kind | is_shape: Bool | coordinates: Str {
@@ -21,16 +21,6 @@ fn Kind.has_coordinate(self, name: Str) -> Bool { @coordinates.words().has(name)
 
 // `transform` hasn't been applied to `polylines`.
 pub data Element { transform: Transform = identity, polylines: List<Polyline> = [] }
-
-fn refusal(tag: Tag, attribute: Str, what: Str) -> Refusal {
-  Refusal { line: tag.line, reason: "can't read <{tag.name}>, whose {attribute} has {what}" }
-}
-
-pub fn attribute(tag: Tag, name: Str) -> Text? {
-  value = try tag.attributes.get(name)
-  known = value else fail refusal(tag, name, "an entity from the doctype")
-  known
-}
 
 // How a property can change which shapes show, or their place or size.
 type Effect =
@@ -87,7 +77,7 @@ type Style = Map<Text, Declaration>
 
 fn own_style(tag: Tag) -> Style {
   var style = Style()
-  written = attribute(tag, "style") else return style
+  written = tag.attribute("style") else return style
   for declaration in css.declarations(written) {
     if effect_of(declaration.property) is none { continue }
     if declaration.property == "visibility" and not is_visibility(declaration.value) { continue }
@@ -104,7 +94,7 @@ fn own_style(tag: Tag) -> Style {
 pub fn is_hidden(tag: Tag) -> Bool {
   style = own_style(tag)
   if style.get("display") is some(display) { return display.value == "none" }
-  attribute(tag, "display") is some(display) and css.simplified(display) == "none"
+  tag.attribute("display") is some(display) and css.simplified(display) == "none"
 }
 
 // Whether this styling would hide, add to, move or reshape the element, so that it can't just be
@@ -126,18 +116,17 @@ fn changes_shapes(property: Str, value: Str, tag: Tag, kind: Kind) -> Bool {
 // Takes an attribute that's also a property, and so only counts where the style doesn't set that.
 fn check_styling_attribute(tag: Tag, name: Str, style: Style, kind: Kind) {
   if properties_set_by(name).all(property => style.has(property)) { return }
-  written = attribute(tag, name) else panic("the tag has this attribute")
+  written = tag.attribute(name) else panic("the tag has this attribute")
   value = css.simplified(written)
   if not value.is_empty() and changes_shapes(name, value, tag, kind) {
-    reason = "can't read <{tag.name}>, whose {name} is {written.trim()}"
-    fail Refusal { line: tag.line, reason }
+    fail cannot_read(tag.line, "<{tag.name}>, whose {name} is {written.trim()}")
   }
 }
 
 // Takes the outer svg. Only its attributes are written back, so its size has to be in those.
 pub fn check_page_style(tag: Tag) {
   for property, _ in own_style(tag) {
-    if effect_of(property) is some(:size) { fail refusal(tag, "style", property) }
+    if effect_of(property) is some(:size) { fail tag.bad_attribute("style", property) }
   }
 }
 
@@ -145,7 +134,7 @@ pub fn check_page_style(tag: Tag) {
 pub fn check_sheet(tag: Tag, sheet: Str) {
   for name in css.names_in_sheet(sheet) {
     if name == "@import" or effect_of(name) is not none {
-      fail Refusal { line: tag.line, reason: "can't read <{tag.name}>, which has {name}" }
+      fail cannot_read(tag.line, "<{tag.name}>, which has {name}")
     }
   }
 }
@@ -160,14 +149,14 @@ fn point(coordinates: Coordinates, x: Str, y: Str) -> Point {
 fn rect_corners(tag: Tag, coordinates: Coordinates) -> List<Point> {
   for name, number in coordinates {
     if name is not "x" | "y" and number.numerator.negative {
-      fail refusal(tag, name, "a negative number")
+      fail tag.bad_attribute(name, "a negative number")
     }
   }
 
   // A radius that's missing is the same as the other.
   radii = coordinates.filter_map((name, radius) => if name is "rx" | "ry" { radius } else { none })
   if not radii.is_empty() and not radii.has(zero) {
-    fail Refusal { line: tag.line, reason: "can't read <{tag.name}> with rounded corners (rx, ry)" }
+    fail cannot_read(tag.line, "<{tag.name}> with rounded corners (rx, ry)")
   }
 
   start = point(coordinates, "x", "y")
@@ -182,12 +171,12 @@ pub fn read_element(tag: Tag, kind: Kind) -> Element {
   for name, _ in tag.attributes {
     match (kind, name) {
       (_, "style") => for _, Declaration { property, value, .. } in style {
-        if changes_shapes(property, value, tag, kind) { fail refusal(tag, name, property) }
+        if changes_shapes(property, value, tag, kind) { fail tag.bad_attribute(name, property) }
       }
       (_, "visibility" | "marker" | "marker-start" | "marker-mid" | "marker-end") =>
         check_styling_attribute(tag, name, style, kind)
       (_, "transform-origin") if tag.attributes.has("transform") =>
-        fail refusal(tag, "transform", "a transform-origin")
+        fail tag.bad_attribute("transform", "a transform-origin")
       (_, "transform") => element.transform = parsed(tag, name, transform.read_transform)
       (:path, "d") => element.polylines = parsed(tag, name, path_data.read_path)
       (:polyline | :polygon, "points") =>
@@ -215,6 +204,6 @@ pub fn read_element(tag: Tag, kind: Kind) -> Element {
 }
 
 fn parsed<T: Owned>(tag: Tag, name: Str, parse: fn(Str) -> T fails BadValue) -> T {
-  value = attribute(tag, name) else panic("the tag has this attribute")
-  parse(value) catch e { fail refusal(tag, name, e.what) }
+  value = tag.attribute(name) else panic("the tag has this attribute")
+  parse(value) catch e { fail tag.bad_attribute(name, e.what) }
 }

@@ -44,7 +44,7 @@ test "styling that would move or reshape an element is refused" {
     `style='d:path("M0 0h1")'`,
   )
 
-  expect read_element(tag_of("path {styling}"), :path) fails Refusal { .. }
+  expect read_element(tag_of("path {styling}"), :path) fails xml.Refusal { .. }
 }
 
 test "an element is hidden if its display is none" {

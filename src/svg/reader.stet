@@ -2,7 +2,7 @@
 import ../input { Segment }
 import ./element { Element, Kind }
 import ./transform { Transform, identity }
-import ./xml { Refusal, Tag }
+import ./xml { Tag, cannot_read }
 
 pub const namespace = "http://www.w3.org/2000/svg"
 const xhtml_namespace = "http://www.w3.org/1999/xhtml"
@@ -34,32 +34,30 @@ fn is_sheet(tag: Tag) -> Bool {
 fn links_to_sheet(tag: Tag) -> Bool {
   tag.namespace == xhtml_namespace
     and tag.local_name() == "link"
-    and element.attribute(tag, "rel") is some(relation)
+    and tag.attribute("rel") is some(relation)
     and relation.lower_ascii().words().has("stylesheet")
 }
 
-fn refusal(line: Size, what: Str) -> Refusal { Refusal { line, reason: "can't read {what}" } }
-
 fn kind_of(tag: Tag) -> Kind {
   if not is_svgs(tag) {
-    fail refusal(tag.line, "<{tag.name}>, whose namespace is unknown")
+    fail cannot_read(tag.line, "<{tag.name}>, whose namespace is unknown")
   }
 
-  Kind.from_name(tag.local_name()) else fail refusal(tag.line, "<{tag.name}>")
+  Kind.from_name(tag.local_name()) else fail cannot_read(tag.line, "<{tag.name}>")
 }
 
 fn Svg.enter_root(edit self, tag: Tag) -> Scope {
-  if kind_of(tag) is not :svg { fail refusal(tag.line, "<{tag.name}> outside an <svg>") }
+  if kind_of(tag) is not :svg { fail cannot_read(tag.line, "<{tag.name}> outside an <svg>") }
   element.check_page_style(tag)
   for name in ["width", "height", "viewBox", "preserveAspectRatio"] {
-    if element.attribute(tag, name) is some(value) { @page.push((name, value)) }
+    if tag.attribute(name) is some(value) { @page.push((name, value)) }
   }
 
   if element.is_hidden(tag) { return :skipped }
 
   // It would move the page itself, and not the user units on it.
   if element.read_element(tag, :svg).transform != identity {
-    fail refusal(tag.line, "a transform on <{tag.name}>")
+    fail cannot_read(tag.line, "a transform on <{tag.name}>")
   }
 
   :group(identity)
@@ -76,12 +74,12 @@ fn Svg.add_shape(edit self, shape: Element, placing: Transform, tag_line: Size) 
 }
 
 fn Svg.enter(edit self, tag: Tag, parent: Scope) -> Scope {
-  if links_to_sheet(tag) { fail refusal(tag.line, "<{tag.name}> to a style sheet") }
+  if links_to_sheet(tag) { fail cannot_read(tag.line, "<{tag.name}> to a style sheet") }
   if is_sheet(tag) { return :sheet(tag, "") }
   if parent is :skipped | :sheet(..) or is_skipped(tag) { return :skipped }
   kind = kind_of(tag)
-  if kind is :svg { fail refusal(tag.line, "a nested <{tag.name}>") }
-  :group(outer) = parent else fail refusal(tag.line, "<{tag.name}> inside a shape")
+  if kind is :svg { fail cannot_read(tag.line, "a nested <{tag.name}>") }
+  :group(outer) = parent else fail cannot_read(tag.line, "<{tag.name}> inside a shape")
 
   found = element.read_element(tag, kind)
   placing = outer.after(found.transform)
@@ -104,15 +102,15 @@ pub fn read_svg(text: Str) -> Svg {
       scopes.push(scope)
     }
     :end => if scopes.pop() is some(:sheet(tag, sheet)) { element.check_sheet(tag, sheet) }
-    :instruction("xml-stylesheet", line) => fail refusal(line, "<?xml-stylesheet?>")
+    :instruction("xml-stylesheet", line) => fail cannot_read(line, "<?xml-stylesheet?>")
     _ if scopes.last() is some(:skipped) => {}
     :instruction(..) if scopes.last() is some(:sheet(..)) => {}
     :space(more) | :words(more, _) if edit scopes.last() is some(:sheet(_, sheet)) =>
       sheet.add(more)
     :space(_) => {}
-    :instruction(target, line) => fail refusal(line, "<?{target}?>")
-    :entity(name, line) => fail refusal(line, "the doctype's entity &{name};")
-    :words(_, line) => fail refusal(line, "text between tags")
+    :instruction(target, line) => fail cannot_read(line, "<?{target}?>")
+    :entity(name, line) => fail cannot_read(line, "the doctype's entity &{name};")
+    :words(_, line) => fail cannot_read(line, "text between tags")
   })
 
   svg

@@ -93,5 +93,5 @@ test "a doctype's entity is refused just where it could matter" {
   start = "<!DOCTYPE svg [<!ENTITY e 'any'>]><svg xmlns:o='&e;'>\n"
   expect drawn("{start}<line id='&e;' x2='1'/><desc>&e;</desc></svg>") == "2: 0,0 1,0"
   inside = each("&e;", "<line x2='&e;'/>", "<g style='&e;'/>", "<g xmlns='&e;'/>", "<o:line/>")
-  expect read_svg("{start}{inside}</svg>") fails Refusal { line: 2, .. }
+  expect read_svg("{start}{inside}</svg>") fails xml.Refusal { line: 2, .. }
 }

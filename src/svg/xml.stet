@@ -4,11 +4,27 @@ import scan
 // Why a file isn't read.
 pub data Refusal { line: Size, reason: Text }
 
+// Refuses something that's good XML, but that the program doesn't understand.
+pub fn cannot_read(line: Size, what: Str) -> Refusal {
+  Refusal { line, reason: "can't read {what}" }
+}
+
 // A doctype is skipped, so a value that needs one of its entities is none. So is a namespace that
 // does, or whose prefix isn't declared. It's empty if the element has no namespace.
 pub data Tag { name: Text, line: Size, namespace: Text?, attributes: Map<Text, Text?> }
 
 pub fn Tag.local_name(self) -> Str { @name.cut(':').1 else @name }
+
+pub fn Tag.bad_attribute(self, attribute: Str, what: Str) -> Refusal {
+  cannot_read(@line, "<{@name}>, whose {attribute} has {what}")
+}
+
+// Returns none if the tag has no such attribute, and fails if its value isn't known.
+pub fn Tag.attribute(self, name: Str) -> Text? {
+  value = try @attributes.get(name)
+  known = value else fail @bad_attribute(name, "an entity from the doctype")
+  known
+}
 
 pub type Event =
   | start(Tag)
