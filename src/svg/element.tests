@@ -1,8 +1,4 @@
-fn tag_of(inside: Str) -> Tag {
-  var tags = List<Tag>()
-  xml.each_event("<{inside}/>", event => if event is :start(tag) { tags.push(tag) })
-  tags[0]
-}
+import ./xml { tag_of }
 
 fn drawn(inside: Str) -> Text {
   tag = tag_of(inside)
@@ -32,45 +28,4 @@ test drawn {
   "rect style='rx:1'"                         => "can't read <rect>, whose style has rx"
   "path d='M0 0c' transform='skewX(1)'"       => "can't read <path>, whose d has a curve (c)"
   "path transform='skewX(1)' d='M0 0c'"       => "can't read <path>, whose transform has skewX(1)"
-}
-
-test "styling that would move or reshape an element is refused" {
-  styling = each(
-    "style='TRANSFORM: scale(2)'",
-    "style='transform:none' transform='scale(2)'",
-    "style='rotate:90deg'",
-    "style='transform-box:fill-box' transform='scale(2)'",
-    "transform-origin='center' transform='scale(2)'",
-    `style='d:path("M0 0h1")'`,
-  )
-
-  expect read_element(tag_of("path {styling}"), :path) fails xml.Refusal { .. }
-}
-
-test "an element is hidden if its display is none" {
-  styling = each(
-    "display=' None '",
-    "display='none' style='fill:red;display:'",
-    "display='inline' style='display:none'",
-    "style='display:inline; DISPLAY : NONE ;'",
-    "style='display:none ! important;display:inline'",
-    "style='/* a; b */display:/**/none'",
-  )
-
-  expect is_hidden(tag_of("g {styling}"))
-}
-
-test "nothing else hides it" {
-  styling = each(
-    "fill='none' visibility='hidden' opacity='0' other:display='none'",
-    "display='none' style='display:inline'",
-    "style='display:none;display:inline'",
-    "style='display:inline!important;display:none'",
-    "style='display:none!other'",
-    "style='display:no/**/ne'",
-    "style='--display:none;/*;display:none;*/'",
-    `style='font-family:";display:none;";fill:url(;display:none;)'`,
-  )
-
-  expect not is_hidden(tag_of("g {styling}"))
 }

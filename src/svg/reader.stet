@@ -1,6 +1,8 @@
 // Reads an SVG's shapes as segments. Whatever isn't read or known to be skipped is refused.
 import ../input { Segment }
-import ./element { Element, Kind }
+import ./element { Element }
+import ./kind { Kind }
+import ./styling
 import ./transform { Transform, identity }
 import ./xml { Tag, cannot_read }
 
@@ -22,7 +24,7 @@ fn is_svgs(tag: Tag) -> Bool { tag.namespace == namespace or tag.namespace == ""
 
 fn is_skipped(tag: Tag) -> Bool {
   if not is_svgs(tag) { return tag.namespace is not none }
-  tag.local_name() is "defs" | "metadata" | "title" | "desc" or element.is_hidden(tag)
+  tag.local_name() is "defs" | "metadata" | "title" | "desc" or styling.is_hidden(tag)
 }
 
 // A browser obeys XHTML's style sheets in an SVG too, and an unknown namespace could be either.
@@ -48,12 +50,12 @@ fn kind_of(tag: Tag) -> Kind {
 
 fn Svg.enter_root(edit self, tag: Tag) -> Scope {
   if kind_of(tag) is not :svg { fail cannot_read(tag.line, "<{tag.name}> outside an <svg>") }
-  element.check_page_style(tag)
+  styling.check_page_style(tag)
   for name in ["width", "height", "viewBox", "preserveAspectRatio"] {
     if tag.attribute(name) is some(value) { @page.push((name, value)) }
   }
 
-  if element.is_hidden(tag) { return :skipped }
+  if styling.is_hidden(tag) { return :skipped }
 
   // It would move the page itself, and not the user units on it.
   if element.read_element(tag, :svg).transform != identity {
@@ -101,7 +103,7 @@ pub fn read_svg(text: Str) -> Svg {
 
       scopes.push(scope)
     }
-    :end => if scopes.pop() is some(:sheet(tag, sheet)) { element.check_sheet(tag, sheet) }
+    :end => if scopes.pop() is some(:sheet(tag, sheet)) { styling.check_sheet(tag, sheet) }
     :instruction("xml-stylesheet", line) => fail cannot_read(line, "<?xml-stylesheet?>")
     _ if scopes.last() is some(:skipped) => {}
     :instruction(..) if scopes.last() is some(:sheet(..)) => {}

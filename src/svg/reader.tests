@@ -1,4 +1,5 @@
-fn drawn(text: Str) -> Text {
+// Each segment with its line in the SVG, or else the refusal.
+pub fn drawn(text: Str) -> Text {
   svg = read_svg(text) catch e { return "{e.line}: {e.reason}" }
   svg.segments
     .map(each => "{svg.tag_lines[each.line - 1]}: {each.from.exact_text()} {each.to.exact_text()}")
@@ -41,31 +42,6 @@ test "what's skipped takes all its contents with it, and nothing else" {
   contents = "<g><line display='inline'/></g><circle/>words<![CDATA[<]]><?other?>"
   skipped = "<{start}>{contents}</{start.cut(' ').0}>"
   expect drawn("<svg xmlns:o='other'>{skipped}<line x2='1'>{skipped}</line></svg>") == "1: 0,0 1,0"
-}
-
-test "a page's size is all in its attributes, or else the file is refused" {
-  property = "{each("", "min-", "max-")}{each("width", "height", "inline-size", "block-size")}"
-  style = each(
-    "{property}:auto",
-    "fill:red; {property.upper_ascii()} /**/ : 9mm !important",
-    "display:none;{property}:100%",
-  )
-
-  expect drawn("\n<svg {each("", "width='1' height='1'")} style='{style}'/>")
-    == "2: can't read <svg>, whose style has {property}"
-}
-
-test "a style that doesn't size the page is ignored" {
-  style = "stroke-width:2;line-height:2;--width:2;/*width:2*/width:"
-  expect drawn(
-    "<svg style='{style}'><g style='width:2'><line x2='1' style='inline-size:0'/></g></svg>"
-  ) == "1: 0,0 1,0"
-}
-
-test "colors and clipping are ignored" {
-  text = `<svg><style>line { opacity: 0 }</style>`
-    + `<line x2="1" clip-path="url(#a)" stroke="none"/></svg>`
-  expect drawn(text) == "1: 0,0 1,0"
 }
 
 test "any other element is refused, before whatever is wrong after it" {

@@ -1,7 +1,9 @@
 // Styling that would resize the drawing, or change which shapes show, is obeyed or refused, however
 // it's written. Other styling changes nothing.
 import random { Rng }
-import ./reader
+import ./element
+import ./reader { drawn }
+import ./xml { tag_of }
 
 fn outcome(svg: Str) -> Text {
   Log.line("{svg}")  // This is only shown if the test fails.
@@ -207,4 +209,70 @@ test line_with {
   "style='offset-path:ray(9deg)'"                => "style has offset-path"
   "style='zoom:2'"                               => "style has zoom"
   "style='zoom:1;content-visibility:auto'"       => "cut"
+}
+
+test "styling that would move or reshape an element is refused" {
+  styling = each(
+    "style='TRANSFORM: scale(2)'",
+    "style='transform:none' transform='scale(2)'",
+    "style='rotate:90deg'",
+    "style='transform-box:fill-box' transform='scale(2)'",
+    "transform-origin='center' transform='scale(2)'",
+    `style='d:path("M0 0h1")'`,
+  )
+
+  expect element.read_element(tag_of("path {styling}"), :path) fails xml.Refusal { .. }
+}
+
+test "an element is hidden if its display is none" {
+  styling = each(
+    "display=' None '",
+    "display='none' style='fill:red;display:'",
+    "display='inline' style='display:none'",
+    "style='display:inline; DISPLAY : NONE ;'",
+    "style='display:none ! important;display:inline'",
+    "style='/* a; b */display:/**/none'",
+  )
+
+  expect is_hidden(tag_of("g {styling}"))
+}
+
+test "nothing else hides it" {
+  styling = each(
+    "fill='none' visibility='hidden' opacity='0' other:display='none'",
+    "display='none' style='display:inline'",
+    "style='display:none;display:inline'",
+    "style='display:inline!important;display:none'",
+    "style='display:none!other'",
+    "style='display:no/**/ne'",
+    "style='--display:none;/*;display:none;*/'",
+    `style='font-family:";display:none;";fill:url(;display:none;)'`,
+  )
+
+  expect not is_hidden(tag_of("g {styling}"))
+}
+
+test "a page's size is all in its attributes, or else the file is refused" {
+  property = "{each("", "min-", "max-")}{each("width", "height", "inline-size", "block-size")}"
+  style = each(
+    "{property}:auto",
+    "fill:red; {property.upper_ascii()} /**/ : 9mm !important",
+    "display:none;{property}:100%",
+  )
+
+  expect drawn("\n<svg {each("", "width='1' height='1'")} style='{style}'/>")
+    == "2: can't read <svg>, whose style has {property}"
+}
+
+test "a style that doesn't size the page is ignored" {
+  style = "stroke-width:2;line-height:2;--width:2;/*width:2*/width:"
+  expect drawn(
+    "<svg style='{style}'><g style='width:2'><line x2='1' style='inline-size:0'/></g></svg>"
+  ) == "1: 0,0 1,0"
+}
+
+test "colors and clipping are ignored" {
+  text = `<svg><style>line { opacity: 0 }</style>`
+    + `<line x2="1" clip-path="url(#a)" stroke="none"/></svg>`
+  expect drawn(text) == "1: 0,0 1,0"
 }

@@ -79,3 +79,10 @@ test "broken XML is refused with its line" {
 test "elements may nest to any depth" {
   expect events("{"<a xmlns='b'>".repeat(20_000)}{"</a>".repeat(20_000)}").count("end") == 20_000
 }
+
+// Takes what's between a tag's < and />.
+pub fn tag_of(inside: Str) -> Tag {
+  var tags = List<Tag>()
+  each_event("<{inside}/>", event => if event is :start(tag) { tags.push(tag) })
+  tags[0]
+}
