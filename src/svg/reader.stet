@@ -16,9 +16,9 @@ pub type Page = List<(Text, Text)>
 // each one's line in the SVG.
 pub data Svg { segments: List<Segment> = [], tag_lines: List<Size> = [], page: Page = [] }
 
-// What an open element is. A group's transform includes those of the groups around it, and a style
+// What the reader is in. A group's transform includes those of the groups around it, and a style
 // sheet has its text so far.
-type Scope = group(Transform) | shape | sheet(Tag, Text) | skipped
+type Scope = document | group(Transform) | shape | sheet(Tag, Text) | skipped
 
 fn is_svgs(tag: Tag) -> Bool { tag.namespace == namespace or tag.namespace == "" }
 
@@ -76,8 +76,10 @@ fn Svg.add_shape(edit self, shape: Element, placing: Transform, tag_line: Size) 
 }
 
 fn Svg.enter(edit self, tag: Tag, parent: Scope) -> Scope {
+  // A style sheet applies to the whole drawing, even from inside something that's skipped.
   if links_to_sheet(tag) { fail cannot_read(tag.line, "<{tag.name}> to a style sheet") }
   if is_sheet(tag) { return :sheet(tag, "") }
+
   if parent is :skipped | :sheet(..) or is_skipped(tag) { return :skipped }
   kind = kind_of(tag)
   if kind is :svg { fail cannot_read(tag.line, "a nested <{tag.name}>") }
@@ -90,29 +92,43 @@ fn Svg.enter(edit self, tag: Tag, parent: Scope) -> Scope {
   :shape
 }
 
+fn Scope.take_words(edit self, words: Str, line: Size) {
+  match edit self {
+    :sheet(_, sheet) => sheet.add(words)
+    :skipped => {}
+    :document | :group(_) | :shape => fail cannot_read(line, "text between tags")
+  }
+}
+
+// An entity isn't expanded, and could stand for a shape or for some of a style sheet.
+fn Scope.check_entity(self, name: Str, line: Size) {
+  if self is not :skipped { fail cannot_read(line, "the doctype's entity &{name};") }
+}
+
+// xml-stylesheet brings in a style sheet that can't be seen, so it's refused wherever it is.
+fn Scope.check_instruction(self, target: Str, line: Size) {
+  is_passed_over = self is :skipped | :sheet(..) and target != "xml-stylesheet"
+  if not is_passed_over { fail cannot_read(line, "<?{target}?>") }
+}
+
 // The lines of `text` end with LF.
 pub fn read_svg(text: Str) -> Svg {
-  var svg = Svg {}, scopes = List<Scope>()
-  xml.each_event(text, event => match event {
-    :start(tag) => {
-      scope = if scopes.last() is some(parent) {
-        svg.enter(tag, parent)
-      } else {
-        svg.enter_root(tag)
+  var svg = Svg {}, scopes: List<Scope> = [:document]
+  xml.each_event(text, event => {
+    edit scope = scopes[scopes.size - 1]
+    match event {
+      :start(tag) => {
+        inner = if scope is :document { svg.enter_root(tag) } else { svg.enter(tag, scope) }
+        scopes.push(inner)
       }
 
-      scopes.push(scope)
+      // Comments, CDATA and elements may break up a sheet's text, so it's judged once it's whole.
+      :end => if scopes.pop() is some(:sheet(tag, sheet)) { styling.check_sheet(tag, sheet) }
+      :space(space) => if edit scope is :sheet(_, sheet) { sheet.add(space) }
+      :words(words, line) => scope.take_words(words, line)
+      :entity(name, line) => scope.check_entity(name, line)
+      :instruction(target, line) => scope.check_instruction(target, line)
     }
-    :end => if scopes.pop() is some(:sheet(tag, sheet)) { styling.check_sheet(tag, sheet) }
-    :instruction("xml-stylesheet", line) => fail cannot_read(line, "<?xml-stylesheet?>")
-    _ if scopes.last() is some(:skipped) => {}
-    :instruction(..) if scopes.last() is some(:sheet(..)) => {}
-    :space(more) | :words(more, _) if edit scopes.last() is some(:sheet(_, sheet)) =>
-      sheet.add(more)
-    :space(_) => {}
-    :instruction(target, line) => fail cannot_read(line, "<?{target}?>")
-    :entity(name, line) => fail cannot_read(line, "the doctype's entity &{name};")
-    :words(_, line) => fail cannot_read(line, "text between tags")
   })
 
   svg
