@@ -1,5 +1,5 @@
 import random { Rng }
-import ./input
+import ./job { segments_of }
 import ./model { Spot }
 import ./sketches
 
@@ -7,7 +7,7 @@ import ./sketches
 fn scattered_points(edit rng: Rng) -> List<Point> {
   crowded = sketches.crowded(edit rng)
   sketch = if rng.below(3) == 0 { sketches.distorted(crowded, edit rng) } else { crowded }
-  segments = input.read_segments(sketch.drawing) catch _ { panic("a sketch is valid") }
+  segments = segments_of(sketch.drawing)
   segments.first_items(1 + rng.below(segments.size)).map(segment => segment.from)
 }
 

@@ -1,12 +1,6 @@
-import ./input
+import ./job { segments_of }
 
-// A semicolon ends a line.
-fn is_accepted(drawn: Str, edges: Str) -> Bool {
-  check(
-    input.read_segments(drawn.replace(";", "\n")),
-    input.read_segments(edges.replace(";", "\n")),
-  )
-}
+fn is_accepted(drawn: Str, edges: Str) -> Bool { check(segments_of(drawn), segments_of(edges)) }
 
 test "edges may be split, turned around and in any order" {
   expect is_accepted(

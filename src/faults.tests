@@ -4,30 +4,23 @@ import random
 import sim
 import tasks
 import ./drawing { Drawing, Edge, Faces, Sides, outside }
-import ./exact { Point, Rational }
+import ./exact { Point }
 import ./geometry { Geometry, Place, Trimmed }
 import ./input { Segment }
-import ./preflight
+import ./job { Job, edges_of, segments_of, trimmed_segments_of }
 import ./sketches
-
-fn segments(drawing: Str) -> List<Segment> {
-  input.read_segments(drawing.replace(";", "\n")) catch _ { panic("not a drawing") }
-}
 
 fn stops(drawing: Str, gap: Str) -> Bool {
   sim.allow_panics(1)
-  largest = Rational.from_decimal(gap) else panic("not a decimal")
-  _ = tasks.isolated(() => preflight.run(segments(drawing), largest).cuts.size) catch _ {
-    return true
-  }
-
+  prepared = Job(drawing, gap)
+  _ = tasks.isolated(() => prepared.run().cuts.size) catch _ { return true }
   false
 }
 
 test "the job stops if Go leaves a stretch doubled, or loses one" {
   drawing = "0 0 2 0; 1 0 3 0"
   expect not stops(drawing, gap: "0")
-  trimmed = segments(each(drawing, "0 0 2 0"))
+  trimmed = segments_of(each(drawing, "0 0 2 0"))
   Geometry.trim_overlaps.answer_next(Trimmed { segments: trimmed, overlaps: [] })
   expect stops(drawing, gap: "0")
 }
@@ -64,17 +57,10 @@ fn left_whole(trimmed: [Segment]) -> Drawing {
 test "the job stops if Go misses a point where lines meet" {
   var rng = random.new(each(0..100))
   sketch = sketches.on_grid(edit rng)
-  drawn = segments(sketch.drawing).filter(segment => segment.from != segment.to)
-  trimmed = Geometry.trim_overlaps(drawn).segments
+  trimmed = trimmed_segments_of(sketch.drawing)
   needs_splitting = Geometry.split(trimmed).edges.size > trimmed.size
   Geometry.split.answer_next(left_whole(trimmed))
   expect stops(sketch.drawing, gap: "0") == needs_splitting
-}
-
-// The edges that the job asks Go about, if no gap is repaired.
-fn edges_of(drawing: Str) -> Drawing {
-  drawn = segments(drawing).filter(segment => segment.from != segment.to)
-  Geometry.split(Geometry.trim_overlaps(drawn).segments)
 }
 
 test "the job stops if Go says that a hole is outside its plate" {

@@ -1,21 +1,15 @@
 import random
-import ./input
+import ./job { edges_of }
 import ./model { Line, Spot, encloses, figures }
 import ./sketches
 
-fn arranged(segments: [Segment]) -> Drawing {
-  trimmed = Geometry.trim_overlaps(segments.filter(segment => segment.from != segment.to))
-  Geometry.split(trimmed.segments)
-}
-
 fn nestings(text: Str) -> List<Size> {
-  Geometry.find_faces(arranged(input.read_segments(text.replace(";", "\n")))).sides
-    .map(sides => sides.nesting)
+  Geometry.find_faces(edges_of(text)).sides.map(sides => sides.nesting)
 }
 
 test "an edge's nesting is the number of other figures around it" (seed: u64) {
   var rng = random.new(seed)
-  split = arranged(input.read_segments(sketches.on_grid(edit rng).drawing))
+  split = edges_of(sketches.on_grid(edit rng).drawing)
   spots = split.points.map(point => Spot.read(point.exact_text()))
   lines = split.edges.map(edge => Line { from: spots[edge.from], to: spots[edge.to] })
   faces = Geometry.find_faces(split)

@@ -4,13 +4,6 @@ import ./model { Spot, encloses, ends_of, figures, winds_around }
 import ./printed { Printed }
 import ./sketches { Sketch }
 
-fn first_point(cut: printed.Cut) -> Spot { cut.moves[0].from }
-fn last_point(cut: printed.Cut) -> Spot { cut.moves[cut.moves.size - 1].to }
-
-fn bridged(path: printed.Cut) -> List<model.Line> {
-  path.moves + [model.Line { from: last_point(path), to: first_point(path) }]
-}
-
 // The cuts that this one waits for. An outline's are found from the points, and not from `inside`.
 fn awaited(cuts: [printed.Cut], index: Size) -> List<Size> {
   cut = cuts[index]
@@ -20,11 +13,11 @@ fn awaited(cuts: [printed.Cut], index: Size) -> List<Size> {
   }
 
   is_in_closed_shape = figures(others.flat_map(at => cuts[at].moves)).any(figure => {
-    ends_of(figure).has(first_point(cut)) and ends_of(figure).has(last_point(cut))
+    ends_of(figure).has(cut.first_point()) and ends_of(figure).has(cut.last_point())
   })
 
   if is_in_closed_shape { return [] }
-  border = bridged(cut)
+  border = cut.bridged()
   others[..index].filter(at => {
     (cuts[at].is_outline and cuts[at].inside == cut.inside)
       or ends_of(cuts[at].moves).any(end => winds_around(border, end))
@@ -38,13 +31,13 @@ fn plain_tour(cuts: [printed.Cut]) -> List<Size> {
     var ready = List<(Size, model.Number)>()
     for index, cut in cuts {
       if not done.has(index) and waits[index].all(other => done.has(other)) {
-        ready.push((index, laser.squared_distance(first_point(cut))))
+        ready.push((index, laser.squared_distance(cut.first_point())))
       }
     }
 
     ready.sort_with((a, b) => a.1.order(b.1) < 0)
     done.push(ready[0].0)
-    laser = last_point(cuts[ready[0].0])
+    laser = cuts[ready[0].0].last_point()
   }
 
   done
@@ -101,7 +94,7 @@ test "a hole is cut before its nearer plate, whichever of them has a gap" (seed:
 
   cuts = Printed.of(sketch, :nearest).cuts
   for index, cut in cuts {
-    for later in cuts[index + 1..] { expect not encloses(bridged(cut), first_point(later)) }
+    for later in cuts[index + 1..] { expect not encloses(cut.bridged(), later.first_point()) }
   }
 }
 

@@ -1,12 +1,10 @@
-import ./exact { Rational }
-import ./input
+import ./job { edges_of, gap_of }
 
 // Points 0, 1 and 2 are the starts of three lines. The middle one is just the gap from the others,
 // which are in other cells.
 fn is_accepted(first_three: [List<Size>]) -> Bool {
-  drawing = Geometry.split(input.read_segments("-0.3 -0.4 9 -9\n0 0 9 0\n0.3 0.4 9 9"))
-  gap = Rational.from_decimal("0.5") else panic("that's a decimal")
-  check(drawing, first_three + [[], [], []], gap)
+  drawing = edges_of("-0.3 -0.4 9 -9; 0 0 9 0; 0.3 0.4 9 9")
+  check(drawing, first_three + [[], [], []], gap_of("0.5"))
 }
 
 test "true partners are accepted in either order" {

@@ -285,7 +285,7 @@ fn Trial.expect_inside_first(self) {
 fn Trial.expect_right_outlines(self) {
   cuts = @printed.cuts
   for index, cut in cuts {
-    expect cut.is_outline == (cut.moves[0].from == cut.moves[cut.moves.size - 1].to)
+    expect cut.is_outline == (cut.first_point() == cut.last_point())
     for line in cut.moves {
       middle = line.middle()
       expect cuts[..index].all(earlier => not encloses(earlier.moves, middle))
@@ -423,10 +423,7 @@ test "a hole is cut before its plate, whichever of them has a gap" (seed: u64) {
   var rng = random.new(seed)
   cuts = Printed.of(sketches.nested_with_gaps(edit rng)).cuts
   for index, cut in cuts {
-    bridge = Line { from: cut.moves[cut.moves.size - 1].to, to: cut.moves[0].from }
-    for later in cuts[index + 1..] {
-      expect not encloses(cut.moves + [bridge], later.moves[0].from)
-    }
+    for later in cuts[index + 1..] { expect not encloses(cut.bridged(), later.first_point()) }
   }
 }
 

@@ -1,14 +1,19 @@
 // Runs the whole job on a sketch, and reads back what it prints. Any other text is a panic.
-import ./exact { Rational }
-import ./input
+import ./job { Job }
 import ./model { Line, Spot }
 import ./order { Ordering }
-import ./preflight
-import ./report
 import ./sketches { Sketch }
 
 // `inside` is a position in the list of cuts, counted from 0.
 pub data Cut { is_outline: Bool, inside: Int?, moves: List<Line> }
+
+pub fn Cut.first_point(self) -> Spot { @moves[0].from }
+pub fn Cut.last_point(self) -> Spot { @moves[@moves.size - 1].to }
+
+// The cut's moves, and then a straight line back to its start.
+pub fn Cut.bridged(self) -> List<Line> {
+  @moves + [Line { from: @last_point(), to: @first_point() }]
+}
 
 pub data Doubled { stretch: Line, lines: List<Int> }
 pub data Joined { first: Spot, second: Spot, meeting: Spot }
@@ -119,7 +124,5 @@ pub fn Printed.read(text: Str) -> Printed {
 }
 
 pub fn Printed.of(sketch: Sketch, ordering: Ordering = :usual) -> Printed {
-  segments = input.read_segments(sketch.drawing) catch _ { panic("a sketch is valid") }
-  gap = Rational.from_decimal(sketch.gap) else panic("a sketch's gap is a decimal")
-  Printed.read(report.text(preflight.run(segments, gap, ordering), :text))
+  Printed.read(Job(sketch.drawing, sketch.gap, ordering).report())
 }

@@ -1,14 +1,10 @@
-import ./exact { Rational }
 import ./geometry { Geometry, Place }
-import ./input
+import ./job { Job, segments_of }
 import ./order { Ordering }
 
-// The lines of the report that begin with `label`, without it. A semicolon ends a line of
-// `drawing`.
+// The lines of the report that begin with `label`, without it.
 fn reported(label: Str, drawing: Str, gap: Str, ordering: Ordering = :usual) -> List<Text> {
-  segments = input.read_segments(drawing.replace(";", "\n"))
-  largest = Rational.from_decimal(gap) else panic("not a decimal")
-  report = text(preflight.run(segments, largest, ordering), :text)
+  report = Job(drawing, gap, ordering).report()
   report.lines().filter_map(line => line.strip_prefix(label).map(rest => "{rest}"))
 }
 
@@ -481,7 +477,7 @@ test "a bent side that two parts share doesn't wait for a hole in its bend" {
 }
 
 test "a meeting place that's too far is refused, whatever Go proposes" {
-  far = input.read_segments("0 0.21 0 0")[0].from
+  far = segments_of("0 0.21 0 0")[0].from
   Geometry.meeting_places.answer_next([[Place { at: far }]])
   expect fixes("-9 0 0 0; 0.1 0 9 0", gap: "0.2").is_empty()
 }

@@ -211,7 +211,7 @@ pub fn Sketch.in_pieces(self, edit rng: Rng) -> Sketch {
   Sketch { ..self, drawing: text }
 }
 
-fn pick(edit rng: Rng, choices: [Text]) -> Text { choices[rng.below(choices.size)] }
+pub fn pick(edit rng: Rng, choices: [Str]) -> Text { choices[rng.below(choices.size)] }
 
 // Returns circles of many short segments, as a drawing program exports them. They may nest or
 // cross, and a segment may be missing, doubled, rounded another way or shorter than the gap.

@@ -1,6 +1,7 @@
 // Styling that would resize the drawing, or change which shapes show, is obeyed or refused, however
 // it's written. Other styling changes nothing.
 import random { Rng }
+import ../sketches { pick }
 import ./element
 import ./reader { drawn }
 import ./xml { tag_of }
@@ -10,8 +11,6 @@ fn outcome(svg: Str) -> Text {
   found = reader.read_svg(svg) catch e { return "{e.line}: {e.reason}" }
   if found.segments.is_empty() { "hidden" } else { "cut" }
 }
-
-fn pick(edit rng: Rng, choices: [Str]) -> Text { choices[rng.below(choices.size)] }
 
 const shaping = """
   display visibility content-visibility marker marker-start marker-mid marker-end all

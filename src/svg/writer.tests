@@ -1,16 +1,10 @@
 import random
-import ../input
+import ../job { Job }
 import ../model { Number, Spot }
-import ../preflight
 import ../printed { Printed }
 import ../sketches
 
-// A semicolon ends a line of `drawing`.
-fn written(drawing: Str, gap: Str = "0") -> Text {
-  document = input.read_document(drawing.replace(";", "\n"))
-  largest = Rational.from_decimal(gap) else panic("not a decimal")
-  text(preflight.run(document.segments, largest), document.format)
-}
+fn written(drawing: Str, gap: Str = "0") -> Text { Job(drawing, gap).svg() }
 
 const crossing_at_thirds = "0 0 2 2; 2 0 0 1"
 

@@ -1,0 +1,37 @@
+// Runs the job, or its first steps, on a drawing that a test has written out. In any such drawing,
+// a semicolon ends a line.
+import ./drawing { Drawing }
+import ./exact { Gap, Rational }
+import ./geometry { Geometry }
+import ./input { Document, Segment }
+import ./order { Ordering }
+import ./preflight { Outcome }
+import ./report
+import ./svg/writer
+
+fn document_of(drawing: Str) -> Document {
+  input.read_document(drawing.replace(";", "\n")) catch _ { panic("not a drawing") }
+}
+
+pub fn segments_of(drawing: Str) -> List<Segment> { document_of(drawing).segments }
+
+pub fn gap_of(text: Str) -> Gap { Rational.from_decimal(text) else panic("not a decimal") }
+
+// The segments that the job asks Go to split, if no gap is repaired.
+pub fn trimmed_segments_of(drawing: Str) -> List<Segment> {
+  drawn = segments_of(drawing).filter(segment => segment.from != segment.to)
+  Geometry.trim_overlaps(drawn).segments
+}
+
+// The edges that the job asks Go about, if no gap is repaired.
+pub fn edges_of(drawing: Str) -> Drawing { Geometry.split(trimmed_segments_of(drawing)) }
+
+pub type Job { document: Document, gap: Gap, ordering: Ordering }
+
+pub fn Job.new(drawing: Str, gap: Str, ordering: Ordering = :usual) -> Job {
+  Job { document: document_of(drawing), gap: gap_of(gap), ordering }
+}
+
+pub fn Job.run(self) -> Outcome { preflight.run(@document.segments, @gap, @ordering) }
+pub fn Job.report(self) -> Text { report.text(@run(), @document.format) }
+pub fn Job.svg(self) -> Text { writer.text(@run(), @document.format) }
