@@ -35,3 +35,16 @@ pub fn Job.new(drawing: Str, gap: Str, ordering: Ordering = :usual) -> Job {
 pub fn Job.run(self) -> Outcome { preflight.run(@document.segments, @gap, @ordering) }
 pub fn Job.report(self) -> Text { report.text(@run(), @document.format) }
 pub fn Job.svg(self) -> Text { writer.text(@run(), @document.format) }
+
+// The lines of the report that begin with `label`, without it.
+pub fn reported(label: Str, drawing: Str, gap: Str, ordering: Ordering = :usual) -> List<Text> {
+  lines = Job(drawing, gap, ordering).report().lines()
+  lines.filter_map(line => line.strip_prefix(label).map(rest => "{rest}"))
+}
+
+pub fn cuts(drawing: Str, gap: Str = "0") -> List<Text> { reported("cut ", drawing, gap) }
+pub fn fixes(drawing: Str, gap: Str = "0") -> List<Text> { reported("fixed: ", drawing, gap) }
+
+pub fn problems_in(drawing: Str, gap: Str = "0") -> List<Text> {
+  reported("problem: ", drawing, gap)
+}

@@ -1,8 +1,85 @@
-// These tests compare what's printed for --nearest with a plain model, on generated drawings.
+// What's printed for --nearest, first on drawings that are written out, and then against a plain
+// model on generated ones.
 import random { Rng }
+import ./job { reported }
 import ./model { Spot, encloses, ends_of, figures, winds_around }
 import ./printed { Printed }
-import ./sketches { Sketch }
+import ./sketches { Sketch, rectangle }
+
+fn nearest_cuts(drawing: Str) -> List<Text> { reported("cut ", drawing, "0", :nearest) }
+
+test "the nearest outline waits for all that's inside it, and the next nearest cut goes first" {
+  nest = "{rectangle(0, 0, 9, 9)}; {rectangle(1, 1, 8, 8)}; 6 6 7 6"
+  expect nearest_cuts("{nest}; {rectangle(-3, 0, -2, 1)}") == [
+    "1: outline: -3,0 -2,0 -2,1 -3,1 -3,0",
+    "2: path inside cut 3: 6,6 7,6",
+    "3: outline inside cut 4: 1,1 8,1 8,8 1,8 1,1",
+    "4: outline: 0,0 9,0 9,9 0,9 0,0",
+  ]
+}
+
+test "a side that two parts share doesn't wait for their holes" {
+  parts = "{rectangle(0, 0, 4, 4)}; {rectangle(4, 0, 8, 4)}"
+  expect nearest_cuts("{parts}; {rectangle(5, 1, 6, 2)}") == [
+    "1: path inside cut 3: 4,0 4,4",
+    "2: outline inside cut 3: 5,1 6,1 6,2 5,2 5,1",
+    "3: outline: 0,0 4,0 8,0 8,4 4,4 0,4 0,0",
+  ]
+}
+
+test "the nearest plate waits for its hole, though it has a gap or two, or its ends overlap" {
+  plate = each(
+    "0 0 9 0; 9 0 9 9; 9 9 0 9; 0 9 0 0.15",
+    "0 0 9 0; 9 0 9 9; 8.85 9 0 9; 0 9 0 0.15",
+    "0 0 9 0; 9 0 9 9; 9 9 -1 9; -1 9 -1 -1; -1 -1 10 -1; 10 -1 10 10; 10 10 -2 10",
+  )
+
+  hole = each(rectangle(5, 5, 7, 7), "5 5 7 5; 7 5 7 7; 7 7 5 7; 5 7 5 5.15")
+  order = nearest_cuts("{plate}; {hole}")
+  expect order[0].contains(": 5,5 7,5 7,7 5,7 ")
+}
+
+test "a plate waits for its closed hole, though it has a bent slit or is in three paths" {
+  slit = "0 0 40 0; 40 0 40 20; 40 20 0 20; 0 20 0 0.15; 20 10 20 2; 20 2 0 0"
+  in_three = "50 0 50 100; 50.2 0 70 0; 70 0.2 70 100; 70 100 50.2 100"
+  drawing =
+    "{slit}; 16 4 18 4; 18 4 18 6; 18 6 16 4;" + "{in_three}; 52 50 54 50; 54 50 54 52; 54 52 52 50"
+  expect reported("cut ", drawing, "0.1", :nearest) == [
+    "1: outline: 16,4 18,4 18,6 16,4",
+    "2: outline: 52,50 54,50 54,52 52,50",
+    "3: path: 50.2,0 70,0",
+    "4: path: 50,0 50,100",
+    "5: path: 50.2,100 70,100 70,0.2",
+    "6: path: 0,0.15 0,20 40,20 40,0 0,0 20,2 20,10",
+  ]
+  expect reported("problem: loose end", drawing, "0.1", :nearest).size == 8
+}
+
+test "a plate with a gap waits for a hole that touches it" {
+  order = nearest_cuts("0 0 9 0; 9 0 9 9; 9 9 0 9; 0 9 0 0.15; 9 5 7 6; 7 6 7 3; 7 3 9 5")
+  expect order[0] == "1: outline: 9,5 7,6 7,3 9,5"
+}
+
+test "after a path, the laser is at its far end" {
+  expect nearest_cuts("3 5 3 9; 52 1 52 6; 1 0 50 0")
+    == ["1: path: 1,0 50,0", "2: path: 52,1 52,6", "3: path: 3,5 3,9"]
+}
+
+test "a path doesn't wait for a path that's only in its box, or is in line with its ends" {
+  path = each("0 0 9 9", "0 0 4 4; 4 4 9 9", "0 0 9 0; 9 0 9 9")
+  expect nearest_cuts("{path}; 1 5 2 5; 2 5 2 6")[0].starts_with("1: path: 0,0 ")
+  expect nearest_cuts("0 0 9 0; 9 0 9 9; 4 5 5 5; 5 5 5 6")[0] == "1: path: 0,0 9,0 9,9"
+}
+
+test "a path doesn't wait for an outline inside another cut, or one that follows it usually" {
+  other = each("{rectangle(20, 0, 29, 9)}; {rectangle(21, 1, 22, 2)}", "9 5 7 6; 7 6 7 3; 7 3 9 5")
+  expect nearest_cuts("{rectangle(0, 0, 9, 9)}; {other}; 1 1 2 1")[0].ends_with(": 1,1 2,1")
+}
+
+test "a bent side that two parts share doesn't wait for a hole in its bend" {
+  drawing = "{rectangle(0, 0, 9, 9)}; 1 0 8 4; 8 4 1 9; {rectangle(3, 4, 4, 5)}"
+  expect nearest_cuts(drawing)[0] == "1: path inside cut 3: 1,0 8,4 1,9"
+}
 
 // The cuts that this one waits for. An outline's are found from the points, and not from `inside`.
 fn awaited(cuts: [printed.Cut], index: Size) -> List<Size> {

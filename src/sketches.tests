@@ -16,6 +16,12 @@ pub fn Sketch.lines(self) -> List<Line> {
 
 pub fn Sketch.with_no_gap(self) -> Sketch { Sketch { ..self, gap: "0" } }
 
+// Returns four segments with semicolons between them, for a drawing that a test writes out.
+pub fn rectangle(left: Int, bottom: Int, right: Int, top: Int) -> Text {
+  across = "{left} {bottom} {right} {bottom}; {left} {top} {right} {top}"
+  "{across}; {left} {bottom} {left} {top}; {right} {bottom} {right} {top}"
+}
+
 // Returns a drawing of rectangles, triangles and stray lines, some of which have a gap. Its grid
 // is small, so that lines often touch and overlap, and some shapes go around the one before.
 pub fn on_grid(edit rng: Rng) -> Sketch {
