@@ -2,27 +2,18 @@
 import random
 import ./model { Line, Number, Spot, encloses, ends_of, figures, loose_ends, stretches }
 import ./printed { Printed }
+import ./repair_model { Plans }
 import ./sketches { Sketch }
 
-// A sketch, what's printed for it, what's printed if no gap may be repaired, and the model's plan
-// for each loose end.
-data Trial {
-  drawn: List<Line>,
-  gap: Number,
-  printed: Printed,
-  unrepaired: Printed,
-  plans: Map<Spot, Plan> = Map(),
-}
+// A sketch, what's printed for it, what's printed if no gap may be repaired, and the model's plans.
+data Trial { drawn: List<Line>, gap: Number, printed: Printed, unrepaired: Printed, plans: Plans }
 
 fn Trial.of(sketch: Sketch) -> Trial {
-  trial = Trial {
-    drawn: sketch.lines(),
-    gap: Number.read(sketch.gap),
-    printed: Printed.of(sketch),
-    unrepaired: Printed.of(sketch.with_no_gap()),
-  }
-
-  Trial { ..trial, plans: trial.planned_joins() }
+  drawn = sketch.lines()
+  gap = Number.read(sketch.gap)
+  unrepaired = Printed.of(sketch.with_no_gap())
+  plans = Plans(drawn, unrepaired.moves(), gap)
+  Trial { drawn, gap, printed: Printed.of(sketch), unrepaired, plans }
 }
 
 // Where the report says that each loose end was moved to.
@@ -38,19 +29,6 @@ fn reported_moves(printed: Printed) -> Map<Spot, Spot> {
   moves
 }
 
-// The stretches once these loose ends have moved, each with its line's points beyond the corner.
-fn Trial.moved(self, ends: Map<Spot, Spot>) -> List<Line> {
-  var moves = copy ends
-  for end, meeting in ends {
-    for point in @plans[end].beyond { moves[point] = meeting }
-  }
-
-  @unrepaired.moves().map(line => Line {
-    from: moves.get(line.from) else line.from,
-    to: moves.get(line.to) else line.to,
-  })
-}
-
 fn expect_cut_once(wanted: [Line], cut: [Line]) {
   for stretch in stretches(wanted + cut) {
     expect cut.count(line => line.covers(stretch)) == 1
@@ -61,7 +39,7 @@ fn expect_cut_once(wanted: [Line], cut: [Line]) {
 // The cuts differ from the drawing only by the repairs that are reported.
 fn Trial.expect_each_stretch_once(self) {
   expect_cut_once(@drawn, @unrepaired.moves())
-  expect_cut_once(@moved(reported_moves(@printed)), @printed.moves())
+  expect_cut_once(@plans.moved(reported_moves(@printed)), @printed.moves())
 }
 
 // Unambiguous loose ends are joined within the gap, and no others.
@@ -81,105 +59,8 @@ fn Trial.expect_right_joins(self) {
   }
 }
 
-// Where an end would go, the partner that it would meet there, and the points that would go too.
-data Plan { partner: Spot, meeting: Spot, beyond: List<Spot> = [] }
-
-// The one stretch that has a loose end, as it runs to that end.
-fn stretch_to(end: Spot, lines: [Line]) -> Line {
-  [line] = lines.filter(each => each.from == end or each.to == end) else panic("the end is loose")
-  Line { from: if line.to == end { line.from } else { line.to }, to: end }
-}
-
-// Takes each end's partner, and returns the corner of each end that would meet its partner at one.
-fn corners_of(pairs: Map<Spot, Spot>, lines: [Line], gap: Number) -> Map<Spot, Spot> {
-  arms = pairs.map((end, partner) => (stretch_to(end, lines), stretch_to(partner, lines)))
-  tips = arms.filter(((own, other)) => own.from == other.from).map(((own, _)) => own.to)
-  staying = lines.filter(line => not tips.has(line.from) and not tips.has(line.to))
-  var corners = Map<Spot, Spot>()
-  for (own, other) in arms {
-    if own.from != other.from {
-      if model.corner_of(own, other, gap) is some(corner) { corners[own.to] = corner }
-      continue
-    }
-
-    both_overshoot = [own, other].all(tip => {
-      tip.to.is_within(gap, tip.from) and staying.any(line => tip.is_continued_by(line))
-    })
-
-    if both_overshoot { corners[own.to] = own.from }
-  }
-
-  corners
-}
-
-// Plans a join for each pair that has only each other, unless there's no gap between their ends, or
-// their stretches already meet and aren't overshoots.
-fn Trial.planned_joins(self) -> Map<Spot, Plan> {
-  pieces = @unrepaired.moves()
-  partners = loose_ends(pieces, @gap)
-  var pairs = Map<Spot, Spot>()
-  for end, near in partners {
-    [partner] = near else continue
-    if partners[partner] == [end] and not Line { from: end, to: partner }.is_drawn_by(@drawn) {
-      pairs[end] = partner
-    }
-  }
-
-  whole_corners = corners_of(pairs, model.in_one_piece(pieces), @gap)
-  piece_corners = corners_of(pairs, pieces, @gap)
-  var plans = Map<Spot, Plan>()
-  for end, partner in pairs {
-    if (whole_corners.get(end) else piece_corners.get(end)) is some(meeting) {
-      trimmed = Line { from: meeting, to: end }
-      is_shortened = meeting.order(end) == stretch_to(end, pieces).from.order(end)
-      beyond =
-        ends_of(pieces).filter(point => is_shortened and point != meeting and trimmed.has(point))
-      plans[end] = Plan { partner, meeting, beyond }
-    } else if stretch_to(end, pieces).from != stretch_to(partner, pieces).from {
-      plans[end] = Plan { partner, meeting: Line { from: end, to: partner }.middle() }
-    }
-  }
-
-  plans
-}
-
-// A planned join is made unless it tilts a stretch whose swing holds another point, or is on a
-// sliver once the joins that don't are made.
-fn Trial.expect_right_refusals(self) {
-  unrepaired = @unrepaired.moves()
-  points = Set.of(ends_of(unrepaired) + @plans.values().map(plan => plan.meeting))
-  var plan_at = copy @plans, refused = Set<Spot>()
-  for _, plan in @plans {
-    for point in plan.beyond { plan_at[point] = plan }
-  }
-
-  for line in unrepaired {
-    moving = [line.from, line.to].filter(end => plan_at.has(end) and plan_at[end].meeting != end)
-    corners = [line.from, line.to] + moving.map(end => plan_at[end].meeting)
-    own = corners + moving.map(end => plan_at[end].partner)
-    for end in moving {
-      if line.points_at(plan_at[end].meeting) { continue }
-      if points.any(point => not own.has(point) and model.is_among(corners, point)) {
-        refused.extend([end, plan_at[end].partner])
-      }
-    }
-  }
-
-  var otherwise = Map<Spot, Spot>()
-  for end, plan in @plans {
-    if not refused.has(end) { otherwise[end] = plan.meeting }
-  }
-
-  on_slivers = model.sliver_sides(@moved(otherwise), @gap)
-  for end, meeting in otherwise {
-    if on_slivers.any(side => side.has(meeting)) { refused.add(end) }
-  }
-
-  moves = reported_moves(@printed)
-  for end, plan in @plans {
-    expect moves.get(end) == if refused.has(end) { none } else { some(plan.meeting) }
-  }
-}
+// The joins that are reported are just those that the model plans, and doesn't refuse.
+fn Trial.expect_right_refusals(self) { expect reported_moves(@printed) == @plans.safe_moves() }
 
 // Whatever joins are reported, any sliver that's cut was drawn closed.
 fn Trial.expect_no_sliver_closed(self) {
