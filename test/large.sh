@@ -1,18 +1,7 @@
 #!/bin/sh
 # Runs the built program, $PROGRAM, on large drawings, and on shapes that make work for every pair.
 set -eu
-
-# Checks the drawing in the file `in` with a gap, and expects an exit code.
-run() {
-  code=0
-  "$PROGRAM" --gap "$1" in > out || code=$?
-  [ "$code" = "$2" ] || { echo "expected exit code $2, but got $code"; exit 1; }
-}
-
-expect_lines() {
-  found=$(grep -c -- "$2" out || true)
-  [ "$found" = "$1" ] || { echo "expected $1 lines like '$2', but got $found"; exit 1; }
-}
+. "$(dirname "$0")/helpers.sh"
 
 # A sheet of 10,000 triangles, each with a gap, a doubled side and a hole.
 awk 'BEGIN {
@@ -21,7 +10,7 @@ awk 'BEGIN {
     print x + 1, y + 1, x + 3, y + 1; print x + 3, y + 1, x + 1, y + 3; print x + 1, y + 3, x + 1, y + 1
   }
 }' > in
-run 0.1 0
+expect_exit 0 out "$PROGRAM" --gap 0.1 in
 expect_lines 20000 '^cut '
 expect_lines 10000 '^fixed: joined'
 expect_lines 10000 '^fixed: merged'
@@ -37,28 +26,28 @@ awk 'BEGIN {
     else printf "%d.00000000000000000003 %d.00000000000000000004\n", x + r, y
   }
 }' > in
-run 0.00000000000000000005 0
+expect_exit 0 out "$PROGRAM" --gap 0.00000000000000000005 in
 expect_lines 400 '^fixed: joined'
 expect_lines 200 '^cut [0-9]*: outline inside'
-run 0.000000000000000000049999999999999999999 1
+expect_exit 1 out "$PROGRAM" --gap 0.000000000000000000049999999999999999999 in
 expect_lines 0 '^fixed: joined'
 
 # 5,000 squares, each inside the one before.
 awk 'BEGIN {
   for (r = 5000; r > 0; r--) { print -r, -r, r, -r; print r, -r, r, r; print r, r, -r, r; print -r, r, -r, -r }
 }' > in
-run 0.1 0
+expect_exit 0 out "$PROGRAM" --gap 0.1 in
 expect_lines 1 '^cut 1: outline inside cut 2: -1,-1 '
 expect_lines 1 '^cut 5000: outline: -5000,-5000 '
 
 # 10,000 lines that all overlap.
 awk 'BEGIN { for (x = 0; x < 10000; x++) print x, 0, x + 10000, 0 }' > in
-run 0.1 1
+expect_exit 1 out "$PROGRAM" --gap 0.1 in
 expect_lines 1 '^cut '
 expect_lines 9999 '^fixed: merged'
 
 # 1,000 long diagonals, whose ends are all within the gap of each other.
 awk 'BEGIN { for (x = 0; x < 1000; x++) print x, 0, x + 1000, 1000 }' > in
-run 5000 1
+expect_exit 1 out "$PROGRAM" --gap 5000 in
 expect_lines 0 '^fixed'
 expect_lines 2000 'several possible partners'

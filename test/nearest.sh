@@ -2,6 +2,7 @@
 # Runs the built program, $PROGRAM, on sheets of 5,000 parts in no special order, which have up to
 # four cuts each. --nearest may add at most five seconds.
 set -eu
+. "$(dirname "$0")/helpers.sh"
 
 # Plates have three holes, and every tenth has a gap that's too wide to repair. Broken plates all
 # have one, and so do their holes. Strips are long, slanted and open, and each hook curls around
@@ -34,25 +35,12 @@ sheet() {
     }'
 }
 
-# Takes a name for the report, and any more options.
-timed() {
-  name=$1
-  shift
-  start=$(date +%s%N)
-  code=0
-  timeout 200 "$PROGRAM" --gap 0.1 "$@" in > "$name" || code=$?
-  echo $((($(date +%s%N) - start) / 1000000)) > "$name.ms"
-  [ "$code" = 1 ] || { echo "$name: expected exit code 1, but got $code"; exit 1; }
-  sed 's/cut [0-9]*//g' "$name" | sort > "$name.sorted"
-}
-
 for parts in hooks strips broken plates; do
   sheet $parts > in
-
-  # They run side by side, so that whatever else the machine is doing slows both.
-  timed usual &
-  timed nearest --nearest
+  timed 1 usual "$PROGRAM" --gap 0.1 in &
+  timed 1 nearest "$PROGRAM" --gap 0.1 --nearest in
   wait $!
+  for report in usual nearest; do sed 's/cut [0-9]*//g' $report | sort > $report.sorted; done
   cmp usual.sorted nearest.sorted
   if [ $(($(cat nearest.ms) - $(cat usual.ms))) -gt 5000 ]; then
     echo "$parts took $(cat nearest.ms) ms with --nearest, and $(cat usual.ms) ms without"

@@ -2,6 +2,7 @@
 # Runs the built program, $PROGRAM, on 200,000 segments in one path of an SVG, and on the same
 # drawing as text. The SVG may take at most half again as long.
 set -eu
+. "$(dirname "$0")/helpers.sh"
 
 awk 'BEGIN {
   printf "<svg><path transform=\"translate(1 2) scale(.5)\" d=\"" > "in.svg"
@@ -13,22 +14,15 @@ awk 'BEGIN {
   print "\"/></svg>" > "in.svg"
 }' > in.txt
 
-timed() {
-  start=$(date +%s%N)
-  timeout 200 "$PROGRAM" --gap 0.1 "in.$1" > "report.$1"
-  echo $((($(date +%s%N) - start) / 1000000)) > "ms.$1"
-}
-
-# They run side by side, so that whatever else the machine is doing slows both.
-timed txt &
-timed svg
+timed 0 report.txt "$PROGRAM" --gap 0.1 in.txt &
+timed 0 report.svg "$PROGRAM" --gap 0.1 in.svg
 wait $!
 cmp report.txt report.svg
-if [ $((2 * $(cat ms.svg))) -gt $((3 * $(cat ms.txt))) ]; then
-  echo "the SVG took $(cat ms.svg) ms, and the text $(cat ms.txt) ms"
+if [ $((2 * $(cat report.svg.ms))) -gt $((3 * $(cat report.txt.ms))) ]; then
+  echo "the SVG took $(cat report.svg.ms) ms, and the text $(cat report.txt.ms) ms"
   exit 1
 fi
 
-timeout 200 "$PROGRAM" --gap 0.1 --svg in.svg > out.svg
+expect_exit 0 out.svg timeout 200 "$PROGRAM" --gap 0.1 --svg in.svg
 sed -e '1d;$d' -e 's/^<path d="M //; s/ L / /g; s/ Z".*//' out.svg > written
 sed 's/.*: //; s/ [^ ]*$//' report.txt | cmp - written
