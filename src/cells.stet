@@ -1,7 +1,8 @@
 // A grid of squares whose side is the gap. A point that's within the gap of another is in the same
 // cell or in one of the eight around it.
 import big { Integer }
-import ./exact { Point, Rational, is_near }
+import ./exact { Point, Rational }
+import ./nearness { is_near }
 
 pub data Cell { column: Integer, row: Integer }
 
@@ -86,7 +87,7 @@ proof fn close_numbers_are_in_close_bands(
   side: Rational,
 ) {
   require side.numerator.value() > 0, is_in_band(a, a_band, side), is_in_band(b, b_band, side)
-  require exact.is_at_most_above(a, b, side)
+  require nearness.is_at_most_above(a, b, side)
   claim a_band - b_band <= 1
 
   a_scale = a.denominator.value()
@@ -117,7 +118,7 @@ pub proof fn near_points_are_in_touching_cells(
     is_near(a, b, side)
   claim a_cell.touches(b_cell)
 
-  exact.near_points_have_near_coordinates(a, b, side)
+  nearness.near_points_have_near_coordinates(a, b, side)
   close_numbers_are_in_close_bands(a.x, a_cell.column.value(), b.x, b_cell.column.value(), side)
   close_numbers_are_in_close_bands(b.x, b_cell.column.value(), a.x, a_cell.column.value(), side)
   close_numbers_are_in_close_bands(a.y, a_cell.row.value(), b.y, b_cell.row.value(), side)

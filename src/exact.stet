@@ -1,4 +1,6 @@
-// Exact numbers and points, with the tests of order and distance that Go's answers are checked by.
+// Exact numbers and points, with their order and their arithmetic.
+part exact/decimals, exact/rounding
+
 import big { Integer }
 
 // Rationals are made in lowest terms, both here and in Go, so `==` compares their values.
@@ -18,18 +20,6 @@ pub const zero = Rational.from_int(0)
 pub const one = Rational.from_int(1)
 pub const origin = Point { x: zero, y: zero }
 
-// Says that (a.x - b.x)² + (a.y - b.y)² <= distance², with the denominators multiplied out.
-pub spec fn is_near(a: Point, b: Point, distance: Rational) -> Bool {
-  x_scale = a.x.denominator.value() * b.x.denominator.value()
-  y_scale = a.y.denominator.value() * b.y.denominator.value()
-  across = scaled_difference(a.x, b.x) * y_scale * distance.denominator.value()
-  up = scaled_difference(a.y, b.y) * x_scale * distance.denominator.value()
-  reach = distance.numerator.value() * x_scale * y_scale
-  in_circle(across, up, reach)
-}
-
-spec fn in_circle(x: Int, y: Int, radius: Int) -> Bool { x * x + y * y <= radius * radius }
-
 pub spec fn scaled_difference(a: Rational, b: Rational) -> Int {
   a.numerator.value() * b.denominator.value() - b.numerator.value() * a.denominator.value()
 }
@@ -39,23 +29,6 @@ pub fn difference(a: Rational, b: Rational) -> Integer {
   claim result.value() == scaled_difference(a, b)
 
   a.numerator.mul(b.denominator).sub(b.numerator.mul(a.denominator))
-}
-
-fn is_in_circle(x: Integer, y: Integer, radius: Integer) -> Bool {
-  claim result == in_circle(x.value(), y.value(), radius.value())
-
-  x.mul(x).add(y.mul(y)).compare(radius.mul(radius)) <= 0
-}
-
-pub fn Point.is_within(self, distance: Rational, other: Point) -> Bool {
-  claim result == is_near(self, other, distance)
-
-  x_scale = @x.denominator.mul(other.x.denominator)
-  y_scale = @y.denominator.mul(other.y.denominator)
-  across = difference(@x, other.x).mul(y_scale).mul(distance.denominator)
-  up = difference(@y, other.y).mul(x_scale).mul(distance.denominator)
-  reach = distance.numerator.mul(x_scale).mul(y_scale)
-  is_in_circle(across, up, reach)
 }
 
 // Returns -1, 0 or 1, as a / b is below, equal to or above c / d. Both b and d are positive.
@@ -191,8 +164,6 @@ pub fn rough_ratio(a: Integer, b: Integer) -> F64 { a.divide_to_float(b) else 0.
 
 pub fn Rational.rough(self) -> F64 { rough_ratio(@numerator, @denominator) }
 
-fn power_of_ten(exponent: Size) -> Integer { Integer.from_int(10).pow(exponent) }
-
 fn divide(dividend: Integer, divisor: Integer) -> big.Division {
   dividend.div_rem_truncated(divisor) else panic("a denominator and its factors aren't zero")
 }
@@ -247,126 +218,4 @@ fn Rational.unreduced_plus_product(self, a: Rational, x: Rational) -> Rational {
     numerator: @numerator.mul(scale).add(a.numerator.mul(x.numerator).mul(@denominator)),
     denominator: @denominator.mul(scale),
   }
-}
-
-// Reads a decimal of any length, such as 12, -0.25 or .5, and multiplies it by 10^`exponent`.
-pub fn Rational.from_decimal(text: Str, exponent: Int = 0) -> Rational? {
-  (whole, after_point) = text.cut('.')
-  places = after_point else ""
-  if not places.bytes.all(byte => byte.is_digit()) { return none }
-
-  digits = "{whole}{places}"
-  numerator = try Integer.parse_decimal(digits, max_digits: digits.size)
-  if exponent > places.size {
-    return Rational { ..one, numerator: numerator.mul(power_of_ten(exponent - places.size)) }
-  }
-
-  lowest_terms(numerator, power_of_ten(places.size - exponent))
-}
-
-// Writes `units` / 10^`places`, with no trailing zeros.
-fn decimal_text(units: Integer, places: Size) -> Text {
-  digits = units.magnitude.decimal().pad_start(places + 1, '0')
-  point_at = digits.size - places
-  var end = digits.size
-  while end > point_at and digits[end - 1] == '0' { end -= 1 }
-
-  sign = if units.negative { "-" } else { "" }
-  fraction = if end > point_at { ".{digits[point_at..end]}" } else { "" }
-  "{sign}{digits[..point_at]}{fraction}"
-}
-
-// A decimal needs no more places than its denominator has prime factors.
-fn Rational.most_places(self) -> Size { @denominator.magnitude.bit_length() }
-
-pub fn Rational.is_decimal(self) -> Bool {
-  divide(power_of_ten(@most_places()), @denominator).remainder.is_zero()
-}
-
-// Returns a decimal if one is exact, and otherwise a fraction such as 10/3.
-pub fn Rational.exact_text(self) -> Text {
-  places = @most_places()
-  scaled = divide(@numerator.mul(power_of_ten(places)), @denominator)
-  if scaled.remainder.is_zero() {
-    decimal_text(scaled.quotient, places)
-  } else {
-    "{@numerator}/{@denominator}"
-  }
-}
-
-// Says that a and b are at most half of 1 / `scale` apart.
-pub spec fn is_within_half(a: Rational, b: Rational, scale: Int) -> Bool {
-  2 * scaled_difference(a, b).abs() * scale <= a.denominator.value() * b.denominator.value()
-}
-
-// If units / scale is nearest to a / b, then c / d is as near, as it's the same number.
-proof fn reducing_keeps_error(a: Int, b: Int, c: Int, d: Int, units: Int, scale: Int) {
-  require b > 0, d > 0, scale > 0, c * scale == units * d
-  require -b <= 2 * (units * b - a * scale) <= b
-  claim 2 * (a * d - c * b).abs() * scale <= b * d
-}
-
-// Returns the nearest decimal that has this many places.
-pub fn Rational.rounded(self, places: Size) -> Rational {
-  claim is_within_half(self, result, big.power(10, places))
-
-  scale = power_of_ten(places)
-  units =
-    @numerator.mul(scale).div_rounded(@denominator, :half_up) else panic("a denominator isn't zero")
-  nearest = lowest_terms(units, scale)
-  proof reducing_keeps_error(
-    @numerator.value(),
-    @denominator.value(),
-    nearest.numerator.value(),
-    nearest.denominator.value(),
-    units.value(),
-    scale.value(),
-  )
-  nearest
-}
-
-const rounded_places = 4
-
-fn Rational.rounded_text(self) -> Text { @rounded(rounded_places).exact_text() }
-
-pub fn Point.exact_text(self) -> Text { "{@x.exact_text()},{@y.exact_text()}" }
-pub fn Point.rounded_text(self) -> Text { "{@x.rounded_text()},{@y.rounded_text()}" }
-
-// Says that a - b <= distance.
-pub spec fn is_at_most_above(a: Rational, b: Rational, distance: Rational) -> Bool {
-  scaled_difference(a, b) * distance.denominator.value()
-    <= distance.numerator.value() * a.denominator.value() * b.denominator.value()
-}
-
-proof fn circle_is_in_square(x: Int, y: Int, radius: Int) {
-  require radius >= 0, in_circle(x, y, radius)
-  claim -radius <= x <= radius and -radius <= y <= radius
-}
-
-pub proof fn near_points_have_near_coordinates(a: Point, b: Point, distance: Rational) {
-  require distance.numerator.value() >= 0, is_near(a, b, distance)
-  claim is_at_most_above(a.x, b.x, distance) and is_at_most_above(b.x, a.x, distance)
-  claim is_at_most_above(a.y, b.y, distance) and is_at_most_above(b.y, a.y, distance)
-
-  x_scale = a.x.denominator.value() * b.x.denominator.value()
-  y_scale = a.y.denominator.value() * b.y.denominator.value()
-  across = scaled_difference(a.x, b.x) * distance.denominator.value()
-  up = scaled_difference(a.y, b.y) * distance.denominator.value()
-  length = distance.numerator.value()
-  circle_is_in_square(across * y_scale, up * x_scale, length * x_scale * y_scale)
-  scaling_keeps_order(across, length * x_scale, y_scale)
-  scaling_keeps_order(-across, length * x_scale, y_scale)
-  scaling_keeps_order(up, length * y_scale, x_scale)
-  scaling_keeps_order(-up, length * y_scale, x_scale)
-}
-
-pub proof fn no_distance_is_one_place(a: Point, b: Point, distance: Rational) {
-  require distance.numerator.value() == 0, is_near(a, b, distance)
-  claim a.order(b) == 0
-
-  near_points_have_near_coordinates(a, b, distance)
-}
-
-pub proof fn nearness_is_mutual(a: Point, b: Point, distance: Rational) {
-  claim is_near(a, b, distance) == is_near(b, a, distance)
 }

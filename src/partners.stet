@@ -1,8 +1,9 @@
 // Which loose ends could be joined to which. Go finds them, and this module checks its lists.
 import ./cells { Cell }
 import ./drawing { Drawing }
-import ./exact { Gap, is_near }
+import ./exact { Gap }
 import ./geometry { Geometry }
+import ./nearness { are_within, is_near }
 
 // Both points are loose ends, of different edges, and they're at most the gap apart.
 pub spec fn are_partners(drawing: Drawing, end: Int, other: Int, gap: Gap) -> Bool {
@@ -68,7 +69,7 @@ pub proof fn lists_show_choices(drawing: Drawing, partners: [List<Size>], gap: G
           and partners[second][0] == first)
     }
   } by {
-    exact.nearness_is_mutual(drawing.points[first], drawing.points[second], gap)
+    nearness.nearness_is_mutual(drawing.points[first], drawing.points[second], gap)
   }
 }
 
@@ -79,7 +80,7 @@ fn is_partner(drawing: Drawing, edges_at: [List<Size>], end: Size, other: Size, 
   if other >= drawing.points.size { return false }
   [own_edge] = edges_at[end] else return false
   [other_edge] = edges_at[other] else return false
-  own_edge != other_edge and drawing.points[end].is_within(gap, drawing.points[other])
+  own_edge != other_edge and are_within(drawing.points[end], drawing.points[other], gap)
 }
 
 // The loose ends, sorted into cells whose side is the gap.
@@ -196,7 +197,7 @@ proof fn no_gap_has_no_partners(drawing: Drawing, end: Int, other: Int, gap: Gap
   claim not are_partners(drawing, end, other, gap)
 
   if are_partners(drawing, end, other, gap) {
-    exact.no_distance_is_one_place(drawing.points[end], drawing.points[other], gap)
+    nearness.no_distance_is_one_place(drawing.points[end], drawing.points[other], gap)
     exact.point_order_reverses(drawing.points[end], drawing.points[other])
     drawing.points_rise(min(end, other), max(end, other))
   }

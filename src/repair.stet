@@ -2,9 +2,10 @@
 // swing a line over a point or close a sliver, and this module decides.
 import ./coverage
 import ./drawing { Drawing }
-import ./exact { Gap, Point, is_near }
+import ./exact { Gap, Point }
 import ./geometry { Geometry, Join, Pair, Place }
 import ./input { Segment }
+import ./nearness { are_within, is_near }
 
 // `points` has the new place of each of the drawing's points.
 pub data Repaired { points: List<Point>, joins: List<Join> }
@@ -58,8 +59,10 @@ fn choose_meeting(first: Point, second: Point, places: [Place], gap: Gap) -> Pla
     is_near(first, place.at, gap) and is_near(second, place.at, gap)
   }
 
-  if not first.is_within(gap, second) { panic("partners are within the gap") }
-  places.first_where(place => first.is_within(gap, place.at) and second.is_within(gap, place.at))
+  if not are_within(first, second, gap) { panic("partners are within the gap") }
+  places.first_where(
+    place => are_within(first, place.at, gap) and are_within(second, place.at, gap)
+  )
 }
 
 // Go proposed no place for the pair that's within the gap of both its ends.
@@ -127,7 +130,7 @@ fn check_points_beyond(joins: [Join], drawing: Drawing, partners: [List<Size>], 
       at = drawing.points[point]
       is_right = edges_at[point].size == 2
         and partners[point].is_empty()
-        and at.is_within(gap, join.place.at)
+        and are_within(at, join.place.at, gap)
         and (coverage.is_on(at, way(drawing.points[join.pair.first], join.place.at))
           or coverage.is_on(at, way(drawing.points[join.pair.second], join.place.at)))
       if not is_right {

@@ -1,8 +1,9 @@
 // What the whole job promises about repairs, in terms of the drawing and the fixes that are
 // reported.
 import ./drawing { Drawing }
-import ./exact { Gap, Point, is_near }
+import ./exact { Gap, Point }
 import ./geometry { Join, Pair, Place }
+import ./nearness { is_near }
 import ./partners { are_only_partners, has_several_partners }
 import ./preflight { Fix }
 import ./repair

@@ -2,6 +2,7 @@
 import random { Rng }
 import ../exact { Rational }
 import ../input
+import ../nearness { are_within }
 import ../preflight
 import ../printed { Printed }
 import ../report
@@ -194,7 +195,8 @@ test "the SVG that's written reads back as the cuts, in order and in place" (see
     route = outcome.cleaned.route(cut)
     for at in 1..route.size {
       move = read_back.segments[moves]
-      expect move.from.is_within(rounding, route[at - 1]) and move.to.is_within(rounding, route[at])
+      expect are_within(move.from, route[at - 1], rounding)
+      expect are_within(move.to, route[at], rounding)
       expect read_back.format.line_in_file(move.line) == index + 2
       moves += 1
     }
