@@ -1,7 +1,8 @@
 // A tree of upright boxes, to search many of a drawing's points. It's all exact.
 import random { Rng }
-import ./exact { Distance, Point, Rational }
+import ./exact { Point, Rational }
 import ./line { Line }
+import ./measures { Distance }
 
 // Returns small numbers that compare just as these do.
 fn ranks(numbers: [Rational]) -> List<Size> {

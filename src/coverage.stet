@@ -5,6 +5,7 @@ part proofs/coverage
 import ./exact { Point }
 import ./input { Segment }
 import ./line { Line, are_collinear }
+import ./measures { rough }
 
 // The point is on the segment, which has some length.
 pub spec fn lies_on(point: Point, segment: Segment) -> Bool {
@@ -113,7 +114,7 @@ fn sorted_spans(segments: [Segment]) -> List<Span> {
   }
 
   // The exact sort decides. It's quick on a list that's nearly in order, so floats go first.
-  spans.sort_by(span => (span.line.rough_key(), span.from.x.rough(), span.from.y.rough()))
+  spans.sort_by(span => (span.line.rough_key(), rough(span.from.x), rough(span.from.y)))
   spans.sort_with((a, b) => a.starts_before(b))
   spans
 }

@@ -3,7 +3,8 @@ part exact/decimals, exact/rounding
 
 import big { Integer }
 
-// Rationals are made in lowest terms, both here and in Go, so `==` compares their values.
+// Rationals are made in lowest terms, both here and in Go, so `==` compares their values. A number
+// that hasn't been reduced is a Fraction.
 pub data Rational { numerator: Integer, denominator: Integer }
   where not denominator.negative and not denominator.is_zero()
 
@@ -98,45 +99,6 @@ pub proof fn points_are_ordered(a: Point, b: Point, c: Point) {
 
 pub proof fn point_order_reverses(a: Point, b: Point) { claim a.order(b) == -b.order(a) }
 
-// A straight-line distance, which is kept as its square. That isn't in lowest terms, so it's only
-// compared.
-pub type Distance { square: Rational }
-
-// Measures from a point to (x, y).
-pub fn Distance.new(from: Point, x: Rational, y: Rational) -> Distance {
-  x_scale = from.x.denominator.mul(x.denominator)
-  y_scale = from.y.denominator.mul(y.denominator)
-  across = difference(from.x, x).mul(y_scale)
-  up = difference(from.y, y).mul(x_scale)
-  scale = x_scale.mul(y_scale)
-  Distance {
-    square: Rational {
-      numerator: across.mul(across).add(up.mul(up)),
-      denominator: scale.mul(scale),
-    },
-  }
-}
-
-pub fn Distance.compare(self, other: Distance) -> Int { @square.compare(other.square) }
-
-// The width plus the height of an upright box. It isn't in lowest terms, so it's only compared.
-pub type BoxSize { sum: Rational }
-
-// Measures the smallest box around the points.
-pub fn BoxSize.around(points: [Point]) -> BoxSize {
-  width = spread(points.map(point => point.x))
-  height = spread(points.map(point => point.y))
-  BoxSize {
-    sum: Rational {
-      numerator: width.numerator.mul(height.denominator)
-        .add(height.numerator.mul(width.denominator)),
-      denominator: width.denominator.mul(height.denominator),
-    },
-  }
-}
-
-pub fn BoxSize.is_less_than(self, other: BoxSize) -> Bool { @sum.compare(other.sum) < 0 }
-
 // Returns the least number and the greatest.
 pub fn extremes(numbers: [Rational]) -> (Rational, Rational) {
   require not numbers.is_empty()
@@ -149,20 +111,6 @@ pub fn extremes(numbers: [Rational]) -> (Rational, Rational) {
 
   (numbers[least], numbers[greatest])
 }
-
-// Returns the greatest number minus the least, which may not be in lowest terms.
-fn spread(numbers: [Rational]) -> Rational {
-  (least, greatest) = extremes(numbers)
-  Rational {
-    numerator: difference(greatest, least),
-    denominator: greatest.denominator.mul(least.denominator),
-  }
-}
-
-// Returns the float that's nearest to a / b, or 0 if that's too large. It's only for a rough sort.
-pub fn rough_ratio(a: Integer, b: Integer) -> F64 { a.divide_to_float(b) else 0.0 }
-
-pub fn Rational.rough(self) -> F64 { rough_ratio(@numerator, @denominator) }
 
 fn divide(dividend: Integer, divisor: Integer) -> big.Division {
   dividend.div_rem_truncated(divisor) else panic("a denominator and its factors aren't zero")
@@ -207,15 +155,31 @@ pub fn Rational.plus_products(
   b: Rational,
   y: Rational,
 ) -> Rational {
-  sum = @unreduced_plus_product(a, x).unreduced_plus_product(b, y)
+  start = Fraction { numerator: copy @numerator, denominator: copy @denominator }
+  sum = start.plus_product(a, x).plus_product(b, y)
   lowest_terms(sum.numerator, sum.denominator)
 }
 
-fn Rational.unreduced_plus_product(self, a: Rational, x: Rational) -> Rational {
-  if a.numerator.is_zero() or x.numerator.is_zero() { return self }
-  scale = a.denominator.mul(x.denominator)
-  Rational {
-    numerator: @numerator.mul(scale).add(a.numerator.mul(x.numerator).mul(@denominator)),
-    denominator: @denominator.mul(scale),
+// A number that may not be in lowest terms, which saves the time of reducing it. Equal ones may
+// have different parts, so use `compare` and not `==`.
+pub data Fraction { numerator: Integer, denominator: Integer }
+  where not denominator.negative and not denominator.is_zero()
+
+pub fn Fraction.compare(self, other: Fraction) -> Int {
+  compare_fractions(@numerator, @denominator, other.numerator, other.denominator)
+}
+
+pub fn Fraction.plus(self, other: Fraction) -> Fraction {
+  Fraction {
+    numerator: @numerator.mul(other.denominator).add(other.numerator.mul(@denominator)),
+    denominator: @denominator.mul(other.denominator),
   }
+}
+
+fn Fraction.plus_product(take self, a: Rational, x: Rational) -> Fraction {
+  if a.numerator.is_zero() or x.numerator.is_zero() { return self }
+  @plus(Fraction {
+    numerator: a.numerator.mul(x.numerator),
+    denominator: a.denominator.mul(x.denominator),
+  })
 }

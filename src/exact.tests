@@ -1,3 +1,5 @@
+import arrays
+
 fn reprinted(text: Str) -> Text? {
   Rational.from_decimal(text).map(number => number.exact_text())
 }
@@ -38,3 +40,17 @@ expect fraction(1, 1024).exact_text() == "0.0009765625"
 expect fraction(-10, 3).exact_text() == "-10/3"
 expect fraction(-2, 3).rounded_text() == "-0.6667"
 expect fraction(-1, 30_000).rounded_text() == "0"
+
+fn is_in_lowest_terms(number: Rational) -> Bool {
+  number.numerator.magnitude.gcd(number.denominator.magnitude).to_integer() == one.numerator
+}
+
+fn hundredths(count: i16) -> Rational {
+  Rational.from_decimal("{count}", exponent: -2) else panic("it's a decimal")
+}
+
+test "every Rational that's worked out is in lowest terms" (counts: [i16; 5]) {
+  [start, a, x, b, y] = arrays.map(counts, hundredths)
+  results = [start, a.plus(x), a.minus(x), start.plus_products(a, x, b, y), start.rounded(1)]
+  expect results.all(is_in_lowest_terms)
+}

@@ -3,6 +3,7 @@ part proofs/line
 
 import big { Integer }
 import ./exact { Point, compare_fractions, difference, fraction_order, is_transitive }
+import ./measures { rough_ratio }
 
 // The point (x / scale, y / scale).
 spec data Scaled { x: Int, y: Int, scale: Int }
@@ -120,6 +121,6 @@ pub fn Line.compare(self, other: Line) -> Int {
 
 // A key that nearly always sorts as `compare` does.
 pub fn Line.rough_key(self) -> (F64, F64) {
-  if @b.is_zero() { return (-F64.infinity(), exact.rough_ratio(@c, @a)) }
-  (exact.rough_ratio(@a, @b), exact.rough_ratio(@c, @b))
+  if @b.is_zero() { return (-F64.infinity(), rough_ratio(@c, @a)) }
+  (rough_ratio(@a, @b), rough_ratio(@c, @b))
 }

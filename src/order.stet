@@ -4,7 +4,7 @@
 // of its shallower side, which is held in the sheet by edges that are shallower still. So if deeper
 // edges are cut first, nothing comes loose while it has an edge left to cut.
 import ./drawing { Cut, Drawing, Faces, Sides, outside }
-import ./exact { BoxSize }
+import ./measures { BoxSize }
 import ./nearest
 import ./safety { Around }
 
