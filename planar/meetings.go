@@ -67,7 +67,7 @@ func (g graph) cornerOf(both arms, forks forksByEnd) *Point {
 		}
 		return nil
 	}
-	at := corner(NewSegment(firstAnchor, first, 0), NewSegment(secondAnchor, second, 0))
+	at := corner(NewSegment(firstAnchor, first, noSource), NewSegment(secondAnchor, second, noSource))
 	if at != nil && isDecimal(at.X) && isDecimal(at.Y) &&
 		isAhead(firstAnchor, first, at) && isAhead(secondAnchor, second, at) {
 		return at

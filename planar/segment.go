@@ -12,6 +12,9 @@ type Segment struct {
 	line     triple // In lowest terms, so that segments on the same line have equal triples.
 }
 
+// noSource is the source of a segment that wasn't drawn, and is only measured against.
+const noSource = 0
+
 // NewSegment takes two different points, in either order.
 func NewSegment(from, to *Point, source int) Segment {
 	if comparePoints(from, to) > 0 {

@@ -3,9 +3,9 @@
 part proofs/coverage
 
 import ./exact { Point }
-import ./input { Segment }
 import ./line { Line, are_collinear }
 import ./measures { rough }
+import ./segment { Segment }
 
 // The point is on the segment, which has some length.
 pub spec fn lies_on(point: Point, segment: Segment) -> Bool {

@@ -1,10 +1,10 @@
 // A drawing whose lines have been split wherever they meet, so that it's a graph.
 import ./exact { Point }
-import ./input { Segment }
 import ./line { turn }
+import ./segment { Segment }
 
-// `from` and `to` are indexes of points, and `line` is the line of the input that drew the edge.
-pub data Edge { from: Size, to: Size, line: Size } where from < to
+// `from` and `to` are indexes of points, and `source` is that of the segment that drew the edge.
+pub data Edge { from: Size, to: Size, source: Size } where from < to
 
 pub spec fn Edge.touches(self, point: Int) -> Bool { point == @from or point == @to }
 
@@ -15,7 +15,7 @@ pub fn Edge.far_end(self, near_end: Size) -> Size {
 }
 
 // The points are distinct, and sorted by x and then y. Edges meet only at their ends, and are in
-// the order of the input's lines.
+// the order of their sources.
 pub data Drawing { points: List<Point>, edges: List<Edge> }
   where (every edge in edges { edge.to < points.size })
     and every at in 1..points.size { points[at - 1].compare(points[at]) < 0 }
@@ -102,7 +102,7 @@ pub spec fn Drawing.moved_segments(self, moved: [Point]) -> [Segment] {
   @edges.map(edge => Segment {
     from: moved.get(edge.from) else exact.origin,
     to: moved.get(edge.to) else exact.origin,
-    line: edge.line,
+    source: edge.source,
   })
 }
 
@@ -112,7 +112,7 @@ pub fn Drawing.segments(self, moved: [Point]) -> List<Segment> {
   require moved.size == @points.size
   claim result == @moved_segments(moved)
 
-  @edges.map(edge => Segment { from: moved[edge.from], to: moved[edge.to], line: edge.line })
+  @edges.map(edge => Segment { from: moved[edge.from], to: moved[edge.to], source: edge.source })
 }
 
 // The points that a cut goes through, which end with its start again if it's closed.

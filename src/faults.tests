@@ -6,8 +6,8 @@ import tasks
 import ./drawing { Drawing, Edge, Faces, Sides, outside }
 import ./exact { Point }
 import ./geometry { Geometry, Place, Trimmed }
-import ./input { Segment }
 import ./job { Job, edges_of, segments_of, trimmed_segments_of }
+import ./segment { Segment }
 import ./sketches
 
 fn stops(drawing: Str, gap: Str) -> Bool {
@@ -48,7 +48,7 @@ fn left_whole(trimmed: [Segment]) -> Drawing {
   edges = trimmed.map(segment => Edge {
     from: points.find(segment.from) else panic("each end is a point"),
     to: points.find(segment.to) else panic("each end is a point"),
-    line: segment.line,
+    source: segment.source,
   })
 
   Drawing { points, edges }

@@ -67,19 +67,19 @@ func fromPoint(point *planar.Point) Point {
 }
 
 func toSegment(segment Segment) planar.Segment {
-	return planar.NewSegment(toPoint(segment.From), toPoint(segment.To), segment.Line)
+	return planar.NewSegment(toPoint(segment.From), toPoint(segment.To), segment.Source)
 }
 
 func fromSegment(segment planar.Segment) Segment {
-	return Segment{From: fromPoint(segment.From), To: fromPoint(segment.To), Line: segment.Source}
+	return Segment{From: fromPoint(segment.From), To: fromPoint(segment.To), Source: segment.Source}
 }
 
 func fromOverlap(overlap planar.Overlap) Overlap {
 	return Overlap{
-		From:       fromPoint(overlap.From),
-		To:         fromPoint(overlap.To),
-		FirstLine:  overlap.FirstSource,
-		SecondLine: overlap.SecondSource,
+		From:         fromPoint(overlap.From),
+		To:           fromPoint(overlap.To),
+		FirstSource:  overlap.FirstSource,
+		SecondSource: overlap.SecondSource,
 	}
 }
 
@@ -87,13 +87,9 @@ func toDrawing(drawing Drawing) planar.Drawing {
 	return planar.Drawing{Points: convert(drawing.Points, toPoint), Edges: convert(drawing.Edges, toEdge)}
 }
 
-func toEdge(edge Edge) planar.Edge {
-	return planar.Edge{From: edge.From, To: edge.To, Source: edge.Line}
-}
+func toEdge(edge Edge) planar.Edge { return planar.Edge(edge) }
 
-func fromEdge(edge planar.Edge) Edge {
-	return Edge{From: edge.From, To: edge.To, Line: edge.Source}
-}
+func fromEdge(edge planar.Edge) Edge { return Edge(edge) }
 
 func toPair(pair Pair) planar.Pair { return planar.Pair(pair) }
 

@@ -2,10 +2,10 @@
 import glue
 import ./drawing { Drawing, Faces }
 import ./exact { Point, Rational }
-import ./input { Segment }
+import ./segment { Segment }
 
-// A stretch that two lines of the input both drew.
-pub data Overlap { from: Point, to: Point, first_line: Size, second_line: Size }
+// A stretch that two segments both drew.
+pub data Overlap { from: Point, to: Point, first_source: Size, second_source: Size }
 
 // `segments` cover just what was drawn, and no two of them share a stretch.
 pub data Trimmed { segments: List<Segment>, overlaps: List<Overlap> }

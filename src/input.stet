@@ -1,17 +1,15 @@
 // Reads a drawing, which is an SVG or text. Each line of text has one segment, as `x1 y1 x2 y2`,
-// and
-// # begins a comment.
+// and `#` begins a comment.
 import ./exact { Point, Rational }
+import ./segment { Segment }
 import ./svg/reader { Page, Svg }
-
-// `line` is the line of text that drew it, counted from 1. An SVG's segments are numbered as if
-// each had a line of its own, and `Format.line_in_file` gives the real one.
-pub data Segment { from: Point, to: Point, line: Size }
 
 pub type Format = text | svg(tag_lines: List<Size>, page: Page)
 
-pub fn Format.line_in_file(self, line: Size) -> Size {
-  if self is :svg(tag_lines, _) { tag_lines[line - 1] } else { line }
+// In text, a segment's source is its line. A line of an SVG may have many segments, so there the
+// sources count the segments, and `tag_lines` has each one's line.
+pub fn Format.line_in_file(self, source: Size) -> Size {
+  if self is :svg(tag_lines, _) { tag_lines[source - 1] } else { source }
 }
 
 pub data Document { segments: List<Segment>, format: Format }
@@ -49,7 +47,7 @@ pub fn read_segments(contents: [u8]) -> List<Segment> {
         segments.push(Segment {
           from: read_point(x1, y1, line),
           to: read_point(x2, y2, line),
-          line,
+          source: line,
         })
       }
       else => fail InvalidLine { line, mistake: :not_four_numbers }

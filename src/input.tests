@@ -1,6 +1,6 @@
 fn summary(contents: [u8]) -> List<Text> {
   read_segments(contents)
-    .map(each => "{each.line}: {each.from.exact_text()} {each.to.exact_text()}")
+    .map(each => "{each.source}: {each.from.exact_text()} {each.to.exact_text()}")
 }
 
 test "comments, blank lines, tabs, CR LF and a byte-order mark are passed over" {

@@ -3,10 +3,11 @@
 import ./drawing { Drawing }
 import ./exact { Gap, Rational }
 import ./geometry { Geometry }
-import ./input { Document, Segment }
+import ./input { Document }
 import ./order { Ordering }
 import ./preflight { Outcome }
 import ./report
+import ./segment { Segment }
 import ./svg/writer
 
 fn document_of(drawing: Str) -> Document {

@@ -2,8 +2,8 @@
 import ./coverage { cover_the_same, has_no_stretch_twice, lies_on }
 import ./drawing { Cut, Drawing }
 import ./exact { Point }
-import ./input { Segment }
 import ./safety { has_each_edge_once, is_unbroken }
+import ./segment { Segment, no_source }
 
 // The straight moves between the points that are printed for each cut.
 pub spec fn moves(drawing: Drawing, cuts: [Cut]) -> [Segment] {
@@ -16,7 +16,8 @@ spec fn moves_along(route: [Point]) -> [Segment] {
 
   if route.size < 2 { return [] }
   last = route.size - 1
-  moves_along(route[..last]) + [Segment { from: route[last - 1], to: route[last], line: 0 }]
+  moves_along(route[..last])
+    + [Segment { from: route[last - 1], to: route[last], source: no_source }]
 }
 
 spec fn times_covered(from: Point, to: Point, segments: [Segment]) -> Int {

@@ -5,7 +5,6 @@ import ./enclosure { holes_come_first }
 import ./exact { Gap, Point }
 import ./face_check
 import ./geometry { Geometry, Overlap }
-import ./input { Segment }
 import ./laser
 import ./order { Ordering }
 import ./partners { find_partners }
@@ -13,10 +12,11 @@ import ./problems { Problem }
 import ./repair
 import ./repair_rules { Repairs, plans_every_join, reports_safe_joins }
 import ./safety { Around }
+import ./segment { Segment }
 
 // Something that was wrong with the drawing, and is right in the cuts.
 pub type Fix =
-  | no_length(at: Point, line: Size)
+  | no_length(at: Point, source: Size)
   | doubled(Overlap)
   | joined(first: Point, second: Point, meeting: Point)
 
@@ -146,7 +146,7 @@ pub fn run(segments: [Segment], gap: Gap, ordering: Ordering = :usual) -> Outcom
 
   var fixes = List<Fix>()
   for segment in segments {
-    if segment.from == segment.to { fixes.push(:no_length(segment.from, segment.line)) }
+    if segment.from == segment.to { fixes.push(:no_length(segment.from, segment.source)) }
   }
 
   arranged = arrange(segments, edit fixes)

@@ -18,8 +18,8 @@ pub type Reason =
   | partner_has_others(Point)
   | cannot_join(Point)
 
-// `lines` are the lines of the input that reach the point, in rising order.
-pub data Problem { kind: Kind, at: Point, lines: List<Size> }
+// `sources` are those of the edges that reach the point, in rising order.
+pub data Problem { kind: Kind, at: Point, sources: List<Size> }
 
 spec fn is_true_reason(reason: Reason, drawing: Drawing, end: Int, gap: Gap) -> Bool {
   match reason {
@@ -94,9 +94,9 @@ pub fn find(drawing: Drawing, gap: Gap) -> List<Problem> {
       else => :crossing
     }
 
-    var lines = edges.map(edge => drawing.edges[edge].line)
-    lines.dedup()
-    problems.push(Problem { kind, at: drawing.points[point], lines })
+    var sources = edges.map(edge => drawing.edges[edge].source)
+    sources.dedup()
+    problems.push(Problem { kind, at: drawing.points[point], sources })
   }
 
   problems

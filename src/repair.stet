@@ -4,8 +4,8 @@ import ./coverage
 import ./drawing { Drawing }
 import ./exact { Gap, Point }
 import ./geometry { Geometry, Join, Pair, Place }
-import ./input { Segment }
 import ./nearness { are_within, is_near }
+import ./segment { Segment, no_source }
 
 // `points` has the new place of each of the drawing's points.
 pub data Repaired { points: List<Point>, joins: List<Join> }
@@ -98,7 +98,7 @@ pub spec fn is_beyond(
       or coverage.lies_on(drawing.place(point), way(second, meeting)))
 }
 
-fn way(from: Point, to: Point) -> Segment { Segment { from, to, line: 0 } }
+fn way(from: Point, to: Point) -> Segment { Segment { from, to, source: no_source } }
 
 spec fn may_take_along(
   join: Join,

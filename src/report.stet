@@ -11,8 +11,8 @@ fn describe_place(at: Point) -> Text {
   if exact.has('/') { "{exact}, about {at.rounded_text()}" } else { exact }
 }
 
-fn describe_lines(lines: [Size], format: Format) -> Text {
-  var named = lines.map(line => format.line_in_file(line))
+fn describe_lines(sources: [Size], format: Format) -> Text {
+  var named = sources.map(source => format.line_in_file(source))
 
   // A line of text is named twice if a repair has folded it onto itself.
   if format is :svg(..) { named.dedup() }
@@ -28,11 +28,11 @@ fn describe_cut(cut: Cut, drawing: Drawing) -> Text {
 
 fn describe_fix(fix: Fix, format: Format) -> Text {
   match fix {
-    :no_length(at, line) =>
-      "dropped line {format.line_in_file(line)}, which has no length, at {at.exact_text()}"
+    :no_length(at, source) =>
+      "dropped line {format.line_in_file(source)}, which has no length, at {at.exact_text()}"
     :doubled(overlap) => {
       stretch = "from {overlap.from.exact_text()} to {overlap.to.exact_text()}"
-      lines = describe_lines([overlap.first_line, overlap.second_line], format)
+      lines = describe_lines([overlap.first_source, overlap.second_source], format)
       "merged a doubled line {stretch} {lines}"
     }
     :joined(first, second, meeting) =>
@@ -51,7 +51,7 @@ fn describe_reason(reason: Reason) -> Text {
 }
 
 fn describe_problem(problem: Problem, format: Format) -> Text {
-  place = "at {describe_place(problem.at)} {describe_lines(problem.lines, format)}"
+  place = "at {describe_place(problem.at)} {describe_lines(problem.sources, format)}"
   match problem.kind {
     :loose_end(reason) => "loose end {place}: {describe_reason(reason)}"
     :branch => "branch {place}"

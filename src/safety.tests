@@ -1,11 +1,11 @@
 // Edges 0 and 1 are the halves of an outline, and edge 2 divides it. Edges 3 and 4 are a hole in
 // one half.
 const edges: List<Edge> = [
-  Edge { from: 0, to: 1, line: 1 },
-  Edge { from: 0, to: 1, line: 2 },
-  Edge { from: 0, to: 1, line: 3 },
-  Edge { from: 2, to: 3, line: 4 },
-  Edge { from: 2, to: 3, line: 5 },
+  Edge { from: 0, to: 1, source: 1 },
+  Edge { from: 0, to: 1, source: 2 },
+  Edge { from: 0, to: 1, source: 3 },
+  Edge { from: 2, to: 3, source: 4 },
+  Edge { from: 2, to: 3, source: 5 },
 ]
 
 const part: List<Sides> = [

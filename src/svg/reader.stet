@@ -1,5 +1,5 @@
 // Reads an SVG's shapes as segments. Whatever isn't read or known to be skipped is refused.
-import ../input { Segment }
+import ../segment { Segment }
 import ./element { Element }
 import ./kind { Kind }
 import ./styling
@@ -12,8 +12,8 @@ const xhtml_namespace = "http://www.w3.org/1999/xhtml"
 // The attributes that give a page its size, by name, in the order that they're written back.
 pub type Page = List<(Text, Text)>
 
-// Segments have the lines that they'd have as text, since those settle their order. `tag_lines` has
-// each one's line in the SVG.
+// The segments' sources count up from 1, so their ties are settled as they would be in text.
+// `tag_lines` has each one's line in the SVG.
 pub data Svg { segments: List<Segment> = [], tag_lines: List<Size> = [], page: Page = [] }
 
 // What the reader is in. A group's transform includes those of the groups around it, and a style
@@ -69,7 +69,7 @@ fn Svg.add_shape(edit self, shape: Element, placing: Transform, tag_line: Size) 
   for polyline in shape.polylines {
     points = polyline.points.map(point => placing.apply(point))
     for at in 1..points.size {
-      @segments.push(Segment { from: points[at - 1], to: points[at], line: @segments.size + 1 })
+      @segments.push(Segment { from: points[at - 1], to: points[at], source: @segments.size + 1 })
       @tag_lines.push(tag_line)
     }
   }

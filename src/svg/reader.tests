@@ -1,9 +1,11 @@
 // Each segment with its line in the SVG, or else the refusal.
 pub fn drawn(text: Str) -> Text {
   svg = read_svg(text) catch e { return "{e.line}: {e.reason}" }
-  svg.segments
-    .map(each => "{svg.tag_lines[each.line - 1]}: {each.from.exact_text()} {each.to.exact_text()}")
-    .join("; ")
+  described = svg.segments.map(each => {
+    "{svg.tag_lines[each.source - 1]}: {each.from.exact_text()} {each.to.exact_text()}"
+  })
+
+  described.join("; ")
 }
 
 test "a segment's line is where its tag begins, and a transform ends with its group" {

@@ -197,7 +197,7 @@ test "the SVG that's written reads back as the cuts, in order and in place" (see
       move = read_back.segments[moves]
       expect are_within(move.from, route[at - 1], rounding)
       expect are_within(move.to, route[at], rounding)
-      expect read_back.format.line_in_file(move.line) == index + 2
+      expect read_back.format.line_in_file(move.source) == index + 2
       moves += 1
     }
   }
