@@ -1,5 +1,3 @@
-import arrays
-
 fn reprinted(text: Str) -> Text? {
   Rational.from_decimal(text).map(number => number.exact_text())
 }
@@ -50,7 +48,7 @@ fn hundredths(count: i16) -> Rational {
 }
 
 test "every Rational that's worked out is in lowest terms" (counts: [i16; 5]) {
-  [start, a, x, b, y] = arrays.map(counts, hundredths)
+  [start, a, x, b, y] = counts.map(hundredths) else panic("there are five")
   results = [start, a.plus(x), a.minus(x), start.plus_products(a, x, b, y), start.rounded(1)]
   expect results.all(is_in_lowest_terms)
 }
